@@ -1,0 +1,91 @@
+// A slow, obvious model of the spec, which lists every assignment and holds every vote. It calls
+// nothing of the package's.
+
+// With so few applicants and items, generated rankings often compete.
+pub type SmallItem = Int where 0 <= it < 5
+pub type SmallWorld = List<List<SmallItem>> where it.size <= 5
+
+pub fn strict_rankings(world: SmallWorld) -> List<List<Size>> {
+  world.map(items => {
+    var ranking = List<Size>()
+    for item in items { _ = ranking.push_unique(item) }
+    ranking
+  })
+}
+
+// Whether everyone has an item that they ranked or nothing, and no item is given twice.
+pub fn is_allowed(rankings: [List<Size>], assignment: [Size?]) -> Bool {
+  if assignment.size != rankings.size { return false }
+  for applicant, given in assignment {
+    item = given else continue
+    if not rankings[applicant].has(item) or assignment[..applicant].has(given) { return false }
+  }
+
+  true
+}
+
+pub fn all_assignments(rankings: [List<Size>]) -> List<List<Size?>> {
+  var assignments: List<List<Size?>> = [[]]
+  for ranking in rankings {
+    var longer = List<List<Size?>>()
+    for assignment in assignments {
+      longer.push(assignment + [none])
+      for item in ranking {
+        if not assignment.has(item) { longer.push(assignment + [some(item)]) }
+      }
+    }
+
+    assignments = longer
+  }
+
+  assignments
+}
+
+// Having nothing is worse than any ranked item.
+fn place(ranking: [Size], given: Size?) -> Int {
+  item = given else return ranking.size
+  ranking.find(item) else panic("the item isn't ranked")
+}
+
+pub fn outvotes(rankings: [List<Size>], rival: [Size?], assignment: [Size?]) -> Bool {
+  var margin = 0
+  for applicant, ranking in rankings {
+    margin += (place(ranking, assignment[applicant]) - place(ranking, rival[applicant])).sign()
+  }
+
+  margin > 0
+}
+
+pub fn popular_assignments(rankings: [List<Size>]) -> List<List<Size?>> {
+  all = all_assignments(rankings)
+  all.filter(assignment => not all.any(rival => outvotes(rankings, rival, assignment)))
+}
+
+pub fn placed_count(assignment: [Size?]) -> Int { assignment.count(given => given is not none) }
+
+// The number of first choices, then of seconds, and so on. The greater list is the better one.
+pub fn choice_counts(rankings: [List<Size>], assignment: [Size?]) -> List<Int> {
+  var counts = List.filled(rankings.map(ranking => ranking.size).max() else 0, 0)
+  for applicant, given in assignment {
+    if given is not none { counts[place(rankings[applicant], given)] += 1 }
+  }
+
+  counts
+}
+
+pub fn best_choice_counts(rankings: [List<Size>]) -> List<Int> {
+  all_assignments(rankings).map(assignment => choice_counts(rankings, assignment)).max()
+    else panic("giving out nothing is always allowed")
+}
+
+test "the model finds the voting cycle among three people who agree" {
+  rankings: List<List<Size>> = [[0, 1, 2], [0, 1, 2], [0, 1, 2]]
+  expect all_assignments(rankings).size == 34
+  expect outvotes(rankings, [2, 0, 1], [0, 1, 2])
+  expect popular_assignments(rankings).is_empty()
+  expect best_choice_counts(rankings) == [1, 1, 1]
+}
+
+test "the model doesn't count a tied vote as a loss" {
+  expect popular_assignments([[0, 1], [0, 1]]) == [[0, 1], [1, 0]]
+}
