@@ -1,0 +1,27 @@
+import ../tests/model { SmallWorld }
+
+test "the matching stays as large as possible as applicants are linked" (world: SmallWorld) {
+  rankings = model.strict_rankings(world)
+  var matching = Matching.new(rankings.size, 5)
+  for applicant, ranking in rankings {
+    earlier = matching.assignment()
+    for item in ranking { matching.link(applicant, item) }
+    matching.maximize()
+
+    assignment = matching.assignment()
+    most = model.all_assignments(rankings[..applicant + 1]).map(model.placed_count).max()
+    expect model.is_allowed(rankings, assignment) and model.placed_count(assignment) == most
+    for holder, given in earlier { expect given is none or assignment[holder] is not none }
+  }
+}
+
+test "a chain can be longer than the call stack is deep" {
+  size = 200_000
+  var matching = Matching.new(size + 1, size + 1)
+  for applicant in 0..size { matching.link(applicant, applicant) }
+  matching.maximize()
+  for applicant in 0..size { matching.link(applicant, applicant + 1) }
+  matching.link(size, 0)
+  matching.maximize()
+  expect not matching.assignment().has(none)
+}
