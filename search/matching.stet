@@ -87,3 +87,38 @@ pub fn Matching.link(edit self, applicant: Size, item: Size) {
 pub fn Matching.maximize(edit self) {
   while @items.shift_along_chains(edit @applicants, @items.chain_depths(@applicants)) {}
 }
+
+// The three parts of the Dulmage-Mendelsohn decomposition. Every maximum matching keeps its pairs
+// within a zone, and only leaves a member unmatched in the zone where their side has spares.
+pub type Zone = spare_applicants | spare_items | balanced
+
+pub data Zones { applicants: List<Zone>, items: List<Zone> }
+
+// The matching must be maximum.
+pub fn Matching.zones(self) -> Zones {
+  var zones = Zones {
+    applicants: List.filled(@applicants.partners.size, :balanced),
+    items: List.filled(@items.partners.size, :balanced),
+  }
+
+  @applicants.mark_chains(@items, :spare_applicants, edit zones.applicants, edit zones.items)
+  @items.mark_chains(@applicants, :spare_items, edit zones.items, edit zones.applicants)
+  zones
+}
+
+fn Side.mark_chains(self, other: Side, zone: Zone, edit here: [Zone], edit there: [Zone]) {
+  for member, depth in @chain_depths(other) {
+    if depth == unreached { continue }
+    here[member] = zone
+    if @partners[member] is some(partner) { there[partner] = zone }
+  }
+}
+
+pub fn Matching.unlink_between(edit self, zones: Zones) {
+  @applicants.unlink_between(zones.applicants, zones.items)
+  @items.unlink_between(zones.items, zones.applicants)
+}
+
+fn Side.unlink_between(edit self, here: [Zone], there: [Zone]) {
+  for member, zone in here { @links[member].retain(across => there[across] == zone) }
+}

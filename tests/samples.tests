@@ -1,0 +1,19 @@
+// Rankings that are too large for the model to list their assignments.
+
+import random
+
+// Up to 60 applicants rank up to `longest` items each. They lean toward the low numbers, as people
+// do toward the desks by the window.
+pub fn skewed_rankings(seed: u64, item_count: Size, longest: Size) -> List<List<Size>> {
+  var rng = random.new(seed), rankings = List<List<Size>>()
+  for _ in 0..=rng.below(60) {
+    var ranking = List<Size>()
+    for _ in 0..=rng.below(longest) {
+      _ = ranking.push_unique(rng.below(rng.below(item_count) + 1))
+    }
+
+    rankings.push(ranking)
+  }
+
+  rankings
+}
