@@ -3,6 +3,8 @@
 
 pub module
 
+import ./checks
+import ./rules
 import ./search/majority
 import ./search/numbering { Numbering }
 import ./search/rank_maximal
@@ -32,14 +34,27 @@ RepeatedItem is Shown {
 // Returns a popular assignment if there is one, and otherwise a fallback.
 pub fn assign<Item: Key + Copy + Owned>(rankings: [List<Item>]) -> Outcome<Item>
     fails RepeatedItem {
+  // Only rankings that repeat an item are refused.
+  claim succeeds == every ranking in rankings { rules.is_strict(ranking) }
+
+  // Nobody receives an unranked item, and no item is given twice.
+  claim if succeeds { rules.is_valid(rankings, result.assignment()) }
+
   for applicant, ranking in rankings {
     if first_repeat(ranking) is some(place) { fail RepeatedItem { applicant, place } }
   }
 
-  search(rankings)
+  outcome = search(rankings)
+  if not outcome.passes_checks(rankings) {
+    panic("the search gave an answer that breaks the rules")
+  }
+
+  outcome
 }
 
 fn first_repeat<Item: Key + Copy + Owned>(ranking: [Item]) -> Size? {
+  claim (result is none) == rules.is_strict(ranking)
+
   var seen = Set<Item>()
   for place, item in ranking {
     if not seen.add(item) { return place }
@@ -60,4 +75,15 @@ fn search<Item: Key + Copy + Owned>(rankings: [List<Item>]) -> Outcome<Item> {
       },
     })
   }
+}
+
+fn Outcome.assignment(self) -> [Item?] {
+  match self {
+    :popular(assignment) => assignment
+    :fallback(fallback) => fallback.assignment
+  }
+}
+
+fn Outcome.passes_checks<Item: Key + Copy + Owned>(self, rankings: [List<Item>]) -> Bool {
+  checks.is_valid(rankings, @assignment())
 }
