@@ -2,6 +2,7 @@
 // them, are proved to pass it only if it keeps the rules.
 
 import ./rules
+import ./theorems
 
 pub fn is_valid<Item: Key + Copy + Owned>(rankings: [List<Item>], assignment: [Item?]) -> Bool {
   claim result == rules.is_valid(rankings, assignment)
@@ -17,4 +18,41 @@ pub fn is_valid<Item: Key + Copy + Owned>(rankings: [List<Item>], assignment: [I
   }
 
   true
+}
+
+pub fn is_popular<Item: Key + Copy + Owned>(rankings: [List<Item>], assignment: [Item?]) -> Bool {
+  claim if result { rules.is_popular(rankings, assignment) }
+
+  if not is_valid(rankings, assignment) { return false }
+  held = held_as_first(rankings, assignment)
+  for applicant, ranking in rankings {
+    envied = ranking[..ranking.find_where(item => assignment[applicant] == item) else ranking.size]
+    if not envied.all(item => held.has(item)) { return false }
+  }
+
+  proof theorems.settled_is_popular(rankings, assignment)
+  true
+}
+
+fn held_as_first<Item: Key + Copy + Owned>(
+  rankings: [List<Item>],
+  assignment: [Item?],
+) -> Set<Item> {
+  require assignment.size == rankings.size
+  claim every item: Item {
+    result.has(item) == theorems.is_held_as_first(rankings, assignment, item)
+  }
+
+  var held = Set<Item>()
+  for applicant, ranking in rankings {
+    invariant every item: Item {
+      held.has(item) == any holder in 0..applicant {
+        assignment[holder] == item and rules.is_first_choice(rankings[holder], item)
+      }
+    }
+
+    if ranking is [first, ..] and assignment[applicant] == first { held.add(first) }
+  }
+
+  held
 }

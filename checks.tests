@@ -1,3 +1,5 @@
+import ./tests/model { SmallWorld }
+
 const two_rivals: List<List<Int>> = [[0, 1], [0]]
 
 test "an unranked item, a shared item and a missing applicant are caught" {
@@ -5,4 +7,10 @@ test "an unranked item, a shared item and a missing applicant are caught" {
   expect not is_valid<Int>(two_rivals, [0, 1])
   expect not is_valid<Int>(two_rivals, [0, 0])
   expect not is_valid<Int>(two_rivals, [0])
+}
+
+test "exactly the assignments that lose no vote pass as popular" (world: SmallWorld) {
+  rankings = model.strict_rankings(world)
+  passed = model.all_assignments(rankings).filter(assignment => is_popular(rankings, assignment))
+  expect passed == model.popular_assignments(rankings)
 }

@@ -40,6 +40,9 @@ pub fn assign<Item: Key + Copy + Owned>(rankings: [List<Item>]) -> Outcome<Item>
   // Nobody receives an unranked item, and no item is given twice.
   claim if succeeds { rules.is_valid(rankings, result.assignment()) }
 
+  // An assignment that's labeled popular never loses a vote.
+  claim if succeeds and result is :popular(assignment) { rules.is_popular(rankings, assignment) }
+
   for applicant, ranking in rankings {
     if first_repeat(ranking) is some(place) { fail RepeatedItem { applicant, place } }
   }
@@ -85,5 +88,8 @@ fn Outcome.assignment(self) -> [Item?] {
 }
 
 fn Outcome.passes_checks<Item: Key + Copy + Owned>(self, rankings: [List<Item>]) -> Bool {
-  checks.is_valid(rankings, @assignment())
+  match self {
+    :popular(assignment) => checks.is_popular(rankings, assignment)
+    :fallback(fallback) => checks.is_valid(rankings, fallback.assignment)
+  }
 }

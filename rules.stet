@@ -17,3 +17,40 @@ pub spec fn is_valid<Item: Key + Copy + Owned>(
     }
   }
 }
+
+// How far down a ranking an item is, from 0. Going without comes after every item.
+pub spec fn place_of<Item: Key + Copy + Owned>(ranking: [Item], given: Item?) -> Int {
+  item = given else return ranking.size
+  ranking.find(item) else ranking.size
+}
+
+pub spec fn prefers<Item: Key + Copy + Owned>(ranking: [Item], this: Item?, that: Item?) -> Bool {
+  place_of(ranking, this) < place_of(ranking, that)
+}
+
+// The number of applicants who would vote for this assignment over that one.
+pub spec fn votes_for<Item: Key + Copy + Owned>(
+  rankings: [List<Item>],
+  this: [Item?],
+  that: [Item?],
+) -> Int {
+  require this.size == rankings.size, that.size == rankings.size
+
+  range_list(0, rankings.size).count(voter => prefers(rankings[voter], this[voter], that[voter]))
+}
+
+// No other assignment wins a head-to-head vote against it.
+pub spec fn is_popular<Item: Key + Copy + Owned>(
+  rankings: [List<Item>],
+  assignment: [Item?],
+) -> Bool {
+  is_valid(rankings, assignment) and every rival: List<Item?> {
+    if is_valid(rankings, rival) {
+      votes_for(rankings, rival, assignment) <= votes_for(rankings, assignment, rival)
+    }
+  }
+}
+
+pub spec fn is_first_choice<Item: Key + Copy + Owned>(ranking: [Item], given: Item?) -> Bool {
+  ranking.size > 0 and given == ranking[0]
+}
