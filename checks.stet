@@ -34,6 +34,20 @@ pub fn is_popular<Item: Key + Copy + Owned>(rankings: [List<Item>], assignment: 
   true
 }
 
+pub fn has_most_first_choices<Item: Key + Copy + Owned>(
+  rankings: [List<Item>],
+  assignment: [Item?],
+) -> Bool {
+  claim if result { rules.has_most_first_choices(rankings, assignment) }
+
+  if not is_valid(rankings, assignment) { return false }
+  held = held_as_first(rankings, assignment)
+  if not rankings.all(ranking => ranking.is_empty() or held.has(ranking[0])) { return false }
+
+  proof theorems.all_first_choices_are_the_most(rankings, assignment)
+  true
+}
+
 fn held_as_first<Item: Key + Copy + Owned>(
   rankings: [List<Item>],
   assignment: [Item?],

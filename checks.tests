@@ -14,3 +14,12 @@ test "exactly the assignments that lose no vote pass as popular" (world: SmallWo
   passed = model.all_assignments(rankings).filter(assignment => is_popular(rankings, assignment))
   expect passed == model.popular_assignments(rankings)
 }
+
+test "exactly the assignments with the most first choices pass as such" (world: SmallWorld) {
+  rankings = model.strict_rankings(world)
+  most = model.best_choice_counts(rankings).first() else 0
+  for assignment in model.all_assignments(rankings) {
+    count = model.choice_counts(rankings, assignment).first() else 0
+    expect has_most_first_choices(rankings, assignment) == (count == most)
+  }
+}

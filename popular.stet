@@ -43,6 +43,11 @@ pub fn assign<Item: Key + Copy + Owned>(rankings: [List<Item>]) -> Outcome<Item>
   // An assignment that's labeled popular never loses a vote.
   claim if succeeds and result is :popular(assignment) { rules.is_popular(rankings, assignment) }
 
+  // A fallback gives as many first choices as possible.
+  claim if succeeds and result is :fallback(fallback) {
+    rules.has_most_first_choices(rankings, fallback.assignment)
+  }
+
   for applicant, ranking in rankings {
     if first_repeat(ranking) is some(place) { fail RepeatedItem { applicant, place } }
   }
@@ -90,6 +95,6 @@ fn Outcome.assignment(self) -> [Item?] {
 fn Outcome.passes_checks<Item: Key + Copy + Owned>(self, rankings: [List<Item>]) -> Bool {
   match self {
     :popular(assignment) => checks.is_popular(rankings, assignment)
-    :fallback(fallback) => checks.is_valid(rankings, fallback.assignment)
+    :fallback(fallback) => checks.has_most_first_choices(rankings, fallback.assignment)
   }
 }

@@ -54,3 +54,25 @@ pub spec fn is_popular<Item: Key + Copy + Owned>(
 pub spec fn is_first_choice<Item: Key + Copy + Owned>(ranking: [Item], given: Item?) -> Bool {
   ranking.size > 0 and given == ranking[0]
 }
+
+pub spec fn first_choice_count<Item: Key + Copy + Owned>(
+  rankings: [List<Item>],
+  assignment: [Item?],
+) -> Int {
+  require assignment.size == rankings.size
+
+  range_list(0, rankings.size)
+    .count(person => is_first_choice(rankings[person], assignment[person]))
+}
+
+// No other assignment gives more applicants their first choice.
+pub spec fn has_most_first_choices<Item: Key + Copy + Owned>(
+  rankings: [List<Item>],
+  assignment: [Item?],
+) -> Bool {
+  is_valid(rankings, assignment) and every rival: List<Item?> {
+    if is_valid(rankings, rival) {
+      first_choice_count(rankings, rival) <= first_choice_count(rankings, assignment)
+    }
+  }
+}

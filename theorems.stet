@@ -63,3 +63,32 @@ proof fn settled_survives<Item: Key + Copy + Owned>(
 
   pigeonhole(gainers, gainer => rival[gainer], lost)
 }
+
+// A rival can only give out each first choice once, and this assignment gives them all.
+pub proof fn all_first_choices_are_the_most<Item: Key + Copy + Owned>(
+  rankings: [List<Item>],
+  assignment: [Item?],
+) {
+  require is_valid(rankings, assignment)
+  require every ranking in rankings {
+    ranking.size == 0 or is_held_as_first(rankings, assignment, ranking[0])
+  }
+
+  claim rules.has_most_first_choices(rankings, assignment)
+
+  prove every rival: List<Item?> {
+    if is_valid(rankings, rival) {
+      rules.first_choice_count(rankings, rival) <= rules.first_choice_count(rankings, assignment)
+    }
+  } by {
+    people = range_list(0, rankings.size)
+    rival_winners = people.filter(person => is_first_choice(rankings[person], rival[person]))
+    winners = people.filter(person => is_first_choice(rankings[person], assignment[person]))
+    won = winners.map(winner => assignment[winner])
+    prove every person in rival_winners { won.has(rival[person]) } by {
+      prove any winner in winners { assignment[winner] == rankings[person][0] }
+    }
+
+    pigeonhole(rival_winners, person => rival[person], won)
+  }
+}
