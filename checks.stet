@@ -70,3 +70,51 @@ fn held_as_first<Item: Key + Copy + Owned>(
 
   held
 }
+
+pub fn is_crowded<Item: Key + Copy + Owned>(
+  rankings: [List<Item>],
+  applicants: [Size],
+  items: [Item],
+) -> Bool {
+  claim if result { rules.is_crowded(rankings, applicants, items) }
+  claim if result {
+    every assignment: List<Item?> { not rules.is_popular(rankings, assignment) }
+  }
+
+  if applicants.size <= items.size { return false }
+  firsts = first_choices(rankings)
+  shared = Set.of(items)
+  for at, applicant in applicants {
+    invariant every i in 0..at {
+      every j in 0..i { applicants[j] < applicants[i] }
+    }
+
+    invariant every member in applicants[..at] {
+      member < rankings.size and rules.is_confined(rankings, rankings[member], items)
+    }
+
+    if at > 0 and applicant <= applicants[at - 1] { return false }
+    ranking = rankings.get(applicant) else return false
+    backup = ranking.find_where(item => not firsts.has(item)) else return false
+    prove rules.is_backup(rankings, ranking, backup)
+    if not shared.has(ranking[0]) or not shared.has(ranking[backup]) { return false }
+  }
+
+  proof theorems.crowd_leaves_nothing_popular(rankings, applicants, items)
+  true
+}
+
+fn first_choices<Item: Key + Copy + Owned>(rankings: [List<Item>]) -> Set<Item> {
+  claim every item: Item { result.has(item) == rules.is_anyones_first(rankings, item) }
+
+  var firsts = Set<Item>()
+  for applicant, ranking in rankings {
+    invariant every item: Item {
+      firsts.has(item) == rules.is_anyones_first(rankings[..applicant], item)
+    }
+
+    if ranking is [first, ..] { firsts.add(first) }
+  }
+
+  firsts
+}

@@ -23,3 +23,17 @@ test "exactly the assignments with the most first choices pass as such" (world: 
     expect has_most_first_choices(rankings, assignment) == (count == most)
   }
 }
+
+fn is_crowded_among_six(applicants: [Size], items: [Int]) -> Bool {
+  is_crowded<Int>([[0, 1], [0, 2, 1], [0, 1], [0, 3, 1], [0], [2, 1]], applicants, items)
+}
+
+test is_crowded_among_six {
+  [0, 1, 2], [0, 1] => true
+  [0, 1], [0, 1]    => false  // There's room for both.
+  [0, 1, 1], [0, 1] => false  // One is counted twice.
+  [0, 1, 3], [0, 1] => false  // One has a backup elsewhere.
+  [0, 1, 4], [0, 1] => false  // One may go without.
+  [0, 1, 5], [0, 1] => false  // One has a first choice elsewhere.
+  [0, 1, 6], [0, 1] => false  // One doesn't exist.
+}

@@ -48,6 +48,12 @@ pub fn assign<Item: Key + Copy + Owned>(rankings: [List<Item>]) -> Outcome<Item>
     rules.has_most_first_choices(rankings, fallback.assignment)
   }
 
+  // A fallback names a real crowd, and is only given if no assignment is popular.
+  claim if succeeds and result is :fallback(fallback) {
+    rules.is_crowded(rankings, fallback.crowd.applicants, fallback.crowd.items)
+      and every assignment: List<Item?> { not rules.is_popular(rankings, assignment) }
+  }
+
   for applicant, ranking in rankings {
     if first_repeat(ranking) is some(place) { fail RepeatedItem { applicant, place } }
   }
@@ -95,6 +101,9 @@ fn Outcome.assignment(self) -> [Item?] {
 fn Outcome.passes_checks<Item: Key + Copy + Owned>(self, rankings: [List<Item>]) -> Bool {
   match self {
     :popular(assignment) => checks.is_popular(rankings, assignment)
-    :fallback(fallback) => checks.has_most_first_choices(rankings, fallback.assignment)
+    :fallback(fallback) => {
+      checks.has_most_first_choices(rankings, fallback.assignment)
+        and checks.is_crowded(rankings, fallback.crowd.applicants, fallback.crowd.items)
+    }
   }
 }

@@ -76,3 +76,42 @@ pub spec fn has_most_first_choices<Item: Key + Copy + Owned>(
     }
   }
 }
+
+pub spec fn is_anyones_first<Item: Key + Copy + Owned>(rankings: [List<Item>], item: Item) -> Bool {
+  any ranking in rankings { is_first_choice(ranking, item) }
+}
+
+// A ranking's backup is its best item that's nobody's first choice.
+pub spec fn is_backup<Item: Key + Copy + Owned>(
+  rankings: [List<Item>],
+  ranking: [Item],
+  place: Int,
+) -> Bool {
+  0 <= place < ranking.size
+    and not is_anyones_first(rankings, ranking[place])
+    and every better in 0..place { is_anyones_first(rankings, ranking[better]) }
+}
+
+// The ranking has a backup, and both that and its first choice are among these items.
+pub spec fn is_confined<Item: Key + Copy + Owned>(
+  rankings: [List<Item>],
+  ranking: [Item],
+  items: [Item],
+) -> Bool {
+  any place in 0..ranking.size {
+    is_backup(rankings, ranking, place) and items.has(ranking[place]) and items.has(ranking[0])
+  }
+}
+
+// These are different applicants, and they outnumber the items that they're confined to.
+pub spec fn is_crowded<Item: Key + Copy + Owned>(
+  rankings: [List<Item>],
+  applicants: [Size],
+  items: [Item],
+) -> Bool {
+  applicants.size > items.size
+    and applicants.all_distinct(applicant => applicant)
+    and every applicant in applicants {
+      applicant < rankings.size and is_confined(rankings, rankings[applicant], items)
+    }
+}

@@ -92,3 +92,120 @@ pub proof fn all_first_choices_are_the_most<Item: Key + Copy + Owned>(
     pigeonhole(rival_winners, person => rival[person], won)
   }
 }
+
+// A popular assignment would have to give each member of a crowd a different one of its items.
+pub proof fn crowd_leaves_nothing_popular<Item: Key + Copy + Owned>(
+  rankings: [List<Item>],
+  applicants: [Size],
+  items: [Item],
+) {
+  require rules.is_crowded(rankings, applicants, items)
+  claim every assignment: List<Item?> { not is_popular(rankings, assignment) }
+
+  prove every assignment: List<Item?> { not is_popular(rankings, assignment) } by {
+    popular_is_settled(rankings, assignment)
+    seats = items.map(item => some(item))
+    prove every applicant in applicants { seats.has(assignment[applicant]) } by {
+      settled_gives_first_or_backup(rankings, assignment, applicant, items)
+    }
+
+    pigeonhole(applicants, applicant => assignment[applicant], seats)
+  }
+}
+
+proof fn settled_gives_first_or_backup<Item: Key + Copy + Owned>(
+  rankings: [List<Item>],
+  assignment: [Item?],
+  applicant: Int,
+  items: [Item],
+) {
+  require is_valid(rankings, assignment), is_settled(rankings, assignment)
+  require 0 <= applicant < rankings.size, rules.is_confined(rankings, rankings[applicant], items)
+  claim assignment[applicant] is some(item) and items.has(item)
+
+  ranking = rankings[applicant]
+  place = place_of(ranking, assignment[applicant])
+  prove every better in 0..place { rules.is_anyones_first(rankings, ranking[better]) }
+  prove place < ranking.size and assignment[applicant] == ranking[place]
+  prove every fan in 0..rankings.size {
+    if is_first_choice(rankings[fan], ranking[place]) { place == 0 }
+  } by {
+    prove is_held_as_first(rankings, assignment, rankings[fan][0])
+  }
+}
+
+proof fn popular_is_settled<Item: Key + Copy + Owned>(rankings: [List<Item>], assignment: [Item?]) {
+  require is_popular(rankings, assignment)
+  claim is_settled(rankings, assignment)
+
+  prove every applicant, ranking in rankings {
+    every place in 0..place_of(ranking, assignment[applicant]) {
+      is_held_as_first(rankings, assignment, ranking[place])
+    }
+  } by {
+    // An item's place is where it first appears, which is no later than here.
+    prove place_of(ranking, ranking[place]) <= place
+    envied_is_held_as_first(rankings, assignment, applicant, ranking[place])
+  }
+}
+
+// Otherwise the envier could take the item, and its holder could take their own first choice. Those
+// two would outvote the one person, at most, who is left with nothing.
+proof fn envied_is_held_as_first<Item: Key + Copy + Owned>(
+  rankings: [List<Item>],
+  assignment: [Item?],
+  envier: Int,
+  item: Item,
+) {
+  require is_popular(rankings, assignment), 0 <= envier < rankings.size
+  require prefers(rankings[envier], item, assignment[envier])
+  claim is_held_as_first(rankings, assignment, item)
+
+  voters = range_list(0, rankings.size)
+  moved = handed_over(assignment, envier, item)
+  handing_over_is_valid(rankings, assignment, envier, item)
+  if assignment.find(item) is some(holder) {
+    first = rankings[holder][0]
+    if first != item {
+      rival = handed_over(moved, holder, first)
+      handing_over_is_valid(rankings, moved, holder, first)
+      gainers = voters.filter(voter => prefers(rankings[voter], rival[voter], assignment[voter]))
+      losers = voters.filter(voter => prefers(rankings[voter], assignment[voter], rival[voter]))
+      pigeonhole([envier, holder], voter => voter, gainers)
+      prove every loser in losers { assignment[loser] == first }
+      pigeonhole(losers, loser => assignment[loser], [some(first)])
+      prove votes_for(rankings, rival, assignment) > votes_for(rankings, assignment, rival)
+    }
+  } else {
+    prove prefers(rankings[envier], moved[envier], assignment[envier])
+    prove votes_for(rankings, moved, assignment) > 0
+    prove votes_for(rankings, assignment, moved) == 0
+  }
+}
+
+// The assignment after `taker` is given the item, and whoever held it is left with nothing.
+spec fn handed_over<Item: Key + Copy + Owned>(
+  assignment: [Item?],
+  taker: Int,
+  item: Item,
+) -> [Item?] {
+  range_list(0, assignment.size).map(person => {
+    if person == taker {
+      some(item)
+    } else if assignment[person] == item {
+      none
+    } else {
+      assignment[person]
+    }
+  })
+}
+
+proof fn handing_over_is_valid<Item: Key + Copy + Owned>(
+  rankings: [List<Item>],
+  assignment: [Item?],
+  taker: Int,
+  item: Item,
+) {
+  require is_valid(rankings, assignment), 0 <= taker < rankings.size, rankings[taker].has(item)
+  claim is_valid(rankings, handed_over(assignment, taker, item))
+}
