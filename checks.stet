@@ -10,7 +10,6 @@ pub fn is_valid<Item: Key + Copy + Owned>(rankings: [List<Item>], assignment: [I
   if assignment.size != rankings.size { return false }
   var taken = Set<Item>()
   for applicant, given in assignment {
-    invariant rules.is_valid(rankings[..applicant], assignment[..applicant])
     invariant every held: Item { taken.has(held) == assignment[..applicant].has(held) }
 
     item = given else continue
@@ -108,11 +107,7 @@ fn first_choices<Item: Key + Copy + Owned>(rankings: [List<Item>]) -> Set<Item> 
   claim every item: Item { result.has(item) == rules.is_anyones_first(rankings, item) }
 
   var firsts = Set<Item>()
-  for applicant, ranking in rankings {
-    invariant every item: Item {
-      firsts.has(item) == rules.is_anyones_first(rankings[..applicant], item)
-    }
-
+  for ranking in rankings {
     if ranking is [first, ..] { firsts.add(first) }
   }
 

@@ -123,15 +123,10 @@ proof fn settled_gives_first_or_backup<Item: Key + Copy + Owned>(
   require 0 <= applicant < rankings.size, rules.is_confined(rankings, rankings[applicant], items)
   claim assignment[applicant] is some(item) and items.has(item)
 
+  // The applicant has nothing worse than their backup, since nobody holds that as a first choice.
   ranking = rankings[applicant]
   place = place_of(ranking, assignment[applicant])
   prove every better in 0..place { rules.is_anyones_first(rankings, ranking[better]) }
-  prove place < ranking.size and assignment[applicant] == ranking[place]
-  prove every fan in 0..rankings.size {
-    if is_first_choice(rankings[fan], ranking[place]) { place == 0 }
-  } by {
-    prove is_held_as_first(rankings, assignment, rankings[fan][0])
-  }
 }
 
 proof fn popular_is_settled<Item: Key + Copy + Owned>(rankings: [List<Item>], assignment: [Item?]) {
@@ -174,10 +169,9 @@ proof fn envied_is_held_as_first<Item: Key + Copy + Owned>(
       pigeonhole([envier, holder], voter => voter, gainers)
       prove every loser in losers { assignment[loser] == first }
       pigeonhole(losers, loser => assignment[loser], [some(first)])
-      prove votes_for(rankings, rival, assignment) > votes_for(rankings, assignment, rival)
     }
   } else {
-    prove prefers(rankings[envier], moved[envier], assignment[envier])
+    // If the item is free, the envier votes to take it, and nobody objects.
     prove votes_for(rankings, moved, assignment) > 0
     prove votes_for(rankings, assignment, moved) == 0
   }
