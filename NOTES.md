@@ -14,3 +14,5 @@
 
 ## Other rules
 - Ties between equally good assignments are settled by the order of the input, and never by chance or by the items' names.
+- A crowd's applicants are in rising order, and its items have the first choices before the backups.
+- If several rankings repeat an item, the earliest repeat is the one that's reported.
