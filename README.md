@@ -52,4 +52,4 @@ The rest is only tested:
 The tests hold every possible vote in small cases, compare larger fallbacks with a weighted assignment, and run 200,000 applicants.
 
 ## Speed
-A popular assignment or a crowd takes close to linear time. A fallback takes a round of matching for each place in the rankings that it has to use. A million applicants who each rank ten random items take a few seconds. The slow case is many long rankings that agree exactly: 1,000 people with the same 1,000 items take under two seconds, and 2,000 with 2,000 take about fifteen.
+A popular assignment or a crowd takes close to linear time. A fallback takes a round of matching for each place in the rankings that it has to use. A million applicants who each rank ten random items take a few seconds. The slow case is many long rankings that agree exactly: 1,000 people with the same 1,000 items take under two seconds, and 2,000 with 2,000 take about fifteen. Each round covers everyone, so 300 such people among that million take about fifteen too.
