@@ -37,6 +37,13 @@ pub fn assign<Item: Key + Copy + Owned>(rankings: [List<Item>]) -> Outcome<Item>
   // Only rankings that repeat an item are refused.
   claim succeeds == every ranking in rankings { rules.is_strict(ranking) }
 
+  // The refusal names the earliest repeat, in the earliest ranking that has one.
+  claim if fails RepeatedItem { applicant, place } {
+    applicant < rankings.size
+      and rules.is_first_repeat(rankings[applicant], place)
+      and every earlier in 0..applicant { rules.is_strict(rankings[earlier]) }
+  }
+
   // Nobody receives an unranked item, and no item is given twice.
   claim if succeeds { rules.is_valid(rankings, result.assignment()) }
 
@@ -68,6 +75,7 @@ pub fn assign<Item: Key + Copy + Owned>(rankings: [List<Item>]) -> Outcome<Item>
 
 fn first_repeat<Item: Key + Copy + Owned>(ranking: [Item]) -> Size? {
   claim (result is none) == rules.is_strict(ranking)
+  claim if result is some(place) { rules.is_first_repeat(ranking, place) }
 
   var seen = Set<Item>()
   for place, item in ranking {

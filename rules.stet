@@ -6,6 +6,11 @@ pub spec fn is_strict<Item: Key + Copy + Owned>(ranking: [Item]) -> Bool {
   every place, item in ranking { not ranking[..place].has(item) }
 }
 
+// The item at this place also comes earlier, and no item before it does.
+pub spec fn is_first_repeat<Item: Key + Copy + Owned>(ranking: [Item], place: Int) -> Bool {
+  0 <= place < ranking.size and ranking[..place].has(ranking[place]) and is_strict(ranking[..place])
+}
+
 // Nobody receives an item that they didn't rank, and no item is given twice.
 pub spec fn is_valid<Item: Key + Copy + Owned>(
   rankings: [List<Item>],

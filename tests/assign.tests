@@ -35,6 +35,11 @@ test "a ranking that repeats an item is refused" {
     == "rankings[1][2] repeats an earlier item of that ranking"
 }
 
+test "the earliest of several repeats is the one that's reported" {
+  expect assign<Int>([[1, 2, 2, 1, 2]]) fails RepeatedItem { applicant: 0, place: 2 }
+  expect assign<Int>([[], [1, 2, 3, 1], [4, 4]]) fails RepeatedItem { applicant: 1, place: 3 }
+}
+
 fn expect_as_model(rankings: [List<Size>]) {
   winners = model.popular_assignments(rankings)
   match assign(rankings) {
