@@ -1,0 +1,46 @@
+// Ties are settled by the order of the input, so renaming the items only renames the answer.
+
+import popular { Crowd, Fallback, Outcome, assign }
+import random
+import ./model { SmallWorld }
+import ./samples
+
+fn renamed<Name: Key + Copy + Owned>(outcome: Outcome<Size>, names: [Name]) -> Outcome<Name> {
+  match outcome {
+    :popular(assignment) => :popular(assignment.map(given => given.map(item => names[item])))
+    :fallback(fallback) => :fallback(Fallback {
+      assignment: fallback.assignment.map(given => given.map(item => names[item])),
+      crowd: Crowd {
+        applicants: fallback.crowd.applicants,
+        items: fallback.crowd.items.map(item => names[item]),
+      },
+    })
+  }
+}
+
+fn expect_same_with_names<Name: Key + Copy + Owned>(rankings: [List<Size>], names: [Name]) {
+  outcome = assign(rankings.map(ranking => ranking.map(item => names[item])))
+  expect outcome == renamed(assign(rankings), names)
+}
+
+// The new names sort and hash differently from the old ones.
+fn expect_names_ignored(rankings: [List<Size>], item_count: Size, seed: u64) {
+  var rng = random.new(seed), numbers = List.filled_by(item_count, item => item * 1000 - 2000)
+  rng.shuffle(edit numbers)
+  expect_same_with_names(rankings, numbers)
+  expect_same_with_names<Text>(rankings, numbers.map(number => "desk {number}"))
+}
+
+test "a tie goes the same way when two items swap names" {
+  (best, other) = each((1, 2), (2, 1))
+  expect assign<Int>([[best, other], [best, other]]) == :popular([best, other])
+}
+
+test "renaming the items of small rankings only renames the answer" (world: SmallWorld, seed: u64) {
+  expect_names_ignored(model.strict_rankings(world), 5, seed)
+}
+
+test "renaming the items of larger rankings only renames the answer" (seed: u64) {
+  item_count = each(8, 25, 60, 150)
+  expect_names_ignored(samples.skewed_rankings(seed, item_count, 6), item_count, seed)
+}
