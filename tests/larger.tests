@@ -1,0 +1,99 @@
+// Checks `assign` on rankings that are too large to hold every vote on. The answers come from a
+// textbook matching, which calls nothing of the package's.
+
+import popular { Crowd, assign }
+import ./model { SmallWorld }
+import ./samples
+
+// Each applicant's first choice and backup, where they have them.
+fn options_of(rankings: [List<Size>]) -> List<List<Size>> {
+  firsts = rankings.flat_map(ranking => ranking.first_items(1))
+  rankings.map(ranking => {
+    ranking.first_items(1) + ranking.filter(item => not firsts.has(item)).first_items(1)
+  })
+}
+
+fn seat(
+  options: [List<Size>],
+  applicant: Size,
+  edit holders: Map<Size, Size>,
+  edit tried: Set<Size>,
+) -> Bool {
+  for item in options[applicant] {
+    if not tried.add(item) { continue }
+    if holders.get(item) is some(holder) and not seat(options, holder, edit holders, edit tried) {
+      continue
+    }
+
+    holders[item] = applicant
+    return true
+  }
+
+  false
+}
+
+fn most_seated(options: [List<Size>], group: [Size]) -> Int {
+  var holders = Map<Size, Size>()
+  for applicant in group {
+    var tried = Set<Size>()
+    _ = seat(options, applicant, edit holders, edit tried)
+  }
+
+  holders.size
+}
+
+// Takes those who have a backup until they don't fit. The crowd is whoever could end that by
+// leaving.
+fn first_crowd(rankings: [List<Size>]) -> Crowd<Size>? {
+  options = options_of(rankings)
+  var group = List<Size>()
+  for applicant, items in options {
+    if items.size == 2 { group.push(applicant) }
+    if most_seated(options, group) == group.size { continue }
+
+    applicants = group.filter(absent => {
+      most_seated(options, group.filter(member => member != absent)) == group.size - 1
+    })
+
+    firsts = applicants.map(member => options[member][0])
+    backups = applicants.map(member => options[member][1])
+    return Crowd { applicants, items: Set.of(firsts + backups).keys() }
+  }
+
+  none
+}
+
+fn most_placed(rankings: [List<Size>]) -> Int {
+  most_seated(options_of(rankings), List.filled_by(rankings.size, applicant => Size(applicant)))
+}
+
+test "the textbook matching agrees with the model's votes" (world: SmallWorld) {
+  rankings = model.strict_rankings(world)
+  most = model.popular_assignments(rankings).map(model.placed_count).max()
+  expect most == if first_crowd(rankings) is none { some(most_placed(rankings)) } else { none }
+}
+
+test "larger rankings get a largest popular assignment, or just the first crowd" (seed: u64) {
+  rankings = samples.skewed_rankings(seed, each(25, 60, 100), each(2, 3, 6))
+  match assign(rankings) {
+    :popular(assignment) => {
+      expect first_crowd(rankings) is none and model.is_allowed(rankings, assignment)
+      expect model.placed_count(assignment) == most_placed(rankings)
+    }
+    :fallback(fallback) => expect first_crowd(rankings) == fallback.crowd
+  }
+}
+
+test "of two separate crowds, the one that's complete first is reported" {
+  early: List<Int> = [1, 2]
+  late: List<Int> = [3, 4]
+  :fallback(fallback) =
+    assign<Int>([early, early, late, late, late, early]) else panic("nothing is popular")
+  expect fallback.crowd == Crowd<Int> { applicants: [2, 3, 4], items: [3, 4] }
+}
+
+test "a large crowd is reported if it's complete before a smaller one" {
+  rankings: List<List<Int>> = [[0, 1], [0, 1], [2, 3], [2, 3], [0, 3], [8, 9], [8, 9], [8, 9]]
+  :fallback(fallback) = assign(rankings) else panic("nothing is popular")
+  expect fallback.crowd == Crowd<Int> { applicants: [0, 1, 2, 3, 4], items: [0, 2, 1, 3] }
+}
