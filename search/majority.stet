@@ -4,7 +4,7 @@
 // assignment is popular exactly when every first choice is taken, and everyone has their first
 // choice or their backup. Someone who has no backup may go without instead.
 
-import ./seating { Seating }
+import ./seating { Seating, is_seated }
 
 // These applicants outnumber these items, which are all their first choices and backups.
 pub data Shortage { applicants: List<Size>, items: List<Size> }
@@ -17,6 +17,11 @@ pub fn search(rankings: [List<Size>], item_count: Size) -> Finding {
   backups = find_backups(rankings, item_count)
   var seats = Seating.new(item_count)
   for applicant, ranking in rankings {
+    invariant every later in applicant..rankings.size { not is_seated(seats.holders, later) }
+    invariant every other in 0..rankings.size {
+      if backups[other] is none { not is_seated(seats.holders, other) }
+    }
+
     backup = backups[applicant] else continue
     if not seats.add(applicant, ranking[0], backup) {
       group = seats.blockers(ranking[0], backup) + [applicant]
@@ -26,6 +31,10 @@ pub fn search(rankings: [List<Size>], item_count: Size) -> Finding {
 
   // Those who may go without come last, so that they only take room that's spare.
   for applicant, ranking in rankings {
+    invariant every later in applicant..rankings.size {
+      if backups[later] is none { not is_seated(seats.holders, later) }
+    }
+
     if backups[applicant] is none and ranking is [first, ..] {
       _ = seats.add(applicant, first, first)
     }
