@@ -5,11 +5,70 @@ pub type Numbering<Item: Key + Copy + Owned> {
   pub readonly rankings: List<List<Size>>,
 }
 
+pub spec fn are_below(rankings: [List<Size>], item_count: Int) -> Bool {
+  every ranking in rankings {
+    every item in ranking { item < item_count }
+  }
+}
+
+// These are the same rankings, with one number for each item.
+pub spec fn Numbering.stands_for(self, rankings: [List<Item>]) -> Bool {
+  @items.all_distinct(item => item)
+    and are_below(@rankings, @items.size)
+    and @rankings.size == rankings.size
+    and every applicant, ranking in rankings { spells(@items, @rankings[applicant], ranking) }
+}
+
+pub spec fn spells<Item: Key + Copy + Owned>(
+  items: [Item],
+  numbers: [Size],
+  named: [Item],
+) -> Bool {
+  numbers.size == named.size
+    and every place, number in numbers { number < items.size and items[number] == named[place] }
+}
+
 // Numbers the items in the order that they first appear.
 pub fn Numbering.new(rankings: [List<Item>]) -> Numbering<Item> {
-  var numbers = Map<Item, Size>()
-  numbered = rankings.map(ranking => ranking.map(item => numbers.get_or_insert(item, numbers.size)))
+  claim never panics
+  claim result.stands_for(rankings) and result.items.size <= 1 << 32
+
+  var numbers = Map<Item, Size>(), numbered = List<List<Size>>()
+  numbered.reserve(rankings.size)
+  for applicant, ranking in rankings {
+    invariant counts_up(numbers) and numbered.size == applicant
+    invariant every earlier in 0..applicant {
+      spells(numbers.keys(), numbered[earlier], rankings[earlier])
+    }
+
+    numbered.push(number_items(edit numbers, ranking))
+  }
+
   Numbering { items: numbers.keys(), rankings: numbered }
+}
+
+spec fn counts_up<Item: Key + Copy + Owned>(numbers: Map<Item, Size>) -> Bool {
+  every at, entry in numbers.entry_list() { entry.value == at }
+}
+
+fn number_items<Item: Key + Copy + Owned>(
+  edit numbers: Map<Item, Size>,
+  ranking: [Item],
+) -> List<Size> {
+  proved require counts_up(numbers)
+  claim counts_up(numbers) and (old numbers).keys().is_prefix_of(numbers.keys())
+  claim spells(numbers.keys(), result, ranking)
+
+  var numbered = List<Size>()
+  numbered.reserve(ranking.size)
+  for place, item in ranking {
+    invariant counts_up(numbers) and (old numbers).keys().is_prefix_of(numbers.keys())
+    invariant spells(numbers.keys(), numbered, ranking[..place])
+
+    numbered.push(numbers.get_or_insert(item, numbers.size))
+  }
+
+  numbered
 }
 
 pub fn Numbering.to_items(self, assignment: [Size?]) -> List<Item?> {
