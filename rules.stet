@@ -120,3 +120,35 @@ pub spec fn is_crowded<Item: Key + Copy + Owned>(
       applicant < rankings.size and is_confined(rankings, rankings[applicant], items)
     }
 }
+
+// Every crowd that's complete by the time of this one's last member has all of this one in it. So
+// no crowd forms sooner, and no smaller part of this one is a crowd.
+pub spec fn is_first_crowd<Item: Key + Copy + Owned>(
+  rankings: [List<Item>],
+  applicants: [Size],
+) -> Bool {
+  last = applicants.last() else return false
+  every group: List<Size> {
+    every items: List<Item> {
+      if is_crowded(rankings, group, items) and every member in group { member <= last } {
+        every applicant in applicants { group.has(applicant) }
+      }
+    }
+  }
+}
+
+// The applicants are in rising order, and the items have the first choices before the backups.
+pub spec fn is_in_order<Item: Key + Copy + Owned>(
+  rankings: [List<Item>],
+  applicants: [Size],
+  items: [Item],
+) -> Bool {
+  (every at, applicant in applicants {
+    every earlier in 0..at { applicants[earlier] < applicant }
+  })
+    and every at, item in items {
+      if is_anyones_first(rankings, item) {
+        every earlier in 0..at { is_anyones_first(rankings, items[earlier]) }
+      }
+    }
+}

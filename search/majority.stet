@@ -4,28 +4,41 @@
 // assignment is popular exactly when every first choice is taken, and everyone has their first
 // choice or their backup. Someone who has no backup may go without instead.
 
-import ./seating { Seating, is_seated }
+part proofs/shortage
+
+import ../rules
+import ./numbering { are_below }
+import ./seating { Holder, Seating, is_seated }
 
 // These applicants outnumber these items, which are all their first choices and backups.
 pub data Shortage { applicants: List<Size>, items: List<Size> }
+
+pub spec fn Shortage.is_first_in(self, rankings: [List<Size>]) -> Bool {
+  rules.is_crowded(rankings, @applicants, @items)
+    and rules.is_first_crowd(rankings, @applicants)
+    and rules.is_in_order(rankings, @applicants, @items)
+    and @applicants.size == @items.size + 1
+}
 
 pub type Finding = found(List<Size?>) | crowded(Shortage)
 
 // Returns a popular assignment that places as many applicants as any popular one does, or else the
 // first shortage that rules one out. The items are numbers below `item_count`.
 pub fn search(rankings: [List<Size>], item_count: Size) -> Finding {
+  proved require are_below(rankings, item_count) and item_count <= 1 << 32
+  claim if result is :crowded(shortage) { shortage.is_first_in(rankings) }
+
   backups = find_backups(rankings, item_count)
   var seats = Seating.new(item_count)
   for applicant, ranking in rankings {
-    invariant every later in applicant..rankings.size { not is_seated(seats.holders, later) }
+    invariant seats.holders.size == item_count and seats_by_choice(rankings, backups, seats.holders)
     invariant every other in 0..rankings.size {
-      if backups[other] is none { not is_seated(seats.holders, other) }
+      is_seated(seats.holders, other) == (other < applicant and backups[other] is not none)
     }
 
     backup = backups[applicant] else continue
     if not seats.add(applicant, ranking[0], backup) {
-      group = seats.blockers(ranking[0], backup) + [applicant]
-      return :crowded(shortage_among(group.sorted(), rankings, backups))
+      return :crowded(shortage_for(applicant, seats, rankings, backups))
     }
   }
 
@@ -49,23 +62,111 @@ pub fn search(rankings: [List<Size>], item_count: Size) -> Finding {
   :found(assignment)
 }
 
+spec fn are_backups(rankings: [List<Size>], backups: [Size?]) -> Bool {
+  backups.size == rankings.size and every applicant, ranking in rankings {
+    if backups[applicant] is some(backup) {
+      any place in 0..ranking.size {
+        rules.is_backup(rankings, ranking, place) and ranking[place] == backup
+      }
+    } else {
+      every item in ranking { rules.is_anyones_first(rankings, item) }
+    }
+  }
+}
+
+// Each holder's two items are their first choice and their backup, or their first choice twice.
+spec fn seats_by_choice(rankings: [List<Size>], backups: [Size?], holders: [Holder?]) -> Bool {
+  backups.size == rankings.size and every item, seat in holders {
+    if seat is some(holder) {
+      holder.applicant < rankings.size
+        and are_options(
+          rankings[holder.applicant],
+          backups[holder.applicant],
+          item,
+          holder.other_item,
+        )
+    }
+  }
+}
+
+spec fn are_options(ranking: [Size], backup: Size?, one: Int, other: Int) -> Bool {
+  first = ranking.first() else return false
+  second = backup else first
+  (one == first and other == second) or (one == second and other == first)
+}
+
 fn find_backups(rankings: [List<Size>], item_count: Size) -> List<Size?> {
+  proved require are_below(rankings, item_count)
+  claim are_backups(rankings, result)
+
   var is_first_choice = List.filled(item_count, false)
-  for ranking in rankings {
+  for applicant, ranking in rankings {
+    invariant every item in 0..item_count {
+      is_first_choice[item]
+        == any earlier in 0..applicant { rules.is_first_choice(rankings[earlier], item) }
+    }
+
     if ranking is [first, ..] { is_first_choice[first] = true }
   }
 
   rankings.map(ranking => ranking.first_where(item => not is_first_choice[item]))
 }
 
-fn shortage_among(
-  take applicants: List<Size>,
+// The applicant who couldn't be seated, and those who stand in their way.
+fn shortage_for(
+  refused: Size,
+  seats: Seating,
   rankings: [List<Size>],
   backups: [Size?],
 ) -> Shortage {
+  proved require is_refused(rankings, backups, seats, refused)
+  claim never panics
+  claim result.is_first_in(rankings)
+
+  blockers = seats.blockers(rankings[refused][0], backups[refused] else never)
+  var applicants = copy blockers
+  applicants.sort()
+  applicants.push(refused)
+  prove every member: Size {
+    applicants.has(member) == (member == refused or blockers.has(member))
+  }
+
+  prove every member in blockers { member < refused and backups[member] is not none }
+  items = options_of(applicants, rankings, backups)
+  proof {
+    blockade_is_a_crowd(rankings, backups, seats, refused, blockers, applicants, items)
+    prove every group: List<Size> {
+      every shared: List<Size> {
+        if rules.is_crowded(rankings, group, shared)
+            and every member in group { member <= refused } {
+          every applicant in applicants { group.has(applicant) }
+        }
+      }
+    } by {
+      crowd_is_a_blockade(rankings, backups, seats, refused, group, shared)
+    }
+
+    crowd_is_a_blockade(rankings, backups, seats, refused, applicants, items)
+  }
+
+  Shortage { applicants, items }
+}
+
+fn options_of(applicants: [Size], rankings: [List<Size>], backups: [Size?]) -> List<Size> {
+  proved require are_backups(rankings, backups)
+  proved require every applicant in applicants {
+    applicant < rankings.size and backups[applicant] is not none
+  }
+
+  claim lists_options(rankings, backups, applicants, result)
+  claim rules.is_in_order(rankings, [], result)
+
   var items = Set.of(applicants.map(applicant => rankings[applicant][0]))
-  items.extend(applicants.filter_map(applicant => backups[applicant]))
-  Shortage { applicants, items: items.keys() }
+  spec firsts = items.keys()
+  prove every item in firsts { rules.is_anyones_first(rankings, item) }
+  items.extend(applicants.map(applicant => backups[applicant] else never))
+  prove firsts.is_prefix_of(items.keys())
+  items.keys()
 }
 
 // Gives each first choice that's still free to the earliest applicant who wants it. That only frees

@@ -165,18 +165,79 @@ fn push_in(edit holders: [Holder?], item: Size, newcomer: Holder, was: ProofOnly
   }
 }
 
+// The group holds both these items, and its members have nowhere to move that it doesn't hold.
+pub spec fn is_blockade(holders: [Holder?], group: [Size], left: Int, right: Int) -> Bool {
+  is_held_by(holders, group, left) and is_held_by(holders, group, right) and every seat in holders {
+    if seat is some(holder) and group.has(holder.applicant) {
+      is_held_by(holders, group, holder.other_item)
+    }
+  }
+}
+
+pub spec fn is_held_by(holders: [Holder?], group: [Size], item: Int) -> Bool {
+  0 <= item < holders.size and holders[item] is some(holder) and group.has(holder.applicant)
+}
+
 // The applicants who stand in the way once `add` has refused these items: their holders, the
 // holders of those people's other items, and so on. If any one of them left, there would be room.
 pub fn Seating.blockers(self, left: Size, right: Size) -> List<Size> {
-  var found = Set<Size>()
-  for start in [left, right] {
-    var at = start
-    loop {
-      holder = @holders[at] else panic("a full cluster has no free item")
-      if not found.add(holder.applicant) { break }
-      at = holder.other_item
+  require left < @holders.size, right < @holders.size
+  proved require not @has_room(left) and not @has_room(right)
+  claim never panics
+  claim terminates
+  claim result.all_distinct(member => member)
+  claim is_blockade(@holders, result, left, right)
+  claim every member in result { is_seated(@holders, member) }
+  claim every group: List<Size> {
+    if is_blockade(@holders, group, left, right) {
+      every member in result { group.has(member) }
     }
   }
 
+  var found = Set<Size>()
+  @add_blockers(edit found, left)
+  @add_blockers(edit found, right)
   found.keys()
+}
+
+fn Seating.add_blockers(self, edit found: Set<Size>, start: Size) {
+  proved require start < @holders.size and not @has_room(start)
+  proved require @is_closed_except(found, -1)
+  claim terminates
+  claim @is_closed_except(found, -1) and @is_found(found, start)
+  claim every member: Size {
+    if (old found).has(member) { found.has(member) }
+  }
+
+  claim every group: List<Size> {
+    if is_blockade(@holders, group, start, start) {
+      every member: Size {
+        if found.has(member) { (old found).has(member) or group.has(member) }
+      }
+    }
+  }
+
+  var at = start
+  loop {
+    invariant at < @holders.size and not @has_room(at)
+    invariant @is_closed_except(found, at) and (at == start or @is_found(found, start))
+    invariant every member: Size {
+      if (old found).has(member) { found.has(member) }
+    }
+
+    invariant every group: List<Size> {
+      if is_blockade(@holders, group, start, start) {
+        is_held_by(@holders, group, at) and every member: Size {
+          if found.has(member) { (old found).has(member) or group.has(member) }
+        }
+      }
+    }
+
+    decreases @holders.size - found.size
+
+    holder = @holders[at] else never
+    if not found.add(holder.applicant) { break }
+    proof seated_group_fits(@holders, found.keys())
+    at = holder.other_item
+  }
 }

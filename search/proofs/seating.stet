@@ -24,7 +24,7 @@ spec fn root(links: UnionFind, item: Int) -> Int {
   links.smallest_in_set(item)
 }
 
-spec fn seats_nobody_twice(holders: [Holder?]) -> Bool {
+pub spec fn seats_nobody_twice(holders: [Holder?]) -> Bool {
   every i in 0..holders.size {
     every j in 0..holders.size {
       if holders[i] is some(one) and holders[j] is some(other) and i != j {
@@ -238,4 +238,28 @@ proof fn joining_keeps_room(
     records_join(was, clusters, item, newcomer.other_item)
   claim stays_in_clusters(holders, links)
   claim has_true_room(holders, clusters, links, was.slope_after(holders, item, newcomer.other_item))
+}
+
+spec fn Seating.is_found(self, found: Set<Size>, item: Int) -> Bool {
+  0 <= item < @holders.size and @holders[item] is some(holder) and found.has(holder.applicant)
+}
+
+// Everyone who's been found is seated. Whoever holds their other item has been found too, unless
+// that's the item to look at next.
+spec fn Seating.is_closed_except(self, found: Set<Size>, next: Int) -> Bool {
+  (every member: Size {
+    if found.has(member) { is_seated(@holders, member) }
+  })
+    and every seat in @holders {
+      if seat is some(holder) and found.has(holder.applicant) {
+        holder.other_item == next or @is_found(found, holder.other_item)
+      }
+    }
+}
+
+proof fn seated_group_fits(holders: [Holder?], group: [Size]) {
+  require group.all_distinct(member => member), every member in group { is_seated(holders, member) }
+  claim group.size <= holders.size
+
+  pigeonhole(group, member => some(member), holders.map(seat => seat?.applicant))
 }

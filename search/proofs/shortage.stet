@@ -1,0 +1,125 @@
+// Why the first applicant who can't be seated, with those in their way, is the first crowd.
+
+part of majority
+
+// Those before this applicant who have a backup are seated, and there's no room for one more.
+spec fn is_refused(
+  rankings: [List<Size>],
+  backups: [Size?],
+  seats: Seating,
+  refused: Size,
+) -> Bool {
+  are_below(rankings, seats.holders.size)
+    and are_backups(rankings, backups)
+    and seats_by_choice(rankings, backups, seats.holders)
+    and refused < rankings.size
+    and backups[refused] is some(backup)
+    and not seats.has_room(rankings[refused][0])
+    and not seats.has_room(backup)
+    and every other in 0..rankings.size {
+      is_seated(seats.holders, other) == (other < refused and backups[other] is not none)
+    }
+}
+
+// These items are the applicants' first choices and backups, once each.
+spec fn lists_options(
+  rankings: [List<Size>],
+  backups: [Size?],
+  applicants: [Size],
+  items: [Size],
+) -> Bool {
+  backups.size == rankings.size
+    and items.all_distinct(item => item)
+    and (every member in applicants {
+      member < rankings.size
+        and rankings[member].size > 0
+        and items.has(rankings[member][0])
+        and backups[member] is some(backup)
+        and items.has(backup)
+    })
+    and every item in items {
+      any member in applicants { rankings[member][0] == item or backups[member] == item }
+    }
+}
+
+// Each of the items is held by a different blocker, which leaves none for the one who was refused.
+proof fn blockade_is_a_crowd(
+  rankings: [List<Size>],
+  backups: [Size?],
+  seats: Seating,
+  refused: Size,
+  blockers: [Size],
+  applicants: [Size],
+  items: [Size],
+) {
+  require is_refused(rankings, backups, seats, refused),
+    lists_options(rankings, backups, applicants, items)
+  require backups[refused] is some(backup)
+    and seating.is_blockade(seats.holders, blockers, rankings[refused][0], backup)
+  require applicants.all_distinct(member => member), applicants.size == blockers.size + 1
+  require every member in applicants { member == refused or blockers.has(member) }
+  require every member in blockers { is_seated(seats.holders, member) }
+  claim rules.is_crowded(rankings, applicants, items)
+
+  prove every member in applicants {
+    seating.is_held_by(seats.holders, blockers, rankings[member][0])
+      and backups[member] is some(second)
+      and seating.is_held_by(seats.holders, blockers, second)
+  }
+
+  prove every item in items { seating.is_held_by(seats.holders, blockers, item) }
+
+  pigeonhole(items, item => holder_of(seats, item), blockers.map(member => Int(member)))
+}
+
+// A crowd up to the refused applicant has to include them, as the rest are seated. Those then use
+// up all of its items, so none of them can move out of the way.
+proof fn crowd_is_a_blockade(
+  rankings: [List<Size>],
+  backups: [Size?],
+  seats: Seating,
+  refused: Size,
+  group: [Size],
+  items: [Size],
+) {
+  require is_refused(rankings, backups, seats, refused)
+  require rules.is_crowded(rankings, group, items), every member in group { member <= refused }
+  claim group.has(refused) and group.size == items.size + 1
+  claim backups[refused] is some(backup)
+    and seating.is_blockade(seats.holders, group, rankings[refused][0], backup)
+
+  prove every member in group {
+    items.has(rankings[member][0]) and backups[member] is some(second) and items.has(second)
+  }
+
+  places = items.map(item => Int(item)) + [-1]
+  prove every member in group { places.has(seat_of(seats, member)) }
+  prove every member in group { (seat_of(seats, member) == -1) == (member == refused) }
+  pigeonhole(group, member => seat_of(seats, member), places)
+  prove places[items.size] == -1
+  prove every at, item in items {
+    places[at] == item and seating.is_held_by(seats.holders, group, item)
+  }
+}
+
+// This is -1 for a free item.
+spec fn holder_of(seats: Seating, item: Int) -> Int {
+  if 0 <= item < seats.holders.size and seats.holders[item] is some(holder) {
+    holder.applicant
+  } else {
+    -1
+  }
+}
+
+// This is -1 for someone who isn't seated.
+spec fn seat_of(seats: Seating, applicant: Int) -> Int {
+  opaque
+
+  claim if is_seated(seats.holders, applicant) {
+    result >= 0 and holder_of(seats, result) == applicant
+  } else {
+    result == -1
+  }
+
+  seats.holders.find_where(seat => seat is some(holder) and holder.applicant == applicant) else -1
+}
