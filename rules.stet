@@ -56,6 +56,20 @@ pub spec fn is_popular<Item: Key + Copy + Owned>(
   }
 }
 
+pub spec fn placed_count<Item: Key + Copy + Owned>(assignment: [Item?]) -> Int {
+  range_list(0, assignment.size).count(person => assignment[person] is not none)
+}
+
+// It's popular, and no other popular assignment gives more applicants an item.
+pub spec fn is_largest_popular<Item: Key + Copy + Owned>(
+  rankings: [List<Item>],
+  assignment: [Item?],
+) -> Bool {
+  is_popular(rankings, assignment) and every rival: List<Item?> {
+    if is_popular(rankings, rival) { placed_count(rival) <= placed_count(assignment) }
+  }
+}
+
 pub spec fn is_first_choice<Item: Key + Copy + Owned>(ranking: [Item], given: Item?) -> Bool {
   ranking.size > 0 and given == ranking[0]
 }

@@ -129,7 +129,10 @@ proof fn settled_gives_first_or_backup<Item: Key + Copy + Owned>(
   prove every better in 0..place { rules.is_anyones_first(rankings, ranking[better]) }
 }
 
-proof fn popular_is_settled<Item: Key + Copy + Owned>(rankings: [List<Item>], assignment: [Item?]) {
+pub proof fn popular_is_settled<Item: Key + Copy + Owned>(
+  rankings: [List<Item>],
+  assignment: [Item?],
+) {
   require is_popular(rankings, assignment)
   claim is_settled(rankings, assignment)
 
@@ -202,4 +205,29 @@ proof fn handing_over_is_valid<Item: Key + Copy + Owned>(
 ) {
   require is_valid(rankings, assignment), 0 <= taker < rankings.size, rankings[taker].has(item)
   claim is_valid(rankings, handed_over(assignment, taker, item))
+}
+
+// If each applicant whom this assignment places is paired with a different one whom that places,
+// this places no more. If it places as many, nobody is left unpaired.
+pub proof fn pairing_bounds_placed(this: [Size?], that: [Size?], pair: fn(Int) -> Int) {
+  require every person, given in this {
+    given is none or (0 <= pair(person) < that.size and that[pair(person)] is not none)
+  }
+
+  require every person, given in this {
+    given is none or every other in 0..person { this[other] is none or pair(other) != pair(person) }
+  }
+
+  claim rules.placed_count(this) <= rules.placed_count(that)
+  claim if rules.placed_count(this) == rules.placed_count(that) {
+    every other, given in that {
+      given is none
+        or any person in 0..this.size { this[person] is not none and pair(person) == other }
+    }
+  }
+
+  these = range_list(0, this.size).filter(person => this[person] is not none)
+  those = range_list(0, that.size).filter(person => that[person] is not none)
+  prove every other, given in that { given is none or those.has(other) }
+  pigeonhole(these, pair, those)
 }

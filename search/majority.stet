@@ -4,9 +4,10 @@
 // assignment is popular exactly when every first choice is taken, and everyone has their first
 // choice or their backup. Someone who has no backup may go without instead.
 
-part proofs/shortage
+part proofs/largest, proofs/shortage
 
 import ../rules
+import ../theorems
 import ./numbering { are_below }
 import ./seating { Holder, Seating, is_seated }
 
@@ -26,6 +27,9 @@ pub type Finding = found(List<Size?>) | crowded(Shortage)
 // first shortage that rules one out. The items are numbers below `item_count`.
 pub fn search(rankings: [List<Size>], item_count: Size) -> Finding {
   proved require are_below(rankings, item_count) and item_count <= 1 << 32
+  claim never panics
+  claim terminates
+  claim if result is :found(assignment) { rules.is_largest_popular(rankings, assignment) }
   claim if result is :crowded(shortage) { shortage.is_first_in(rankings) }
 
   backups = find_backups(rankings, item_count)
@@ -44,22 +48,44 @@ pub fn search(rankings: [List<Size>], item_count: Size) -> Finding {
 
   // Those who may go without come last, so that they only take room that's spare.
   for applicant, ranking in rankings {
+    invariant seats.holders.size == item_count and seats_by_choice(rankings, backups, seats.holders)
+    invariant every other in 0..rankings.size {
+      backups[other] is none or is_seated(seats.holders, other)
+    }
+
     invariant every later in applicant..rankings.size {
       if backups[later] is none { not is_seated(seats.holders, later) }
     }
+
+    invariant every earlier in 0..applicant { had_a_turn(seats, earlier, rankings[earlier]) }
 
     if backups[applicant] is none and ranking is [first, ..] {
       _ = seats.add(applicant, first, first)
     }
   }
 
-  var assignment: List<Size?> = List.filled(rankings.size, none)
-  for item in 0..item_count {
+  var assignment = assignment_of(seats, rankings.size)
+  spec seated = assignment
+  fill_first_choices(edit assignment, rankings, item_count)
+  proof filled_seating_is_largest(rankings, backups, seats, seated, assignment)
+  :found(assignment)
+}
+
+fn assignment_of(seats: Seating, applicant_count: Size) -> List<Size?> {
+  proved require every seat in seats.holders {
+    if seat is some(holder) { holder.applicant < applicant_count }
+  }
+
+  claim result.size == applicant_count and mirrors(result, seats, seats.holders.size)
+
+  var assignment: List<Size?> = List.filled(applicant_count, none)
+  for item in 0..seats.holders.size {
+    invariant assignment.size == applicant_count and mirrors(assignment, seats, item)
+
     if seats.holder(item) is some(applicant) { assignment[applicant] = item }
   }
 
-  fill_first_choices(edit assignment, rankings, item_count)
-  :found(assignment)
+  assignment
 }
 
 spec fn are_backups(rankings: [List<Size>], backups: [Size?]) -> Bool {
@@ -172,12 +198,32 @@ fn options_of(applicants: [Size], rankings: [List<Size>], backups: [Size?]) -> L
 // Gives each first choice that's still free to the earliest applicant who wants it. That only frees
 // backups, so one pass is enough.
 fn fill_first_choices(edit assignment: [Size?], rankings: [List<Size>], item_count: Size) {
+  proved require are_below(rankings, item_count) and rules.is_valid(rankings, assignment)
+  proved require every applicant, given in assignment {
+    if given is some(item) and rules.is_anyones_first(rankings, item) {
+      rules.is_first_choice(rankings[applicant], item)
+    }
+  }
+
+  claim rules.is_valid(rankings, assignment) and only_promotes(rankings, old assignment, assignment)
+  claim every ranking in rankings { ranking.size == 0 or assignment.has(ranking[0]) }
+
   var is_taken = List.filled(item_count, false)
-  for given in assignment {
+  for applicant, given in assignment {
+    invariant every item in 0..item_count { is_taken[item] == assignment[..applicant].has(item) }
+
     if given is some(item) { is_taken[item] = true }
   }
 
   for applicant, ranking in rankings {
+    invariant rules.is_valid(rankings, assignment)
+      and only_promotes(rankings, old assignment, assignment)
+    invariant every other in rankings {
+      other.size == 0 or is_taken[other[0]] == assignment.has(other[0])
+    }
+
+    invariant every earlier in rankings[..applicant] { earlier.size == 0 or is_taken[earlier[0]] }
+
     if ranking is [first, ..] and not is_taken[first] {
       assignment[applicant] = first
       is_taken[first] = true

@@ -47,6 +47,13 @@ pub spec fn Seating.has_room(self, item: Int) -> Bool {
   @clusters.get(root(@links, item)) is some(cluster) and cluster.has_room
 }
 
+// An item without room is held, by someone whose other item has no room either.
+pub proof fn full_cluster_is_stuck(seats: Seating) {
+  claim every item, seat in seats.holders {
+    seats.has_room(item) or (seat is some(holder) and not seats.has_room(holder.other_item))
+  }
+}
+
 pub spec fn is_seated(holders: [Holder?], applicant: Int) -> Bool {
   any seat in holders { seat is some(holder) and holder.applicant == applicant }
 }

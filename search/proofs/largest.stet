@@ -1,0 +1,143 @@
+// Why seating everyone who fits, and then filling the first choices, is popular and places the
+// most.
+
+part of majority
+
+// The applicant is only left out if they want nothing, or there's no room at their first choice.
+spec fn had_a_turn(seats: Seating, applicant: Int, ranking: [Size]) -> Bool {
+  is_seated(seats.holders, applicant) or ranking.size == 0 or not seats.has_room(ranking[0])
+}
+
+// The assignment gives the items below `end` to their holders, and gives out nothing else.
+spec fn mirrors(assignment: [Size?], seats: Seating, end: Int) -> Bool {
+  require end <= seats.holders.size
+
+  (every applicant, given in assignment {
+    if given is some(item) { item < end and holder_of(seats, item) == applicant }
+  })
+    and every item in 0..end {
+      if seats.holders[item] is some(holder) {
+        holder.applicant < assignment.size and assignment[holder.applicant] == item
+      }
+    }
+}
+
+spec fn only_promotes(rankings: [List<Size>], was: [Size?], now: [Size?]) -> Bool {
+  was.size == rankings.size and now.size == rankings.size and every applicant, given in now {
+    given == was[applicant] or rules.is_first_choice(rankings[applicant], given)
+  }
+}
+
+// Everyone has their first choice or their backup. Someone who has no backup may go without.
+spec fn gives_options(rankings: [List<Size>], backups: [Size?], assignment: [Size?]) -> Bool {
+  backups.size == rankings.size
+    and assignment.size == rankings.size
+    and every applicant, given in assignment {
+      given == backups[applicant] or rules.is_first_choice(rankings[applicant], given)
+    }
+}
+
+spec fn is_finished(rankings: [List<Size>], backups: [Size?], seats: Seating) -> Bool {
+  are_below(rankings, seats.holders.size)
+    and seats_by_choice(rankings, backups, seats.holders)
+    and every applicant, ranking in rankings {
+      had_a_turn(seats, applicant, ranking)
+        and (backups[applicant] is none or is_seated(seats.holders, applicant))
+    }
+}
+
+proof fn filled_seating_is_largest(
+  rankings: [List<Size>],
+  backups: [Size?],
+  seats: Seating,
+  seated: [Size?],
+  assignment: [Size?],
+) {
+  require are_backups(rankings, backups), is_finished(rankings, backups, seats)
+  require mirrors(seated, seats, seats.holders.size), only_promotes(rankings, seated, assignment)
+  require rules.is_valid(rankings, assignment)
+  require every ranking in rankings { ranking.size == 0 or assignment.has(ranking[0]) }
+  claim rules.is_largest_popular(rankings, assignment)
+
+  options_are_settled(rankings, backups, assignment)
+  theorems.settled_is_popular(rankings, assignment)
+  prove every rival: List<Size?> {
+    if rules.is_popular(rankings, rival) {
+      rules.placed_count(rival) <= rules.placed_count(assignment)
+    }
+  } by {
+    theorems.popular_is_settled(rankings, rival)
+    settled_gives_options(rankings, backups, rival)
+    no_more_fit(rankings, backups, seats, assignment, rival)
+  }
+}
+
+proof fn options_are_settled(rankings: [List<Size>], backups: [Size?], assignment: [Size?]) {
+  require are_backups(rankings, backups), gives_options(rankings, backups, assignment)
+  require every ranking in rankings { ranking.size == 0 or assignment.has(ranking[0]) }
+  claim theorems.is_settled(rankings, assignment)
+
+  prove every item: Size {
+    if rules.is_anyones_first(rankings, item) {
+      theorems.is_held_as_first(rankings, assignment, item)
+    }
+  }
+
+  prove every applicant, ranking in rankings {
+    every place in 0..rules.place_of(ranking, assignment[applicant]) {
+      rules.is_anyones_first(rankings, ranking[place])
+    }
+  }
+}
+
+proof fn settled_gives_options(rankings: [List<Size>], backups: [Size?], assignment: [Size?]) {
+  require are_backups(rankings, backups), rules.is_valid(rankings, assignment)
+  require theorems.is_settled(rankings, assignment)
+  claim gives_options(rankings, backups, assignment)
+
+  prove every applicant, given in assignment {
+    given == backups[applicant] or rules.is_first_choice(rankings[applicant], given)
+  } by {
+    ranking = rankings[applicant]
+    prove every better in 0..rules.place_of(ranking, given) {
+      rules.is_anyones_first(rankings, ranking[better])
+    }
+
+    prove if given is some(item) and rules.is_anyones_first(rankings, item) {
+      rules.is_first_choice(ranking, given)
+    }
+  }
+}
+
+// Each applicant whom a rival places is matched by a different one who's seated: themselves if
+// their item has room, and otherwise that item's holder.
+proof fn no_more_fit(
+  rankings: [List<Size>],
+  backups: [Size?],
+  seats: Seating,
+  assignment: [Size?],
+  rival: [Size?],
+) {
+  require is_finished(rankings, backups, seats), assignment.size == rankings.size
+  require every applicant, given in assignment {
+    if is_seated(seats.holders, applicant) { given is not none }
+  }
+
+  require rules.is_valid(rankings, rival), gives_options(rankings, backups, rival)
+  claim rules.placed_count(rival) <= rules.placed_count(assignment)
+
+  seating.full_cluster_is_stuck(seats)
+  prove every person, given in rival {
+    given is none or is_seated(seats.holders, stand_in(seats, person, given))
+  }
+
+  theorems.pairing_bounds_placed(
+    rival,
+    assignment,
+    person => stand_in(seats, person, rival.get(person) else none),
+  )
+}
+
+spec fn stand_in(seats: Seating, applicant: Int, given: Size?) -> Int {
+  if given is some(item) and not seats.has_room(item) { holder_of(seats, item) } else { applicant }
+}
