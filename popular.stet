@@ -86,6 +86,8 @@ fn first_repeat<Item: Key + Copy + Owned>(ranking: [Item]) -> Size? {
 }
 
 fn search<Item: Key + Copy + Owned>(rankings: [List<Item>]) -> Outcome<Item> {
+  proved require every ranking in rankings { rules.is_strict(ranking) }
+
   numbered = Numbering<Item>.new(rankings)
   match majority.search(numbered.rankings, numbered.items.size) {
     :found(assignment) => :popular(numbered.to_items(assignment))

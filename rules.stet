@@ -96,6 +96,47 @@ pub spec fn has_most_first_choices<Item: Key + Copy + Owned>(
   }
 }
 
+// The number of applicants who get the item at this place in their ranking.
+pub spec fn choice_count<Item: Key + Copy + Owned>(
+  rankings: [List<Item>],
+  assignment: [Item?],
+  place: Int,
+) -> Int {
+  require assignment.size == rankings.size
+
+  range_list(0, rankings.size).count(person => {
+    assignment[person] is not none and place_of(rankings[person], assignment[person]) == place
+  })
+}
+
+// The two give out as many choices at each place before `end`.
+pub spec fn ties_before<Item: Key + Copy + Owned>(
+  rankings: [List<Item>],
+  this: [Item?],
+  that: [Item?],
+  end: Int,
+) -> Bool {
+  require this.size == rankings.size, that.size == rankings.size
+
+  every place in 0..end {
+    choice_count(rankings, this, place) == choice_count(rankings, that, place)
+  }
+}
+
+// It has the most first choices, then the most seconds, and so on down the rankings.
+pub spec fn has_best_choices<Item: Key + Copy + Owned>(
+  rankings: [List<Item>],
+  assignment: [Item?],
+) -> Bool {
+  is_valid(rankings, assignment) and every rival: List<Item?> {
+    every place: Size {
+      if is_valid(rankings, rival) and ties_before(rankings, rival, assignment, place) {
+        choice_count(rankings, rival, place) <= choice_count(rankings, assignment, place)
+      }
+    }
+  }
+}
+
 pub spec fn is_anyones_first<Item: Key + Copy + Owned>(rankings: [List<Item>], item: Item) -> Bool {
   any ranking in rankings { is_first_choice(ranking, item) }
 }

@@ -203,6 +203,12 @@ pub spec fn Matching.given(self) -> [Size?] { @applicants.partners }
 pub spec fn Matching.links(self) -> [List<Size>] { @applicants.links }
 pub spec fn Matching.item_count(self) -> Int { @items.partners.size }
 
+pub spec fn follows(assignment: [Size?], links: [List<Size>]) -> Bool {
+  assignment.size == links.size and every applicant, given in assignment {
+    if given is some(item) { links[applicant].has(item) }
+  }
+}
+
 // No chain from an unmatched item ends at an unmatched applicant.
 pub spec fn Matching.is_maximum(self) -> Bool {
   opaque
@@ -229,6 +235,11 @@ pub fn Matching.link(edit self, applicant: Size, item: Size) {
 pub fn Matching.maximize(edit self) {
   claim never panics
   claim terminates
+  claim follows(@given(), @links())
+  claim every applicant, given in @given() {
+    given is none or every other in 0..applicant { @given()[other] != given }
+  }
+
   claim @is_maximum() and keeps_matched((old self).given(), @given())
   claim @links() == (old self).links() and @item_count() == (old self).item_count()
 

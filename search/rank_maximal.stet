@@ -1,32 +1,137 @@
 // Finds the fallback, after Irving, Kavitha, Mehlhorn, Michail and Paluch, "Rank-Maximal
 // Matchings".
 
-import ./matching { Matching }
+part proofs/rounds
+
+import ../rules { choice_count, is_valid, place_of, placed_count, ties_before }
+import ../theorems
+import ./matching { Matching, Zones, follows }
+import ./numbering { are_below }
 
 // Returns an assignment with the most first choices, then the most seconds, and so on down the
 // rankings. The items are numbers below `item_count`.
 pub fn search(rankings: [List<Size>], item_count: Size) -> List<Size?> {
+  proved require are_below(rankings, item_count)
+  proved require every ranking in rankings { rules.is_strict(ranking) }
+  claim never panics
+  claim terminates
+  claim rules.has_best_choices(rankings, result)
+
   var pairs = Matching.new(rankings.size, item_count)
   var open_applicants = List.filled_by(rankings.size, applicant => Size(applicant))
   var is_open_item = List.filled(item_count, true)
+  spec var limits = Limits {
+    links: pairs.links(),
+    is_open_applicant: rankings.map(_ => true),
+    is_open_item,
+  }
+
+  proof nothing_is_ruled_out(rankings, limits, pairs.given())
   longest = rankings.map(ranking => ranking.size).max() else 0
   for place in 0..longest {
-    open_applicants.retain(applicant => place < rankings[applicant].size)
-    bidders = open_applicants.filter(applicant => is_open_item[rankings[applicant][place]])
-    if bidders.is_empty() { continue }
+    invariant limits.describe_best(rankings, pairs.given(), place)
+    invariant limits.links == pairs.links() and limits.is_open_item == is_open_item
+    invariant limits.fit(rankings)
+      and pairs.item_count() == item_count
+      and is_open_item.size == item_count
+    invariant limits.are_listed_in(open_applicants, rankings, place)
 
-    for applicant in bidders { pairs.link(applicant, rankings[applicant][place]) }
+    bidders = find_bidders(edit open_applicants, is_open_item, rankings, place)
+    prove every applicant: Size {
+      bidders.has(applicant) == limits.let_bid(rankings, applicant, place)
+    }
+
+    if bidders.is_empty() {
+      proof empty_round_keeps_best(rankings, limits, pairs.given(), place)
+      continue
+    }
+
+    spec earlier = pairs.given()
+    link_bids(edit pairs, rankings, bidders, place)
     pairs.maximize()
+    spec offered = pairs.links()
 
     // A later round could only lower the counts so far by using a link between two zones, or by
     // giving a worse link to a member whom every maximum matching needs. So both are ruled out.
     zones = pairs.zones()
     pairs.unlink_between(zones)
-    open_applicants.retain(applicant => zones.applicants[applicant] is :spare_applicants)
-    for item, zone in zones.items {
-      if zone is not :spare_items { is_open_item[item] = false }
+    close_needed(edit open_applicants, edit is_open_item, zones)
+
+    spec next = Limits {
+      links: pairs.links(),
+      is_open_applicant: limits.applicants_left_open(zones),
+      is_open_item,
     }
+
+    proof round_keeps_best(
+      rankings,
+      Round { place, before: limits, offered, zones, after: next },
+      earlier,
+      pairs.given(),
+    )
+    spec limits = next
   }
 
+  proof last_round_is_best(rankings, limits, pairs.given(), longest)
   pairs.assignment()
+}
+
+// The open applicants whose item at this place is open. Those who have no items left are dropped.
+fn find_bidders(
+  edit open_applicants: List<Size>,
+  is_open_item: [Bool],
+  rankings: [List<Size>],
+  place: Size,
+) -> List<Size> {
+  proved require are_below(rankings, is_open_item.size)
+  proved require every applicant in open_applicants { applicant < rankings.size }
+  claim every applicant: Size {
+    open_applicants.has(applicant)
+      == ((old open_applicants).has(applicant) and place < rankings[applicant].size)
+  }
+
+  claim every applicant: Size {
+    result.has(applicant)
+      == (open_applicants.has(applicant) and is_open_item[rankings[applicant][place]])
+  }
+
+  open_applicants.retain(applicant => place < rankings[applicant].size)
+  open_applicants.filter(applicant => is_open_item[rankings[applicant][place]])
+}
+
+fn link_bids(edit pairs: Matching, rankings: [List<Size>], bidders: [Size], place: Size) {
+  proved require are_below(rankings, pairs.item_count()) and pairs.given().size == rankings.size
+  proved require every bidder in bidders {
+    bidder < rankings.size and place < rankings[bidder].size
+  }
+
+  claim pairs.given() == (old pairs).given() and pairs.item_count() == (old pairs).item_count()
+  claim adds_bids(rankings, (old pairs).links(), pairs.links(), bidders, place)
+
+  for at, applicant in bidders {
+    invariant pairs.given() == (old pairs).given()
+      and pairs.item_count() == (old pairs).item_count()
+    invariant adds_bids(rankings, (old pairs).links(), pairs.links(), bidders[..at], place)
+
+    pairs.link(applicant, rankings[applicant][place])
+  }
+}
+
+// Closes the members whom every maximum matching needs.
+fn close_needed(edit open_applicants: List<Size>, edit is_open_item: [Bool], zones: Zones) {
+  proved require is_open_item.size == zones.items.size
+  proved require every applicant in open_applicants { applicant < zones.applicants.size }
+  claim every applicant: Size {
+    open_applicants.has(applicant)
+      == ((old open_applicants).has(applicant) and zones.applicants[applicant] is :spare_applicants)
+  }
+
+  claim every item, is_open in is_open_item {
+    is_open == ((old is_open_item)[item] and zones.items[item] is :spare_items)
+  }
+
+  open_applicants.retain(applicant => zones.applicants[applicant] is :spare_applicants)
+  for item, zone in zones.items {
+    if zone is not :spare_items { is_open_item[item] = false }
+  }
 }

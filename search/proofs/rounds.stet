@@ -1,0 +1,421 @@
+// Why each round gives out as many choices at its place as the better places leave room for.
+
+part of rank_maximal
+
+// What the rounds so far allow. A member who isn't open has to be matched by one of these links.
+spec data Limits {
+  links: List<List<Size>>,
+  is_open_applicant: List<Bool>,
+  is_open_item: List<Bool>,
+}
+
+spec fn Limits.fit(self, rankings: [List<Size>]) -> Bool {
+  @links.size == rankings.size
+    and @is_open_applicant.size == rankings.size
+    and are_below(rankings, @is_open_item.size)
+}
+
+spec fn Limits.are_kept_by(self, assignment: [Size?]) -> Bool {
+  follows(assignment, @links)
+    and @is_open_applicant.size == assignment.size
+    and (every applicant, given in assignment {
+      given is not none or @is_open_applicant[applicant]
+    })
+    and every item, is_open in @is_open_item {
+      is_open or any given in assignment { given is some(held) and held == item }
+    }
+}
+
+// Every link is to an item that its applicant ranks before `end`.
+spec fn are_ranked_before(rankings: [List<Size>], links: [List<Size>], end: Int) -> Bool {
+  links.size == rankings.size and every applicant, ranking in rankings {
+    every item in links[applicant] { ranking.has(item) and place_of(ranking, item) < end }
+  }
+}
+
+// The part of an assignment that's at places before `end`.
+spec fn top_of(rankings: [List<Size>], assignment: [Size?], end: Int) -> [Size?] {
+  opaque
+
+  require assignment.size == rankings.size
+  claim result.size == assignment.size
+  claim every person, given in result {
+    given
+      == if place_of(rankings[person], assignment[person]) < end {
+        assignment[person]
+      } else {
+        none
+      }
+  }
+
+  range_list(0, rankings.size).map(person => {
+    if place_of(rankings[person], assignment[person]) < end { assignment[person] } else { none }
+  })
+}
+
+// At the places before `end`, the rival does no better than `best`, and ties with it exactly if it
+// keeps the limits.
+spec fn Limits.judge(
+  self,
+  rankings: [List<Size>],
+  best: [Size?],
+  rival: [Size?],
+  end: Int,
+) -> Bool {
+  opaque
+  best.size == rankings.size
+    and rival.size == rankings.size
+    and ties_before(rankings, rival, best, end) == @are_kept_by(top_of(rankings, rival, end))
+    and every place in 0..end {
+      if ties_before(rankings, rival, best, place) {
+        choice_count(rankings, rival, place) <= choice_count(rankings, best, place)
+      }
+    }
+}
+
+// What's true after the rounds for the places before `end`.
+spec fn Limits.describe_best(self, rankings: [List<Size>], best: [Size?], end: Int) -> Bool {
+  opaque
+  is_valid(rankings, best)
+    and @are_kept_by(best)
+    and are_ranked_before(rankings, @links, end)
+    and every rival: List<Size?> {
+      if is_valid(rankings, rival) { @judge(rankings, best, rival, end) }
+    }
+}
+
+// The code's list of open applicants may leave out those whose rankings have run out.
+spec fn Limits.are_listed_in(self, listed: [Size], rankings: [List<Size>], place: Int) -> Bool {
+  @is_open_applicant.size == rankings.size
+    and (every applicant in listed { applicant < rankings.size and @is_open_applicant[applicant] })
+    and every applicant: Size {
+      if applicant < rankings.size
+          and @is_open_applicant[applicant]
+          and place < rankings[applicant].size {
+        listed.has(applicant)
+      }
+    }
+}
+
+spec fn Limits.let_bid(self, rankings: [List<Size>], applicant: Int, place: Int) -> Bool {
+  require @fit(rankings)
+
+  0 <= applicant < rankings.size
+    and 0 <= place < rankings[applicant].size
+    and @is_open_applicant[applicant]
+    and @is_open_item[rankings[applicant][place]]
+}
+
+spec fn adds_bids(
+  rankings: [List<Size>],
+  was: [List<Size>],
+  now: [List<Size>],
+  bidders: [Size],
+  place: Int,
+) -> Bool {
+  was.size == rankings.size and now.size == rankings.size and every applicant: Size {
+    every item: Size {
+      if applicant < rankings.size {
+        now[applicant].has(item)
+          == (was[applicant].has(item)
+            or (bidders.has(applicant) and rankings[applicant].get(place) == item))
+      }
+    }
+  }
+}
+
+spec fn Limits.applicants_left_open(self, zones: Zones) -> List<Bool> {
+  opaque
+
+  require zones.applicants.size == @is_open_applicant.size
+  claim result.size == zones.applicants.size
+  claim every at, is_open in result {
+    is_open == (@is_open_applicant[at] and zones.applicants[at] is :spare_applicants)
+  }
+
+  range_list(0, zones.applicants.size)
+    .map(at => @is_open_applicant[at] and zones.applicants[at] is :spare_applicants)
+}
+
+// `offered` has the earlier links and this round's bids.
+spec data Round {
+  place: Int,
+  before: Limits,
+  offered: List<List<Size>>,
+  zones: Zones,
+  after: Limits,
+}
+
+spec fn Round.takes_bids(self, rankings: [List<Size>]) -> Bool {
+  @place >= 0
+    and @before.fit(rankings)
+    and @offered.size == rankings.size
+    and every applicant, ranking in rankings {
+      every item: Size {
+        @offered[applicant].has(item)
+          == (@before.links[applicant].has(item)
+            or (@before.let_bid(rankings, applicant, @place) and ranking[@place] == item))
+      }
+    }
+}
+
+spec fn Round.closes_zones(self) -> Bool {
+  @zones.enclose(@offered)
+    and matching.are_cut(@offered, @after.links, @zones.applicants, @zones.items)
+    and @before.is_open_applicant.size == @zones.applicants.size
+    and @after.is_open_applicant == @before.applicants_left_open(@zones)
+    and @before.is_open_item.size == @zones.items.size
+    and @after.is_open_item.size == @zones.items.size
+    and every item, zone in @zones.items {
+      @after.is_open_item[item] == (@before.is_open_item[item] and zone is :spare_items)
+    }
+}
+
+proof fn nothing_is_ruled_out(rankings: [List<Size>], limits: Limits, empty: [Size?]) {
+  require limits.fit(rankings), every linked in limits.links { linked.is_empty() }
+  require not limits.is_open_applicant.has(false), not limits.is_open_item.has(false)
+  require empty.size == rankings.size, every given in empty { given is none }
+  claim limits.describe_best(rankings, empty, 0)
+
+  prove every rival: List<Size?> {
+    if is_valid(rankings, rival) { limits.judge(rankings, empty, rival, 0) }
+  }
+}
+
+// A rival that has kept the limits so far can only use the next place for a bid.
+proof fn next_choices_are_bids(rankings: [List<Size>], limits: Limits, rival: [Size?], place: Int) {
+  require limits.fit(rankings),
+    is_valid(rankings, rival),
+    limits.are_kept_by(top_of(rankings, rival, place))
+  claim every person, given in rival {
+    if given is some(item) and place_of(rankings[person], given) == place {
+      limits.let_bid(rankings, person, place) and rankings[person][place] == item
+    }
+  }
+}
+
+proof fn empty_round_keeps_best(rankings: [List<Size>], limits: Limits, best: [Size?], place: Int) {
+  require limits.fit(rankings), place >= 0, limits.describe_best(rankings, best, place)
+  require every applicant in 0..rankings.size { not limits.let_bid(rankings, applicant, place) }
+  claim limits.describe_best(rankings, best, place + 1)
+
+  unfold limits.describe_best(rankings, best, place)
+  prove choice_count(rankings, best, place) == 0
+  prove every rival: List<Size?> {
+    if is_valid(rankings, rival) { limits.judge(rankings, best, rival, place + 1) }
+  } by {
+    prove limits.judge(rankings, best, rival, place)
+    unfold limits.judge(rankings, best, rival, place)
+    (top, longer) = (top_of(rankings, rival, place), top_of(rankings, rival, place + 1))
+    if limits.are_kept_by(top) { next_choices_are_bids(rankings, limits, rival, place) }
+    if limits.are_kept_by(top) or limits.are_kept_by(longer) {
+      prove every person, given in rival {
+        longer[person] == top[person]
+          and (given is none or place_of(rankings[person], given) != place)
+      }
+
+      prove top == longer
+      prove choice_count(rankings, rival, place) == 0
+    }
+  }
+}
+
+proof fn round_keeps_best(rankings: [List<Size>], round: Round, earlier: [Size?], best: [Size?]) {
+  require every ranking in rankings { rules.is_strict(ranking) }
+  require round.takes_bids(rankings),
+    round.closes_zones(),
+    round.before.describe_best(rankings, earlier, round.place)
+  require follows(best, round.offered), gives_nothing_twice(best), round.zones.are_kept_by(best)
+  require matching.keeps_matched(earlier, best)
+  claim round.after.describe_best(rankings, best, round.place + 1)
+
+  unfold round.before.describe_best(rankings, earlier, round.place)
+  prove every ranking in rankings {
+    round.place >= ranking.size or place_of(ranking, ranking[round.place]) == round.place
+  }
+
+  prove round.is_sound(rankings)
+  prove are_ranked_before(rankings, round.offered, round.place + 1)
+  prove is_valid(rankings, best)
+  prove round.after.are_kept_by(best)
+  prove top_of(rankings, best, round.place + 1) == best
+
+  // The shifts left the counts at the better places as they were.
+  later_limits_keep_earlier(rankings, round, best)
+  unfold round.before.judge(rankings, earlier, best, round.place)
+  prove ties_before(rankings, best, earlier, round.place)
+  prove every rival: List<Size?> {
+    if is_valid(rankings, rival) { round.after.judge(rankings, best, rival, round.place + 1) }
+  } by {
+    tie_keeps_verdict(rankings, round.before, earlier, best, rival, round.place)
+    round_judges(rankings, round, best, rival)
+  }
+}
+
+proof fn tie_keeps_verdict(
+  rankings: [List<Size>],
+  limits: Limits,
+  earlier: [Size?],
+  best: [Size?],
+  rival: [Size?],
+  end: Int,
+) {
+  require best.size == rankings.size, earlier.size == rankings.size
+  require limits.judge(rankings, earlier, rival, end), ties_before(rankings, best, earlier, end)
+  claim limits.judge(rankings, best, rival, end)
+}
+
+spec fn Round.is_sound(self, rankings: [List<Size>]) -> Bool {
+  @takes_bids(rankings)
+    and @closes_zones()
+    and are_ranked_before(rankings, @before.links, @place)
+    and every ranking in rankings {
+      @place >= ranking.size or place_of(ranking, ranking[@place]) == @place
+    }
+}
+
+proof fn round_judges(rankings: [List<Size>], round: Round, best: [Size?], rival: [Size?]) {
+  require round.is_sound(rankings), is_valid(rankings, best), is_valid(rankings, rival)
+  require round.before.judge(rankings, best, rival, round.place)
+  require round.zones.are_kept_by(best),
+    follows(best, round.offered),
+    top_of(rankings, best, round.place + 1) == best
+  claim round.after.judge(rankings, best, rival, round.place + 1)
+
+  place = round.place
+  top = top_of(rankings, rival, place + 1)
+  unfold round.before.judge(rankings, best, rival, place)
+  if round.after.are_kept_by(top) { later_limits_keep_earlier(rankings, round, rival) }
+  if ties_before(rankings, rival, best, place) {
+    zones_decide_later_limits(rankings, round, rival)
+    zones_bound_placed(round.zones, round.offered, best, top)
+    if round.zones.are_kept_by(top) { zones_bound_placed(round.zones, round.offered, top, best) }
+    tops_differ_at_last_place(rankings, rival, best, place)
+    prove choice_count(rankings, rival, place) <= choice_count(rankings, best, place)
+    prove round.after.are_kept_by(top)
+      == (choice_count(rankings, rival, place) == choice_count(rankings, best, place))
+  }
+}
+
+// Only open members were given new links, so those who weren't open are matched by the old ones.
+proof fn later_limits_keep_earlier(rankings: [List<Size>], round: Round, assignment: [Size?]) {
+  require round.is_sound(rankings), is_valid(rankings, assignment)
+  require round.after.are_kept_by(top_of(rankings, assignment, round.place + 1))
+  claim round.before.are_kept_by(top_of(rankings, assignment, round.place))
+
+  (top, longer) =
+    (top_of(rankings, assignment, round.place), top_of(rankings, assignment, round.place + 1))
+  prove follows(longer, round.offered)
+  prove every person, given in longer {
+    if given is some(item) {
+      if top[person] == given {
+        round.before.links[person].has(item)
+      } else {
+        round.before.is_open_applicant[person] and round.before.is_open_item[item]
+      }
+    }
+  }
+}
+
+proof fn zones_decide_later_limits(rankings: [List<Size>], round: Round, rival: [Size?]) {
+  require round.is_sound(rankings), is_valid(rankings, rival)
+  require round.before.are_kept_by(top_of(rankings, rival, round.place))
+
+  top = top_of(rankings, rival, round.place + 1)
+  claim follows(top, round.offered) and gives_nothing_twice(top)
+  claim round.after.are_kept_by(top) == round.zones.are_kept_by(top)
+
+  next_choices_are_bids(rankings, round.before, rival, round.place)
+  prove every person, given in top_of(rankings, rival, round.place) {
+    given is none or top[person] == given
+  }
+
+  prove follows(top, round.offered)
+  prove if round.after.are_kept_by(top) { round.zones.are_kept_by(top) }
+  prove if round.zones.are_kept_by(top) { round.after.are_kept_by(top) }
+}
+
+spec fn gives_nothing_twice(assignment: [Size?]) -> Bool {
+  every applicant, given in assignment {
+    given is none or every other in 0..applicant { assignment[other] != given }
+  }
+}
+
+// An assignment that keeps the zones places the most, and a rival that places as many keeps them
+// too.
+proof fn zones_bound_placed(zones: Zones, links: [List<Size>], best: [Size?], rival: [Size?]) {
+  require zones.enclose(links), zones.are_kept_by(best), gives_nothing_twice(best)
+  require follows(rival, links), gives_nothing_twice(rival)
+  claim placed_count(rival) <= placed_count(best)
+  claim if placed_count(rival) == placed_count(best) { zones.are_kept_by(rival) }
+
+  // Each of the rival's pairs takes up an applicant who isn't spare, or an item that spare ones
+  // want.
+  theorems.pairing_bounds_placed(rival, best, person => {
+    if zones.applicants.get(person) == matching.Zone.spare_applicants {
+      displaced_by(best, rival, person)
+    } else {
+      person
+    }
+  })
+
+  // It also takes up an item that isn't spare, or an applicant who could have a spare one.
+  theorems.pairing_bounds_placed(rival, best, person => {
+    if zones.applicants.get(person) == matching.Zone.spare_items {
+      person
+    } else {
+      displaced_by(best, rival, person)
+    }
+  })
+}
+
+// Whoever has, in `best`, the item that the rival gives this person. It's -1 if nobody does.
+spec fn displaced_by(best: [Size?], rival: [Size?], person: Int) -> Int {
+  opaque
+
+  claim if 0 <= person < rival.size and best.has(rival[person]) {
+    0 <= result < best.size and best[result] == rival[person]
+  }
+
+  best.find(rival.get(person) else none) else -1
+}
+
+proof fn top_grows_by_place(rankings: [List<Size>], assignment: [Size?], place: Int) {
+  require assignment.size == rankings.size
+  claim placed_count(top_of(rankings, assignment, place + 1))
+    == placed_count(top_of(rankings, assignment, place)) + choice_count(rankings, assignment, place)
+}
+
+proof fn tops_differ_at_last_place(
+  rankings: [List<Size>],
+  this: [Size?],
+  that: [Size?],
+  place: Int,
+) {
+  require this.size == rankings.size, that.size == rankings.size, place >= 0
+  require ties_before(rankings, this, that, place)
+  claim placed_count(top_of(rankings, this, place + 1)) - choice_count(rankings, this, place)
+    == placed_count(top_of(rankings, that, place + 1)) - choice_count(rankings, that, place)
+
+  top_grows_by_place(rankings, this, place)
+  top_grows_by_place(rankings, that, place)
+  if place > 0 { tops_differ_at_last_place(rankings, this, that, place - 1) }
+}
+
+proof fn last_round_is_best(rankings: [List<Size>], limits: Limits, best: [Size?], end: Int) {
+  require limits.describe_best(rankings, best, end),
+    every ranking in rankings { ranking.size <= end }
+  claim rules.has_best_choices(rankings, best)
+
+  unfold limits.describe_best(rankings, best, end)
+  prove every rival: List<Size?> {
+    every place: Size {
+      if is_valid(rankings, rival) and ties_before(rankings, rival, best, place) {
+        choice_count(rankings, rival, place) <= choice_count(rankings, best, place)
+      }
+    }
+  } by {
+    unfold limits.judge(rankings, best, rival, end)
+    prove place < end or choice_count(rankings, rival, place) == 0
+  }
+}
