@@ -50,15 +50,32 @@ pub fn assign<Item: Key + Copy + Owned>(rankings: [List<Item>]) -> Outcome<Item>
   // An assignment that's labeled popular never loses a vote.
   claim if succeeds and result is :popular(assignment) { rules.is_popular(rankings, assignment) }
 
+  // It also places as many applicants as any popular assignment does.
+  claim if succeeds and result is :popular(assignment) {
+    rules.is_largest_popular(rankings, assignment)
+  }
+
   // A fallback gives as many first choices as possible.
   claim if succeeds and result is :fallback(fallback) {
     rules.has_most_first_choices(rankings, fallback.assignment)
+  }
+
+  // Of the assignments that do so, it gives the most seconds, and then the most thirds, and so on.
+  claim if succeeds and result is :fallback(fallback) {
+    rules.has_best_choices(rankings, fallback.assignment)
   }
 
   // A fallback names a real crowd, and is only given if no assignment is popular.
   claim if succeeds and result is :fallback(fallback) {
     rules.is_crowded(rankings, fallback.crowd.applicants, fallback.crowd.items)
       and every assignment: List<Item?> { not rules.is_popular(rankings, assignment) }
+  }
+
+  // The crowd is the first to form, has no needless member, is one item short and is in order.
+  claim if succeeds and result is :fallback(fallback) {
+    rules.is_first_crowd(rankings, fallback.crowd.applicants)
+      and fallback.crowd.applicants.size == fallback.crowd.items.size + 1
+      and rules.is_in_order(rankings, fallback.crowd.applicants, fallback.crowd.items)
   }
 
   for applicant, ranking in rankings {
@@ -87,17 +104,35 @@ fn first_repeat<Item: Key + Copy + Owned>(ranking: [Item]) -> Size? {
 
 fn search<Item: Key + Copy + Owned>(rankings: [List<Item>]) -> Outcome<Item> {
   proved require every ranking in rankings { rules.is_strict(ranking) }
+  claim if result is :popular(assignment) { rules.is_largest_popular(rankings, assignment) }
+  claim if result is :fallback(fallback) {
+    rules.has_best_choices(rankings, fallback.assignment)
+      and rules.is_crowded(rankings, fallback.crowd.applicants, fallback.crowd.items)
+      and rules.is_first_crowd(rankings, fallback.crowd.applicants)
+      and rules.is_in_order(rankings, fallback.crowd.applicants, fallback.crowd.items)
+      and fallback.crowd.applicants.size == fallback.crowd.items.size + 1
+  }
 
   numbered = Numbering<Item>.new(rankings)
   match majority.search(numbered.rankings, numbered.items.size) {
-    :found(assignment) => :popular(numbered.to_items(assignment))
-    :crowded(shortage) => :fallback(Fallback {
-      assignment: numbered.to_items(rank_maximal.search(numbered.rankings, numbered.items.size)),
-      crowd: Crowd {
-        applicants: shortage.applicants,
-        items: shortage.items.map(number => numbered.items[number]),
-      },
-    })
+    :found(numbers) => {
+      assignment = numbered.to_items(numbers)
+      proof numbering.largest_is_kept(numbered, rankings, numbers, assignment)
+      :popular(assignment)
+    }
+    :crowded(shortage) => {
+      numbers = rank_maximal.search(numbered.rankings, numbered.items.size)
+      assignment = numbered.to_items(numbers)
+      items = shortage.items.map(number => numbered.items[number])
+      proof {
+        numbering.best_choices_are_kept(numbered, rankings, numbers, assignment)
+        numbering.first_crowd_is_kept(
+          numbered, rankings, shortage.applicants, shortage.items, items,
+        )
+      }
+
+      :fallback(Fallback { assignment, crowd: Crowd { applicants: shortage.applicants, items } })
+    }
   }
 }
 

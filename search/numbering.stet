@@ -1,5 +1,10 @@
 // Turns the caller's items into numbers for the searches, and their answers back into items.
 
+part proofs/naming
+
+import ../rules
+import ../theorems
+
 pub type Numbering<Item: Key + Copy + Owned> {
   pub readonly items: List<Item>,  // An item's number is its position here.
   pub readonly rankings: List<List<Size>>,
@@ -71,6 +76,23 @@ fn number_items<Item: Key + Copy + Owned>(
   numbered
 }
 
+// These are the same assignment, in numbers and in items.
+pub spec fn Numbering.names(self, numbers: [Size?], named: [Item?]) -> Bool {
+  numbers.size == named.size and every applicant, given in numbers {
+    if given is some(number) {
+      number < @items.size and named[applicant] == @items[number]
+    } else {
+      named[applicant] is none
+    }
+  }
+}
+
 pub fn Numbering.to_items(self, assignment: [Size?]) -> List<Item?> {
+  proved require every given in assignment {
+    if given is some(number) { number < @items.size }
+  }
+
+  claim @names(assignment, result)
+
   assignment.map(given => given.map(number => @items[number]))
 }
