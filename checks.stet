@@ -1,5 +1,6 @@
-// The searches only propose an answer. These checks, which take linear time and share no code with
-// them, are proved to pass it only if it keeps the rules.
+// A second look at each answer, in linear time and with no code from the searches. It's proved
+// never to fail for Ints and Texts, and stays for the sake of other items, which the proofs don't
+// cover.
 
 import ./rules
 import ./theorems
@@ -20,7 +21,11 @@ pub fn is_valid<Item: Key + Copy + Owned>(rankings: [List<Item>], assignment: [I
 }
 
 pub fn is_popular<Item: Key + Copy + Owned>(rankings: [List<Item>], assignment: [Item?]) -> Bool {
-  claim if result { rules.is_popular(rankings, assignment) }
+  claim result == rules.is_popular(rankings, assignment)
+
+  proof if rules.is_popular(rankings, assignment) {
+    theorems.popular_is_settled(rankings, assignment)
+  }
 
   if not is_valid(rankings, assignment) { return false }
   held = held_as_first(rankings, assignment)
@@ -37,7 +42,11 @@ pub fn has_most_first_choices<Item: Key + Copy + Owned>(
   rankings: [List<Item>],
   assignment: [Item?],
 ) -> Bool {
-  claim if result { rules.has_most_first_choices(rankings, assignment) }
+  claim result == rules.has_most_first_choices(rankings, assignment)
+
+  proof if rules.has_most_first_choices(rankings, assignment) {
+    theorems.the_most_first_choices_are_all(rankings, assignment)
+  }
 
   if not is_valid(rankings, assignment) { return false }
   held = held_as_first(rankings, assignment)
@@ -76,6 +85,11 @@ pub fn is_crowded<Item: Key + Copy + Owned>(
   items: [Item],
 ) -> Bool {
   claim if result { rules.is_crowded(rankings, applicants, items) }
+  claim if rules.is_crowded(rankings, applicants, items)
+      and rules.is_in_order(rankings, applicants, items) {
+    result
+  }
+
   claim if result {
     every assignment: List<Item?> { not rules.is_popular(rankings, assignment) }
   }

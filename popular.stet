@@ -3,11 +3,16 @@
 
 pub module
 
+// `must not panic` would have each caller's release rule out the one `panic` for its own item type,
+// and the prover can't do that for an optional.
+must only panic explicitly
+
 import ./checks
 import ./rules
 import ./search/majority
 import ./search/numbering { Numbering }
 import ./search/rank_maximal
+import ./theorems
 
 // An assignment has each applicant's item at that applicant's position, or none if they go without.
 pub type Outcome<Item: Owned> = popular(List<Item?>) | fallback(Fallback<Item>)
@@ -34,6 +39,10 @@ RepeatedItem is Shown {
 // Returns a popular assignment if there is one, and otherwise a fallback.
 pub fn assign<Item: Key + Copy + Owned>(rankings: [List<Item>]) -> Outcome<Item>
     fails RepeatedItem {
+  // Every call ends, with an answer or a refusal.
+  claim never panics
+  claim terminates
+
   // Only rankings that repeat an item are refused.
   claim succeeds == every ranking in rankings { rules.is_strict(ranking) }
 
@@ -83,6 +92,10 @@ pub fn assign<Item: Key + Copy + Owned>(rankings: [List<Item>]) -> Outcome<Item>
   }
 
   outcome = search(rankings)
+  proof if outcome is :fallback(fallback) {
+    theorems.best_choices_start_with_firsts(rankings, fallback.assignment)
+  }
+
   if not outcome.passes_checks(rankings) {
     panic("the search gave an answer that breaks the rules")
   }

@@ -2,6 +2,9 @@
 
 import ./rules { is_first_choice, is_popular, is_valid, place_of, prefers, votes_for }
 
+// A proof's lists can be any size, but the rules only speak of rivals that a program could hold.
+pub spec fn fits_a_list(size: Int) -> Bool { size <= 1 << 48 }
+
 pub spec fn is_held_as_first<Item: Key + Copy + Owned>(
   rankings: [List<Item>],
   assignment: [Item?],
@@ -93,12 +96,53 @@ pub proof fn all_first_choices_are_the_most<Item: Key + Copy + Owned>(
   }
 }
 
+// If nobody held some first choice as such, handing it over would make one more.
+pub proof fn the_most_first_choices_are_all<Item: Key + Copy + Owned>(
+  rankings: [List<Item>],
+  assignment: [Item?],
+) {
+  require fits_a_list(rankings.size)
+  require rules.has_most_first_choices(rankings, assignment)
+  claim every ranking in rankings {
+    ranking.size == 0 or is_held_as_first(rankings, assignment, ranking[0])
+  }
+
+  prove every taker, ranking in rankings {
+    ranking.size == 0 or is_held_as_first(rankings, assignment, ranking[0])
+  } by {
+    rival = handed_over(assignment, taker, ranking[0])
+    handing_over_is_valid(rankings, assignment, taker, ranking[0])
+    count_differs_at(
+      range_list(0, rankings.size),
+      taker,
+      person => is_first_choice(rankings[person], rival[person]),
+      person => is_first_choice(rankings[person], assignment[person]),
+    )
+    prove rules.first_choice_count(rankings, rival) > rules.first_choice_count(rankings, assignment)
+  }
+}
+
+pub proof fn best_choices_start_with_firsts<Item: Key + Copy + Owned>(
+  rankings: [List<Item>],
+  assignment: [Item?],
+) {
+  require rules.has_best_choices(rankings, assignment)
+  claim rules.has_most_first_choices(rankings, assignment)
+
+  prove every each: List<Item?> {
+    if is_valid(rankings, each) {
+      rules.first_choice_count(rankings, each) == rules.choice_count(rankings, each, 0)
+    }
+  }
+}
+
 // A popular assignment would have to give each member of a crowd a different one of its items.
 pub proof fn crowd_leaves_nothing_popular<Item: Key + Copy + Owned>(
   rankings: [List<Item>],
   applicants: [Size],
   items: [Item],
 ) {
+  require fits_a_list(rankings.size)
   require rules.is_crowded(rankings, applicants, items)
   claim every assignment: List<Item?> { not is_popular(rankings, assignment) }
 
@@ -133,6 +177,7 @@ pub proof fn popular_is_settled<Item: Key + Copy + Owned>(
   rankings: [List<Item>],
   assignment: [Item?],
 ) {
+  require fits_a_list(rankings.size)
   require is_popular(rankings, assignment)
   claim is_settled(rankings, assignment)
 
@@ -155,6 +200,7 @@ proof fn envied_is_held_as_first<Item: Key + Copy + Owned>(
   envier: Int,
   item: Item,
 ) {
+  require fits_a_list(rankings.size)
   require is_popular(rankings, assignment), 0 <= envier < rankings.size
   require prefers(rankings[envier], item, assignment[envier])
   claim is_held_as_first(rankings, assignment, item)
@@ -169,6 +215,14 @@ proof fn envied_is_held_as_first<Item: Key + Copy + Owned>(
       handing_over_is_valid(rankings, moved, holder, first)
       gainers = voters.filter(voter => prefers(rankings[voter], rival[voter], assignment[voter]))
       losers = voters.filter(voter => prefers(rankings[voter], assignment[voter], rival[voter]))
+
+      // Without this, the proof is only found by a long search.
+      prove gainers.has(envier) and gainers.has(holder) by {
+        prove voters[envier] == envier and voters[holder] == holder
+        prove holder != envier and rival[envier] == item
+        prove prefers(rankings[holder], rival[holder], assignment[holder])
+      }
+
       pigeonhole([envier, holder], voter => voter, gainers)
       prove every loser in losers { assignment[loser] == first }
       pigeonhole(losers, loser => assignment[loser], [some(first)])

@@ -30,7 +30,9 @@ pub fn search(rankings: [List<Size>], item_count: Size) -> Finding {
   claim never panics
   claim terminates
   claim if result is :found(assignment) { rules.is_largest_popular(rankings, assignment) }
-  claim if result is :crowded(shortage) { shortage.is_first_in(rankings) }
+  claim if result is :crowded(shortage) {
+    shortage.is_first_in(rankings) and every item in shortage.items { item < item_count }
+  }
 
   backups = find_backups(rankings, item_count)
   var seats = Seating.new(item_count)
@@ -147,7 +149,7 @@ fn shortage_for(
 ) -> Shortage {
   proved require is_refused(rankings, backups, seats, refused)
   claim never panics
-  claim result.is_first_in(rankings)
+  claim result.is_first_in(rankings) and every item in result.items { item < seats.holders.size }
 
   blockers = seats.blockers(rankings[refused][0], backups[refused] else never)
   var applicants = copy blockers

@@ -53,6 +53,7 @@ proof fn filled_seating_is_largest(
   seated: [Size?],
   assignment: [Size?],
 ) {
+  require theorems.fits_a_list(rankings.size)
   require are_backups(rankings, backups), is_finished(rankings, backups, seats)
   require mirrors(seated, seats, seats.holders.size), only_promotes(rankings, seated, assignment)
   require rules.is_valid(rankings, assignment)

@@ -90,6 +90,7 @@ pub proof fn best_choices_are_kept<Item: Key + Copy + Owned>(
   numbers: [Size?],
   named: [Item?],
 ) {
+  require theorems.fits_a_list(rankings.size)
   require numbered.stands_for(rankings), numbered.names(numbers, named)
   require rules.has_best_choices(numbered.rankings, numbers)
   claim rules.has_best_choices(rankings, named)
@@ -113,6 +114,7 @@ proof fn popularity_is_kept<Item: Key + Copy + Owned>(
   numbers: [Size?],
   named: [Item?],
 ) {
+  require theorems.fits_a_list(rankings.size)
   require numbered.stands_for(rankings),
     numbered.names(numbers, named),
     numbers.size == rankings.size
@@ -142,6 +144,7 @@ pub proof fn largest_is_kept<Item: Key + Copy + Owned>(
   numbers: [Size?],
   named: [Item?],
 ) {
+  require theorems.fits_a_list(rankings.size)
   require numbered.stands_for(rankings), numbered.names(numbers, named)
   require rules.is_largest_popular(numbered.rankings, numbers)
   claim rules.is_largest_popular(rankings, named)
