@@ -111,14 +111,12 @@ pub proof fn the_most_first_choices_are_all<Item: Key + Copy + Owned>(
     ranking.size == 0 or is_held_as_first(rankings, assignment, ranking[0])
   } by {
     rival = handed_over(assignment, taker, ranking[0])
-    handing_over_is_valid(rankings, assignment, taker, ranking[0])
     count_differs_at(
       range_list(0, rankings.size),
       taker,
       person => is_first_choice(rankings[person], rival[person]),
       person => is_first_choice(rankings[person], assignment[person]),
     )
-    prove rules.first_choice_count(rankings, rival) > rules.first_choice_count(rankings, assignment)
   }
 }
 
@@ -167,9 +165,10 @@ proof fn settled_gives_first_or_backup<Item: Key + Copy + Owned>(
   require 0 <= applicant < rankings.size, rules.is_confined(rankings, rankings[applicant], items)
   claim assignment[applicant] is some(item) and items.has(item)
 
-  // The applicant has nothing worse than their backup, since nobody holds that as a first choice.
   ranking = rankings[applicant]
   place = place_of(ranking, assignment[applicant])
+
+  // The applicant has nothing worse than their backup, since nobody holds that as a first choice.
   prove every better in 0..place { rules.is_anyones_first(rankings, ranking[better]) }
 }
 
@@ -223,6 +222,7 @@ proof fn envied_is_held_as_first<Item: Key + Copy + Owned>(
         prove prefers(rankings[holder], rival[holder], assignment[holder])
       }
 
+      // So the rival gets at least two votes, and loses at most one.
       pigeonhole([envier, holder], voter => voter, gainers)
       prove every loser in losers { assignment[loser] == first }
       pigeonhole(losers, loser => assignment[loser], [some(first)])

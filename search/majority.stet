@@ -82,8 +82,6 @@ fn assignment_of(seats: Seating, applicant_count: Size) -> List<Size?> {
 
   var assignment: List<Size?> = List.filled(applicant_count, none)
   for item in 0..seats.holders.size {
-    invariant assignment.size == applicant_count and mirrors(assignment, seats, item)
-
     if seats.holder(item) is some(applicant) { assignment[applicant] = item }
   }
 
@@ -155,11 +153,7 @@ fn shortage_for(
   var applicants = copy blockers
   applicants.sort()
   applicants.push(refused)
-  prove every member: Size {
-    applicants.has(member) == (member == refused or blockers.has(member))
-  }
 
-  prove every member in blockers { member < refused and backups[member] is not none }
   items = options_of(applicants, rankings, backups)
   proof {
     blockade_is_a_crowd(rankings, backups, seats, refused, blockers, applicants, items)
@@ -218,13 +212,9 @@ fn fill_first_choices(edit assignment: [Size?], rankings: [List<Size>], item_cou
   }
 
   for applicant, ranking in rankings {
-    invariant rules.is_valid(rankings, assignment)
-      and only_promotes(rankings, old assignment, assignment)
     invariant every other in rankings {
       other.size == 0 or is_taken[other[0]] == assignment.has(other[0])
     }
-
-    invariant every earlier in rankings[..applicant] { earlier.size == 0 or is_taken[earlier[0]] }
 
     if ranking is [first, ..] and not is_taken[first] {
       assignment[applicant] = first

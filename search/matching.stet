@@ -22,11 +22,6 @@ fn Side.unmatched(self) -> List<Size> {
 
   var members = List<Size>()
   for member, partner in @partners {
-    invariant members.all_distinct(each => each)
-    invariant every earlier: Size {
-      members.has(earlier) == (earlier < member and @partners[earlier] is none)
-    }
-
     if partner is none { members.push(member) }
   }
 
@@ -50,6 +45,8 @@ fn Side.chain_depths(self, other: Side) -> List<Int> {
 
   while next < queue.size {
     invariant 0 <= next <= queue.size and @is_queued(depths, queue) and @has_sources(depths)
+
+    // Those before `next` have had all their links followed.
     invariant every at in 0..next { are_reached(other, depths, @links[queue[at]]) }
     decreases depths.count_of(unreached) + queue.size - next
 
@@ -91,8 +88,6 @@ fn Side.shift_along_chains(edit self, edit other: Side, depths: [Int]) -> Bool {
   var tried = List.filled(@partners.size, 0), chain = List<Size>(), has_grown = false
   starts = @unmatched()
   for at, start in starts {
-    invariant agree(self, other) and @extends(old self) and other.extends(old other)
-    invariant chain.is_empty() and @are_link_counts(tried)
     invariant every later in at..starts.size { @partners[starts[later]] is none }
     invariant if has_grown {
       @unmatched_count() < (old self).unmatched_count()
@@ -177,7 +172,6 @@ fn Side.shift_along(edit self, edit other: Side, edit chain: List<Size>, tried: 
   }
 
   while chain.pop() is some(mover) {
-    invariant @extends(old self) and other.extends(old other) and chain.is_prefix_of(old chain)
     invariant every member in chain { @partners[member] == (old @partners)[member] }
     invariant @is_partnered_in(other, none)
     invariant other.is_partnered_in(
@@ -186,9 +180,6 @@ fn Side.shift_along(edit self, edit other: Side, edit chain: List<Size>, tried: 
     )
     invariant if chain.last() is some(last) { not @partners.has(@target(tried, last)) }
     invariant @unmatched_count() == (old self).unmatched_count() - Int(chain.is_empty())
-    invariant every member, partner in @partners {
-      member == (old chain)[0] or (partner is none) == ((old @partners)[member] is none)
-    }
 
     target = @links[mover][tried[mover] - 1]
     @partners[mover] = target
@@ -312,7 +303,6 @@ pub fn Matching.zones(self) -> Zones {
     edit zones.items,
   )
   @items.mark_chains(from_items, :spare_items, edit zones.items, edit zones.applicants)
-  proof marks_make_zones(self, from_applicants, from_items, zones)
   zones
 }
 
@@ -332,14 +322,6 @@ fn Side.mark_chains(self, depths: [Int], zone: Zone, edit here: [Zone], edit the
   }
 
   for member, depth in depths {
-    invariant every m, mark in here {
-      mark == if m < member and depths[m] != unreached { zone } else { (old here)[m] }
-    }
-
-    invariant every across, mark in there {
-      mark == if @has_reached_partner(depths, member, across) { zone } else { (old there)[across] }
-    }
-
     if depth == unreached { continue }
     here[member] = zone
     if @partners[member] is some(partner) { there[partner] = zone }

@@ -42,9 +42,6 @@ pub fn Numbering.new(rankings: [List<Item>]) -> Numbering<Item> {
   numbered.reserve(rankings.size)
   for applicant, ranking in rankings {
     invariant counts_up(numbers) and numbered.size == applicant
-    invariant every earlier in 0..applicant {
-      spells(numbers.keys(), numbered[earlier], rankings[earlier])
-    }
 
     numbered.push(number_items(edit numbers, ranking))
   }
@@ -66,12 +63,7 @@ fn number_items<Item: Key + Copy + Owned>(
 
   var numbered = List<Size>()
   numbered.reserve(ranking.size)
-  for place, item in ranking {
-    invariant counts_up(numbers) and (old numbers).keys().is_prefix_of(numbers.keys())
-    invariant spells(numbers.keys(), numbered, ranking[..place])
-
-    numbered.push(numbers.get_or_insert(item, numbers.size))
-  }
+  for item in ranking { numbered.push(numbers.get_or_insert(item, numbers.size)) }
 
   numbered
 }

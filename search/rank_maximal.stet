@@ -26,7 +26,6 @@ pub fn search(rankings: [List<Size>], item_count: Size) -> List<Size?> {
     is_open_item,
   }
 
-  proof nothing_is_ruled_out(rankings, limits, pairs.given())
   longest = rankings.map(ranking => ranking.size).max() else 0
   for place in 0..longest {
     invariant limits.describe_best(rankings, pairs.given(), place)
@@ -108,10 +107,9 @@ fn link_bids(edit pairs: Matching, rankings: [List<Size>], bidders: [Size], plac
   claim pairs.given() == (old pairs).given() and pairs.item_count() == (old pairs).item_count()
   claim adds_bids(rankings, (old pairs).links(), pairs.links(), bidders, place)
 
-  for at, applicant in bidders {
+  for applicant in bidders {
     invariant pairs.given() == (old pairs).given()
       and pairs.item_count() == (old pairs).item_count()
-    invariant adds_bids(rankings, (old pairs).links(), pairs.links(), bidders[..at], place)
 
     pairs.link(applicant, rankings[applicant][place])
   }

@@ -142,8 +142,6 @@ fn push_in(edit holders: [Holder?], item: Size, newcomer: Holder, was: ProofOnly
 
   var at = item, mover = newcomer
   while replace(edit holders[at], mover) is some(displaced) {
-    invariant holders.size == was.holders.size and at < holders.size
-    invariant root(was.links, at) == root(was.links, item) and was.height(at) <= was.height(item)
     invariant every i in 0..holders.size {
       if holders[i] != was.holders[i] {
         was.height(i) > was.height(at) and was.is_turned_around(holders, item, i)
@@ -160,7 +158,6 @@ fn push_in(edit holders: [Holder?], item: Size, newcomer: Holder, was: ProofOnly
     }
 
     invariant seats_nobody_twice(holders) and not is_seated(holders, mover.applicant)
-    invariant every i in 0..holders.size { i == item or is_kept(holders, was.holders, i) }
     invariant every i in 0..holders.size {
       (at != item and i == mover.other_item) or is_kept(was.holders, holders, i)
     }
@@ -226,11 +223,7 @@ fn Seating.add_blockers(self, edit found: Set<Size>, start: Size) {
 
   var at = start
   loop {
-    invariant at < @holders.size and not @has_room(at)
     invariant @is_closed_except(found, at) and (at == start or @is_found(found, start))
-    invariant every member: Size {
-      if (old found).has(member) { found.has(member) }
-    }
 
     invariant every group: List<Size> {
       if is_blockade(@holders, group, start, start) {

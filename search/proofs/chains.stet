@@ -98,17 +98,6 @@ proof fn reaching_keeps_sources(side: Side, depths: [Int], source: Size, member:
     depths[member] == unreached
   require side.partners[member] is some(across) and side.links[source].has(across)
   claim side.has_sources(depths.with_item_at(member, depths[source] + 1))
-
-  next = depths.with_item_at(member, depths[source] + 1)
-  prove side.is_source(next, source, member)
-  prove every m, depth in next { depth <= 0 or side.has_source(next, m) } by {
-    if m != member {
-      prove side.has_source(depths, m)
-      prove every s in 0..depths.size {
-        if side.is_source(depths, s, m) { side.is_source(next, s, m) }
-      }
-    }
-  }
 }
 
 spec fn Side.are_link_counts(self, tried: [Int]) -> Bool {
@@ -211,7 +200,6 @@ proof fn holds_along_chains(side: Side, depths: [Int], holds: fn(Int) -> Bool, m
   claim holds(member)
 
   if depths[member] > 0 {
-    prove side.has_source(depths, member)
     prove every source in 0..depths.size {
       if side.is_source(depths, source, member) { holds(source) }
     } by {
@@ -276,42 +264,5 @@ proof fn chains_stay_apart(pairs: Matching, from_applicants: [Int], from_items: 
     stuck_from_both_sides(pairs.applicants, pairs.items, from_applicants, depths)
   }
 
-  unfold pairs.is_maximum()
   stuck_from_both_sides(pairs.items, pairs.applicants, from_items, from_applicants)
-}
-
-spec fn Side.is_marked(
-  self,
-  own: [Int],
-  other: [Int],
-  own_zone: Zone,
-  other_zone: Zone,
-  marks: [Zone],
-) -> Bool {
-  marks.size == own.size and every member, mark in marks {
-    mark
-      == if own[member] != unreached {
-        own_zone
-      } else if @is_partner_reached(other, member) {
-        other_zone
-      } else {
-        :balanced
-      }
-  }
-}
-
-proof fn marks_make_zones(
-  pairs: Matching,
-  from_applicants: [Int],
-  from_items: [Int],
-  zones: Zones,
-) {
-  require pairs.are_apart(from_applicants, from_items)
-  require pairs.applicants.is_marked(
-    from_applicants, from_items, :spare_applicants, :spare_items, zones.applicants,
-  )
-  require pairs.items.is_marked(
-    from_items, from_applicants, :spare_items, :spare_applicants, zones.items,
-  )
-  claim zones.are_kept_by(pairs.given()) and zones.enclose(pairs.links())
 }

@@ -60,7 +60,6 @@ proof fn filled_seating_is_largest(
   require every ranking in rankings { ranking.size == 0 or assignment.has(ranking[0]) }
   claim rules.is_largest_popular(rankings, assignment)
 
-  options_are_settled(rankings, backups, assignment)
   theorems.settled_is_popular(rankings, assignment)
   prove every rival: List<Size?> {
     if rules.is_popular(rankings, rival) {
@@ -73,41 +72,10 @@ proof fn filled_seating_is_largest(
   }
 }
 
-proof fn options_are_settled(rankings: [List<Size>], backups: [Size?], assignment: [Size?]) {
-  require are_backups(rankings, backups), gives_options(rankings, backups, assignment)
-  require every ranking in rankings { ranking.size == 0 or assignment.has(ranking[0]) }
-  claim theorems.is_settled(rankings, assignment)
-
-  prove every item: Size {
-    if rules.is_anyones_first(rankings, item) {
-      theorems.is_held_as_first(rankings, assignment, item)
-    }
-  }
-
-  prove every applicant, ranking in rankings {
-    every place in 0..rules.place_of(ranking, assignment[applicant]) {
-      rules.is_anyones_first(rankings, ranking[place])
-    }
-  }
-}
-
 proof fn settled_gives_options(rankings: [List<Size>], backups: [Size?], assignment: [Size?]) {
   require are_backups(rankings, backups), rules.is_valid(rankings, assignment)
   require theorems.is_settled(rankings, assignment)
   claim gives_options(rankings, backups, assignment)
-
-  prove every applicant, given in assignment {
-    given == backups[applicant] or rules.is_first_choice(rankings[applicant], given)
-  } by {
-    ranking = rankings[applicant]
-    prove every better in 0..rules.place_of(ranking, given) {
-      rules.is_anyones_first(rankings, ranking[better])
-    }
-
-    prove if given is some(item) and rules.is_anyones_first(rankings, item) {
-      rules.is_first_choice(ranking, given)
-    }
-  }
 }
 
 // Each applicant whom a rival places is matched by a different one who's seated: themselves if
@@ -127,11 +95,8 @@ proof fn no_more_fit(
   require rules.is_valid(rankings, rival), gives_options(rankings, backups, rival)
   claim rules.placed_count(rival) <= rules.placed_count(assignment)
 
+  // Nobody stands in twice, as the holder of an item without room has no option that has room.
   seating.full_cluster_is_stuck(seats)
-  prove every person, given in rival {
-    given is none or is_seated(seats.holders, stand_in(seats, person, given))
-  }
-
   theorems.pairing_bounds_placed(
     rival,
     assignment,

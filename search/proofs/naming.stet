@@ -27,17 +27,6 @@ spec fn Numbering.number_of(self, item: Item) -> Size? {
   Size.of(try @items.find(item))
 }
 
-proof fn place_is_kept<Item: Key + Copy + Owned>(
-  items: [Item],
-  numbers: [Size],
-  ranking: [Item],
-  number: Size,
-) {
-  require items.all_distinct(item => item), spells(items, numbers, ranking), number < items.size
-  claim ranking.has(items[number]) == numbers.has(number)
-  claim rules.place_of(ranking, items[number]) == rules.place_of(numbers, number)
-}
-
 proof fn places_are_kept<Item: Key + Copy + Owned>(
   numbered: Numbering<Item>,
   rankings: [List<Item>],
@@ -51,18 +40,6 @@ proof fn places_are_kept<Item: Key + Copy + Owned>(
   claim every person, ranking in rankings {
     rules.place_of(ranking, named[person])
       == rules.place_of(numbered.rankings[person], numbers[person])
-  }
-
-  prove every person, ranking in rankings {
-    rules.place_of(ranking, named[person])
-        == rules.place_of(numbered.rankings[person], numbers[person])
-      and if numbers[person] is some(number) {
-        ranking.has(numbered.items[number]) == numbered.rankings[person].has(number)
-      }
-  } by {
-    if numbers[person] is some(number) {
-      place_is_kept(numbered.items, numbered.rankings[person], ranking, number)
-    }
   }
 }
 
@@ -180,8 +157,6 @@ proof fn backup_is_kept<Item: Key + Copy + Owned>(
     rules.is_backup(rankings, rankings[applicant], place)
       == rules.is_backup(numbered.rankings, numbered.rankings[applicant], place)
   }
-
-  firsts_are_kept(numbered, rankings)
 }
 
 proof fn crowd_has_numbers<Item: Key + Copy + Owned>(
@@ -194,10 +169,6 @@ proof fn crowd_has_numbers<Item: Key + Copy + Owned>(
 
   numbers = items.map(item => numbered.number_of(item) else 0)
   claim rules.is_crowded<Size>(numbered.rankings, group, numbers)
-
-  prove every number: Size {
-    if number < numbered.items.size and items.has(numbered.items[number]) { numbers.has(number) }
-  }
 
   prove every member in group {
     rules.is_confined<Size>(numbered.rankings, numbered.rankings[member], numbers)

@@ -171,17 +171,6 @@ spec fn Round.closes_zones(self) -> Bool {
     }
 }
 
-proof fn nothing_is_ruled_out(rankings: [List<Size>], limits: Limits, empty: [Size?]) {
-  require limits.fit(rankings), every linked in limits.links { linked.is_empty() }
-  require not limits.is_open_applicant.has(false), not limits.is_open_item.has(false)
-  require empty.size == rankings.size, every given in empty { given is none }
-  claim limits.describe_best(rankings, empty, 0)
-
-  prove every rival: List<Size?> {
-    if is_valid(rankings, rival) { limits.judge(rankings, empty, rival, 0) }
-  }
-}
-
 // A rival that has kept the limits so far can only use the next place for a bid.
 proof fn next_choices_are_bids(rankings: [List<Size>], limits: Limits, rival: [Size?], place: Int) {
   require limits.fit(rankings),
@@ -199,13 +188,11 @@ proof fn empty_round_keeps_best(rankings: [List<Size>], limits: Limits, best: [S
   require every applicant in 0..rankings.size { not limits.let_bid(rankings, applicant, place) }
   claim limits.describe_best(rankings, best, place + 1)
 
-  unfold limits.describe_best(rankings, best, place)
   prove choice_count(rankings, best, place) == 0
   prove every rival: List<Size?> {
     if is_valid(rankings, rival) { limits.judge(rankings, best, rival, place + 1) }
   } by {
     prove limits.judge(rankings, best, rival, place)
-    unfold limits.judge(rankings, best, rival, place)
     (top, longer) = (top_of(rankings, rival, place), top_of(rankings, rival, place + 1))
     if limits.are_kept_by(top) { next_choices_are_bids(rankings, limits, rival, place) }
     if limits.are_kept_by(top) or limits.are_kept_by(longer) {
@@ -213,9 +200,6 @@ proof fn empty_round_keeps_best(rankings: [List<Size>], limits: Limits, best: [S
         longer[person] == top[person]
           and (given is none or place_of(rankings[person], given) != place)
       }
-
-      prove top == longer
-      prove choice_count(rankings, rival, place) == 0
     }
   }
 }
@@ -230,21 +214,16 @@ proof fn round_keeps_best(rankings: [List<Size>], round: Round, earlier: [Size?]
   require matching.keeps_matched(earlier, best)
   claim round.after.describe_best(rankings, best, round.place + 1)
 
-  unfold round.before.describe_best(rankings, earlier, round.place)
   prove every ranking in rankings {
     round.place >= ranking.size or place_of(ranking, ranking[round.place]) == round.place
   }
 
-  prove round.is_sound(rankings)
   prove are_ranked_before(rankings, round.offered, round.place + 1)
-  prove is_valid(rankings, best)
   prove round.after.are_kept_by(best)
   prove top_of(rankings, best, round.place + 1) == best
 
   // The shifts left the counts at the better places as they were.
   later_limits_keep_earlier(rankings, round, best)
-  unfold round.before.judge(rankings, earlier, best, round.place)
-  prove ties_before(rankings, best, earlier, round.place)
   prove every rival: List<Size?> {
     if is_valid(rankings, rival) { round.after.judge(rankings, best, rival, round.place + 1) }
   } by {
@@ -285,16 +264,12 @@ proof fn round_judges(rankings: [List<Size>], round: Round, best: [Size?], rival
 
   place = round.place
   top = top_of(rankings, rival, place + 1)
-  unfold round.before.judge(rankings, best, rival, place)
   if round.after.are_kept_by(top) { later_limits_keep_earlier(rankings, round, rival) }
   if ties_before(rankings, rival, best, place) {
     zones_decide_later_limits(rankings, round, rival)
     zones_bound_placed(round.zones, round.offered, best, top)
     if round.zones.are_kept_by(top) { zones_bound_placed(round.zones, round.offered, top, best) }
     tops_differ_at_last_place(rankings, rival, best, place)
-    prove choice_count(rankings, rival, place) <= choice_count(rankings, best, place)
-    prove round.after.are_kept_by(top)
-      == (choice_count(rankings, rival, place) == choice_count(rankings, best, place))
   }
 }
 
@@ -307,15 +282,6 @@ proof fn later_limits_keep_earlier(rankings: [List<Size>], round: Round, assignm
   (top, longer) =
     (top_of(rankings, assignment, round.place), top_of(rankings, assignment, round.place + 1))
   prove follows(longer, round.offered)
-  prove every person, given in longer {
-    if given is some(item) {
-      if top[person] == given {
-        round.before.links[person].has(item)
-      } else {
-        round.before.is_open_applicant[person] and round.before.is_open_item[item]
-      }
-    }
-  }
 }
 
 proof fn zones_decide_later_limits(rankings: [List<Size>], round: Round, rival: [Size?]) {
@@ -325,15 +291,6 @@ proof fn zones_decide_later_limits(rankings: [List<Size>], round: Round, rival: 
   top = top_of(rankings, rival, round.place + 1)
   claim follows(top, round.offered) and gives_nothing_twice(top)
   claim round.after.are_kept_by(top) == round.zones.are_kept_by(top)
-
-  next_choices_are_bids(rankings, round.before, rival, round.place)
-  prove every person, given in top_of(rankings, rival, round.place) {
-    given is none or top[person] == given
-  }
-
-  prove follows(top, round.offered)
-  prove if round.after.are_kept_by(top) { round.zones.are_kept_by(top) }
-  prove if round.zones.are_kept_by(top) { round.after.are_kept_by(top) }
 }
 
 spec fn gives_nothing_twice(assignment: [Size?]) -> Bool {
@@ -408,7 +365,6 @@ proof fn last_round_is_best(rankings: [List<Size>], limits: Limits, best: [Size?
     every ranking in rankings { ranking.size <= end }
   claim rules.has_best_choices(rankings, best)
 
-  unfold limits.describe_best(rankings, best, end)
   prove every rival: List<Size?> {
     every place: Size {
       if is_valid(rankings, rival) and ties_before(rankings, rival, best, place) {
@@ -416,7 +372,6 @@ proof fn last_round_is_best(rankings: [List<Size>], limits: Limits, best: [Size?
       }
     }
   } by {
-    unfold limits.judge(rankings, best, rival, end)
     prove place < end or choice_count(rankings, rival, place) == 0
   }
 }

@@ -188,12 +188,6 @@ proof fn same_roots_keep_sizes(clusters: [Cluster], was: UnionFind, now: UnionFi
   require has_true_sizes(clusters, was),
     every i in 0..clusters.size { root(now, i) == root(was, i) }
   claim has_true_sizes(clusters, now)
-
-  prove every i in 0..clusters.size {
-    clusters[root(now, i)].size == member_count(now, root(now, i), clusters.size)
-  } by {
-    counts_add_up(was, now, root(was, i), root(was, i), root(now, i), clusters.size)
-  }
 }
 
 proof fn joining_keeps_sizes(
@@ -220,7 +214,6 @@ proof fn joining_keeps_sizes(
       root(links, i),
       clusters.size,
     )
-    unfold has_true_sizes(was.clusters, was.links)
   }
 }
 

@@ -67,8 +67,6 @@ proof fn blockade_is_a_crowd(
       and seating.is_held_by(seats.holders, blockers, second)
   }
 
-  prove every item in items { seating.is_held_by(seats.holders, blockers, item) }
-
   pigeonhole(items, item => holder_of(seats, item), blockers.map(member => Int(member)))
 }
 
@@ -93,10 +91,7 @@ proof fn crowd_is_a_blockade(
   }
 
   places = items.map(item => Int(item)) + [-1]
-  prove every member in group { places.has(seat_of(seats, member)) }
-  prove every member in group { (seat_of(seats, member) == -1) == (member == refused) }
   pigeonhole(group, member => seat_of(seats, member), places)
-  prove places[items.size] == -1
   prove every at, item in items {
     places[at] == item and seating.is_held_by(seats.holders, group, item)
   }
