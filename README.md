@@ -35,21 +35,26 @@ An applicant is a position in the list of rankings. An item is anything that can
 An applicant's *backup* is their best item that's nobody's first choice. A popular assignment has to give everyone who has a backup either that or their first choice. A crowd lists `applicants` whose first choices and backups, its `items`, are one too few to go round.
 
 ## What's proved
-Every answer is checked before it's returned, and `assign` panics if the check fails. It's proved, for items that are Ints or Texts, that in an answer that passes:
+These are proved of `assign` for rankings of any size, whose items are Ints or Texts:
+- It always ends, and never panics, short of running out of memory.
+- Rankings are refused exactly when one repeats an item, and the earliest repeat is the one reported.
 - Nobody receives an unranked item, and no item is given twice.
-- An assignment that's labeled popular loses no vote to any other.
-- A fallback gives as many first choices as any assignment could.
-- A fallback's crowd outnumbers its first choices and backups, and every assignment would lose some vote.
+- An assignment that's labeled popular loses no vote to any other, and places as many applicants as any popular one.
+- A fallback is only given when every assignment would lose some vote. It has as many first choices as any assignment could, then as many seconds, and so on.
+- A fallback's crowd has one more applicant than items, and those items include all their first choices and backups. No smaller part of it is a crowd, and no other crowd is complete sooner as the applicants are taken in order.
+- A crowd's applicants are in rising order, and its items have the first choices before the backups.
 
-It's also proved that rankings are refused exactly when one repeats an item. rules.stet defines the terms in these claims.
+rules.stet defines the terms in these claims. The proofs follow the searches themselves, and their lemmas are in theorems.stet and search/proofs/.
 
-The rest is only tested:
-- The searches end, and their answers pass the check.
-- A fallback has the most seconds, thirds and so on.
-- A popular assignment places as many applicants as it can.
-- A crowd is exactly one item short, and has no needless member.
+**Other kinds of item** go through the same searches, which only see numbers. The steps to and from those numbers are only tested for them. Whatever the item, each answer is also checked before it's returned: that it's valid, and that it's popular or else has the most first choices and a real crowd. `assign` would panic if that failed.
 
-The tests hold every possible vote in small cases, compare larger fallbacks with a weighted assignment, and run 200,000 applicants.
+`stet add` reports that one `panic`, and five loops that may not terminate, because it doesn't read the claims that rule them out. Your program's release proves the package's guards again for your own items, which can take half a minute the first time.
+
+**Only tested:**
+- Renaming the items only renames the answer, so ties don't depend on the names.
+- How long a call takes.
+
+The tests also hold every possible vote in small cases. With up to 60 applicants, they compare sizes and crowds with a textbook matching, and fallbacks with a weighted assignment. Scripts run 200,000 applicants, and release a program that adds the package.
 
 ## Speed
 A popular assignment or a crowd takes close to linear time. A fallback takes a round of matching for each place in the rankings that it has to use. A million applicants who each rank ten random items take a few seconds. The slow case is many long rankings that agree exactly: 1,000 people with the same 1,000 items take under two seconds, and 2,000 with 2,000 take about fifteen. Each round covers everyone, so 300 such people among that million take about fifteen too.
