@@ -54,7 +54,9 @@ rules.stet defines the terms in these claims. The proofs follow the searches the
 - Renaming the items only renames the answer, so ties don't depend on the names.
 - How long a call takes.
 
-The tests also hold every possible vote in small cases. With up to 60 applicants, they compare sizes and crowds with a textbook matching, and fallbacks with a weighted assignment. Scripts run 200,000 applicants, and release a program that adds the package.
+The tests also hold every possible vote in small cases. With up to 60 applicants, they compare sizes and crowds with a textbook matching, and fallbacks with a weighted assignment. Scripts run 200,000 applicants, time rankings that agree against shuffled ones, and release a program that adds the package.
 
 ## Speed
-A popular assignment or a crowd takes close to linear time. A fallback takes a round of matching for each place in the rankings that it has to use. A million applicants who each rank ten random items take a few seconds. The slow case is many long rankings that agree exactly: 1,000 people with the same 1,000 items take under two seconds, and 2,000 with 2,000 take about fifteen. Each round covers everyone, so 300 such people among that million take about fifteen too.
+A popular assignment or a crowd takes close to linear time. A fallback takes a round of matching for each place in the rankings that it has to use. A million applicants who each rank ten random items take a few seconds, and so do 5,000 who all rank the same 5,000 items in the same order.
+
+The slow case is a huge input with some long rankings that agree, since each round looks at every applicant and item. Adding 300 people with the same 300 items to that million doubles its time, and 1,000 with the same 1,000 take it to about half a minute.

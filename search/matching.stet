@@ -3,10 +3,17 @@
 // A chain starts at an unmatched member of one side, follows a link across, comes back to that
 // member's partner, and so on. If it ends at an unmatched member of the other side, shifting
 // everyone along it matches one more pair.
+//
+// When many people agree, there are far more links than members, and the fallback adds to them in
+// as many rounds as a ranking has places. So a round mustn't follow all of the links. It only
+// searches from the items that its new links can affect, and only cuts around those who change
+// zone.
 
 part proofs/chains
 
+// The depths of a member whom no chain has reached, and of one who's left out of the search.
 const unreached = -1
+const aside = -2
 
 type Side { links: List<List<Size>>, partners: List<Size?> }
 
@@ -14,37 +21,37 @@ fn Side.new(size: Size) -> Side {
   Side { links: List.filled(size, []), partners: List.filled(size, none) }
 }
 
-fn Side.unmatched(self) -> List<Size> {
+fn starts_in(depths: [Int]) -> List<Size> {
   claim result.all_distinct(member => member)
   claim every member: Size {
-    result.has(member) == (member < @partners.size and @partners[member] is none)
+    result.has(member) == (member < depths.size and depths[member] == 0)
   }
 
-  var members = List<Size>()
-  for member, partner in @partners {
-    if partner is none { members.push(member) }
+  var starts = List<Size>()
+  for member, depth in depths {
+    if depth == 0 { starts.push(member) }
   }
 
-  members
+  starts
 }
 
-// For each member of this side, the number of pairs on the shortest chain that reaches it.
-fn Side.chain_depths(self, other: Side) -> List<Int> {
-  proved require agree(self, other)
+// For each member of this side, the number of pairs on the shortest chain that reaches it. If some
+// chain has an end, it may leave the deeper members unreached.
+fn Side.chain_depths(self, other: Side, is_aside: [Bool]) -> List<Int> {
+  proved require agree(self, other) and is_aside.size == @partners.size
   claim terminates
-  claim @are_depths(other, result)
+  claim @are_depths(other, result) and marks_aside(result, is_aside)
 
-  var depths = List.filled(@partners.size, unreached), queue = @unmatched(), next = 0
-  for at, member in queue {
-    invariant every m in 0..@partners.size {
-      depths[m] == if queue[..at].has(m) { 0 } else { unreached }
-    }
+  var depths = List.filled_by(@partners.size, member => {
+    if is_aside[member] { aside } else if @partners[member] is none { 0 } else { unreached }
+  })
 
-    depths[member] = 0
-  }
-
-  while next < queue.size {
+  // A pass visits every member anyway, so it can afford as many links in search of longer chains.
+  var links_to_spare = @partners.size + other.partners.size, has_end = false
+  var queue = starts_in(depths), next = 0
+  while next < queue.size and (not has_end or links_to_spare > 0) {
     invariant 0 <= next <= queue.size and @is_queued(depths, queue) and @has_sources(depths)
+    invariant marks_aside(depths, is_aside) and if has_end { @reaches_an_end(other, depths) }
 
     // Those before `next` have had all their links followed.
     invariant every at in 0..next { are_reached(other, depths, @links[queue[at]]) }
@@ -52,17 +59,24 @@ fn Side.chain_depths(self, other: Side) -> List<Int> {
 
     member = queue[next]
     next += 1
+    links_to_spare = max(links_to_spare - @links[member].size, 0)
     spec total = depths.count_of(unreached) + queue.size
     for link, across in @links[member] {
       invariant next <= queue.size
         and queue[next - 1] == member
         and @is_queued(depths, queue)
         and @has_sources(depths)
+      invariant marks_aside(depths, is_aside) and if has_end { @reaches_an_end(other, depths) }
       invariant every at in 0..next - 1 { are_reached(other, depths, @links[queue[at]]) }
       invariant are_reached(other, depths, @links[member][..link])
       invariant depths.count_of(unreached) + queue.size == total
 
-      if other.partners[across] is some(partner) and depths[partner] == unreached {
+      partner = other.partners[across] else {
+        has_end = true
+        continue
+      }
+
+      if depths[partner] == unreached {
         proof reaching_keeps_sources(self, depths, member, partner)
         depths[partner] = depths[member] + 1
         queue.push(partner)
@@ -77,8 +91,10 @@ fn Side.chain_depths(self, other: Side) -> List<Int> {
 // matched anyone.
 fn Side.shift_along_chains(edit self, edit other: Side, depths: [Int]) -> Bool {
   proved require agree(self, other) and @are_depths(other, depths)
+  proved require @is_closed_aside(other, depths)
   claim terminates
   claim agree(self, other) and @extends(old self) and other.extends(old other)
+  claim @keeps_aside(old self, depths)
   claim if result {
     @unmatched_count() < (old self).unmatched_count()
   } else {
@@ -86,8 +102,9 @@ fn Side.shift_along_chains(edit self, edit other: Side, depths: [Int]) -> Bool {
   }
 
   var tried = List.filled(@partners.size, 0), chain = List<Size>(), has_grown = false
-  starts = @unmatched()
+  starts = starts_in(depths)
   for at, start in starts {
+    invariant @keeps_aside(old self, depths)
     invariant every later in at..starts.size { @partners[starts[later]] is none }
     invariant if has_grown {
       @unmatched_count() < (old self).unmatched_count()
@@ -131,6 +148,7 @@ fn Side.find_chain(
   } else {
     chain[0] == start
       and chain.all_distinct(member => member)
+      and (every member in chain { depths[member] >= 0 })
       and @is_chain(tried, chain)
       and @target(tried, chain[chain.size - 1]) is some(end)
       and other.partners[end] is none
@@ -171,6 +189,10 @@ fn Side.shift_along(edit self, edit other: Side, edit chain: List<Size>, tried: 
     member == (old chain)[0] or (partner is none) == ((old @partners)[member] is none)
   }
 
+  claim every member, partner in @partners {
+    (old chain).has(member) or partner == (old @partners)[member]
+  }
+
   while chain.pop() is some(mover) {
     invariant every member in chain { @partners[member] == (old @partners)[member] }
     invariant @is_partnered_in(other, none)
@@ -200,12 +222,6 @@ pub spec fn follows(assignment: [Size?], links: [List<Size>]) -> Bool {
   }
 }
 
-// No chain from an unmatched item ends at an unmatched applicant.
-pub spec fn Matching.is_maximum(self) -> Bool {
-  opaque
-  any depths: List<Int> { @items.is_stuck(@applicants, depths) }
-}
-
 pub fn Matching.new(applicant_count: Size, item_count: Size) -> Matching {
   Matching { applicants: Side.new(applicant_count), items: Side.new(item_count) }
 }
@@ -222,8 +238,11 @@ pub fn Matching.link(edit self, applicant: Size, item: Size) {
   @items.links[item].push(applicant)
 }
 
-// Matches as many pairs as the links allow. Whoever was matched stays matched.
-pub fn Matching.maximize(edit self) {
+// Matches as many pairs as the links allow, and returns the zones that show it. Whoever was matched
+// stays matched. Since the zones were last found, only the `wanted` items may have gained links.
+pub fn Matching.maximize(edit self, was: Zones, wanted: [Size]) -> Zones {
+  proved require was.items.size == @item_count() and was.are_kept_by(@given())
+  proved require was.hold_except(@links(), wanted) and every item in wanted { item < @item_count() }
   claim never panics
   claim terminates
   claim follows(@given(), @links())
@@ -231,18 +250,45 @@ pub fn Matching.maximize(edit self) {
     given is none or every other in 0..applicant { @given()[other] != given }
   }
 
-  claim @is_maximum() and keeps_matched((old self).given(), @given())
+  claim keeps_matched((old self).given(), @given())
   claim @links() == (old self).links() and @item_count() == (old self).item_count()
+  claim result.items.size == @item_count()
+  claim result.are_kept_by(@given()) and result.enclose(@links())
 
+  is_aside = @unaffected_items(was, wanted)
   loop {
     invariant agree(@applicants, @items)
       and @applicants.extends(old @applicants)
       and @items.extends(old @items)
+    invariant @items.is_closed(@applicants, is_aside, [])
     decreases @items.unmatched_count()
 
-    depths = @items.chain_depths(@applicants)
-    if not @items.shift_along_chains(edit @applicants, depths) { return }
+    depths = @items.chain_depths(@applicants, is_aside)
+    if not @items.shift_along_chains(edit @applicants, depths) { return @zones(depths) }
   }
+}
+
+// The items among the spare ones from which no chain leads to a wanted item, so that they'll keep
+// their holders and their zone.
+fn Matching.unaffected_items(self, zones: Zones, wanted: [Size]) -> List<Bool> {
+  proved require zones.items.size == @item_count() and zones.are_kept_by(@given())
+  proved require zones.hold_except(@links(), wanted)
+  proved require every item in wanted { item < @item_count() }
+  claim terminates
+  claim @items.is_closed(@applicants, result, [])
+
+  var is_unaffected = zones.items.map(zone => zone is :spare_items), pending = copy wanted
+  while pending.pop() is some(item) {
+    invariant every each in pending { each < is_unaffected.size }
+    invariant @items.is_closed(@applicants, is_unaffected, pending)
+    decreases (is_unaffected.count_of(true), pending.size)
+
+    if not is_unaffected[item] { continue }
+    is_unaffected[item] = false
+    if @items.partners[item] is some(holder) { pending.extend(@applicants.links[holder]) }
+  }
+
+  is_unaffected
 }
 
 pub spec fn keeps_matched(was: [Size?], now: [Size?]) -> Bool {
@@ -251,11 +297,19 @@ pub spec fn keeps_matched(was: [Size?], now: [Size?]) -> Bool {
   }
 }
 
-// The three parts of the Dulmage-Mendelsohn decomposition. Every maximum matching keeps its pairs
-// within a zone, and only leaves a member unmatched in the zone where their side has spares.
-pub type Zone = spare_applicants | spare_items | balanced
+// Every maximum matching keeps its pairs within a zone, and only leaves a member unmatched in the
+// zone where their side has spares. A group that has just enough items may be in either.
+pub type Zone = spare_applicants | spare_items
 
 pub data Zones { applicants: List<Zone>, items: List<Zone> }
+
+// The zones of a matching that has no links.
+pub fn Zones.new(applicant_count: Size, item_count: Size) -> Zones {
+  Zones {
+    applicants: List.filled(applicant_count, :spare_applicants),
+    items: List.filled(item_count, :spare_items),
+  }
+}
 
 // The assignment keeps its pairs within a zone, and only leaves out those who are spare.
 pub spec fn Zones.are_kept_by(self, assignment: [Size?]) -> Bool {
@@ -282,60 +336,59 @@ pub spec fn Zones.enclose(self, links: [List<Size>]) -> Bool {
   }
 }
 
-pub fn Matching.zones(self) -> Zones {
-  proved require @is_maximum()
-  claim never panics
+// Every link is within a zone, apart from those of spare applicants to the `wanted` items.
+pub spec fn Zones.hold_except(self, links: [List<Size>], wanted: [Size]) -> Bool {
+  links.size == @applicants.size and every applicant, linked in links {
+    every item in linked {
+      item < @items.size
+        and (@applicants[applicant] == @items[item]
+          or (@applicants[applicant] is :spare_applicants and wanted.has(item)))
+    }
+  }
+}
+
+// The zones once a search from the items has found no chain with an end.
+fn Matching.zones(self, depths: [Int]) -> Zones {
+  proved require @items.is_stuck(@applicants, depths)
   claim result.items.size == @item_count()
   claim result.are_kept_by(@given()) and result.enclose(@links())
 
-  var zones = Zones {
-    applicants: List.filled(@applicants.partners.size, :balanced),
-    items: List.filled(@items.partners.size, :balanced),
-  }
+  items = depths.map(depth => if depth == unreached { Zone.spare_applicants } else { :spare_items })
+  applicants = @applicants.partners.map(given => {
+    if given is some(item) { items[item] } else { Zone.spare_applicants }
+  })
 
-  from_applicants = @applicants.chain_depths(@items)
-  from_items = @items.chain_depths(@applicants)
-  proof chains_stay_apart(self, from_applicants, from_items)
-  @applicants.mark_chains(
-    from_applicants,
-    :spare_applicants,
-    edit zones.applicants,
-    edit zones.items,
-  )
-  @items.mark_chains(from_items, :spare_items, edit zones.items, edit zones.applicants)
-  zones
+  Zones { applicants, items }
 }
 
-fn Side.mark_chains(self, depths: [Int], zone: Zone, edit here: [Zone], edit there: [Zone]) {
-  proved require depths.size == @partners.size and here.size == @partners.size
-  proved require every partner in @partners {
-    if partner is some(across) { across < there.size }
-  }
-
-  claim every member, mark in here {
-    mark == if depths[member] != unreached { zone } else { (old here)[member] }
-  }
-
-  claim every across, mark in there {
-    mark
-      == if @has_reached_partner(depths, depths.size, across) { zone } else { (old there)[across] }
-  }
-
-  for member, depth in depths {
-    if depth == unreached { continue }
-    here[member] = zone
-    if @partners[member] is some(partner) { there[partner] = zone }
-  }
-}
-
-pub fn Matching.unlink_between(edit self, zones: Zones) {
+// Removes the links between zones. Each of them has an end whose zone has just changed.
+pub fn Matching.unlink_between(edit self, was: Zones, zones: Zones) {
   proved require zones.items.size == @item_count() and zones.are_kept_by(@given())
+  proved require was.applicants.size == zones.applicants.size and was.items.size == zones.items.size
+  proved require every applicant, linked in @links() {
+    every item in linked {
+      zones.applicants[applicant] == zones.items[item]
+        or was.applicants[applicant] != zones.applicants[applicant]
+        or was.items[item] != zones.items[item]
+    }
+  }
+
   claim never panics
   claim @given() == (old self).given() and @item_count() == (old self).item_count()
   claim are_cut((old self).links(), @links(), zones.applicants, zones.items)
 
-  @applicants.unlink_between(zones.applicants, zones.items)
-  @items.unlink_between(zones.items, zones.applicants)
+  var applicants = List.filled(zones.applicants.size, false)
+  var items = List.filled(zones.items.size, false)
+  @applicants.find_strays(
+    was.applicants,
+    zones.applicants,
+    zones.items,
+    edit applicants,
+    edit items,
+  )
+  @items.find_strays(was.items, zones.items, zones.applicants, edit items, edit applicants)
+  @applicants.unlink_between(zones.applicants, zones.items, applicants)
+  @items.unlink_between(zones.items, zones.applicants, items)
 }
 
 // Just the links within a zone are left.
@@ -351,9 +404,47 @@ pub spec fn is_cut(was: [Size], now: [Size], zone: Zone, there: [Zone]) -> Bool 
   }
 }
 
-fn Side.unlink_between(edit self, here: [Zone], there: [Zone]) {
-  proved require here.size == @links.size and every linked in @links {
+// Marks both ends of each link that leads to the other zone from a member whose zone has changed.
+fn Side.find_strays(
+  self,
+  was: [Zone],
+  here: [Zone],
+  there: [Zone],
+  edit strays_here: [Bool],
+  edit strays_there: [Bool],
+) {
+  proved require was.size == @links.size and here.size == @links.size
+  proved require strays_here.size == here.size and strays_there.size == there.size
+  proved require every linked in @links {
     every across in linked { across < there.size }
+  }
+
+  claim keeps_marks(old strays_here, strays_here) and keeps_marks(old strays_there, strays_there)
+  claim every member, linked in @links {
+    every across in linked {
+      was[member] == here[member]
+        or there[across] == here[member]
+        or (strays_here[member] and strays_there[across])
+    }
+  }
+
+  for member, zone in here {
+    if zone == was[member] { continue }
+    for across in @links[member] {
+      if there[across] != zone {
+        strays_here[member] = true
+        strays_there[across] = true
+      }
+    }
+  }
+}
+
+fn Side.unlink_between(edit self, here: [Zone], there: [Zone], strays: [Bool]) {
+  proved require here.size == @links.size and strays.size == here.size
+  proved require every member, linked in @links {
+    every across in linked {
+      across < there.size and (strays[member] or there[across] == here[member])
+    }
   }
 
   claim @partners == old @partners and are_cut(old @links, @links, here, there)
@@ -367,6 +458,6 @@ fn Side.unlink_between(edit self, here: [Zone], there: [Zone]) {
       }
     }
 
-    @links[member].retain(across => there[across] == zone)
+    if strays[member] { @links[member].retain(across => there[across] == zone) }
   }
 }

@@ -2,11 +2,13 @@ import ../tests/model { SmallWorld }
 
 test "the matching stays as large as possible as applicants are linked" (world: SmallWorld) {
   rankings = model.strict_rankings(world)
-  var matching = Matching.new(rankings.size, 5)
+  var matching = Matching.new(rankings.size, 5), zones = Zones.new(rankings.size, 5)
   for applicant, ranking in rankings {
     earlier = matching.assignment()
     for item in ranking { matching.link(applicant, item) }
-    matching.maximize()
+    was = take zones
+    zones = matching.maximize(was, ranking)
+    matching.unlink_between(was, zones)
 
     assignment = matching.assignment()
     most = model.all_assignments(rankings[..applicant + 1]).map(model.placed_count).max()
@@ -19,9 +21,10 @@ test "a chain can be longer than the call stack is deep" {
   size = 200_000
   var matching = Matching.new(size + 1, size + 1)
   for applicant in 0..size { matching.link(applicant, applicant) }
-  matching.maximize()
+  items = List.filled_by(size + 1, item => Size(item))
+  zones = matching.maximize(Zones.new(size + 1, size + 1), items)
   for applicant in 0..size { matching.link(applicant, applicant + 1) }
   matching.link(size, 0)
-  matching.maximize()
+  _ = matching.maximize(zones, items)
   expect not matching.assignment().has(none)
 }

@@ -18,6 +18,7 @@ pub fn search(rankings: [List<Size>], item_count: Size) -> List<Size?> {
   claim rules.has_best_choices(rankings, result)
 
   var pairs = Matching.new(rankings.size, item_count)
+  var zones = Zones.new(rankings.size, item_count)
   var open_applicants = List.filled_by(rankings.size, applicant => Size(applicant))
   var is_open_item = List.filled(item_count, true)
   spec var limits = Limits {
@@ -34,6 +35,11 @@ pub fn search(rankings: [List<Size>], item_count: Size) -> List<Size?> {
       and pairs.item_count() == item_count
       and is_open_item.size == item_count
     invariant limits.are_listed_in(open_applicants, rankings, place)
+    invariant zones.items.size == item_count and zones.are_kept_by(pairs.given())
+    invariant zones.hold_except(pairs.links(), [])
+    invariant every applicant in open_applicants {
+      zones.applicants[applicant] is :spare_applicants
+    }
 
     bidders = find_bidders(edit open_applicants, is_open_item, rankings, place)
     prove every applicant: Size {
@@ -46,14 +52,14 @@ pub fn search(rankings: [List<Size>], item_count: Size) -> List<Size?> {
     }
 
     spec earlier = pairs.given()
-    link_bids(edit pairs, rankings, bidders, place)
-    pairs.maximize()
+    wanted = link_bids(edit pairs, rankings, bidders, place)
+    was = take zones
+    zones = pairs.maximize(was, wanted)
     spec offered = pairs.links()
 
     // A later round could only lower the counts so far by using a link between two zones, or by
     // giving a worse link to a member whom every maximum matching needs. So both are ruled out.
-    zones = pairs.zones()
-    pairs.unlink_between(zones)
+    pairs.unlink_between(was, zones)
     close_needed(edit open_applicants, edit is_open_item, zones)
 
     spec next = Limits {
@@ -98,7 +104,13 @@ fn find_bidders(
   open_applicants.filter(applicant => is_open_item[rankings[applicant][place]])
 }
 
-fn link_bids(edit pairs: Matching, rankings: [List<Size>], bidders: [Size], place: Size) {
+// Returns the items that were bid for.
+fn link_bids(
+  edit pairs: Matching,
+  rankings: [List<Size>],
+  bidders: [Size],
+  place: Size,
+) -> List<Size> {
   proved require are_below(rankings, pairs.item_count()) and pairs.given().size == rankings.size
   proved require every bidder in bidders {
     bidder < rankings.size and place < rankings[bidder].size
@@ -106,6 +118,8 @@ fn link_bids(edit pairs: Matching, rankings: [List<Size>], bidders: [Size], plac
 
   claim pairs.given() == (old pairs).given() and pairs.item_count() == (old pairs).item_count()
   claim adds_bids(rankings, (old pairs).links(), pairs.links(), bidders, place)
+  claim every bidder in bidders { result.has(rankings[bidder][place]) }
+  claim every item in result { item < pairs.item_count() }
 
   for applicant in bidders {
     invariant pairs.given() == (old pairs).given()
@@ -113,9 +127,11 @@ fn link_bids(edit pairs: Matching, rankings: [List<Size>], bidders: [Size], plac
 
     pairs.link(applicant, rankings[applicant][place])
   }
+
+  bidders.map(applicant => rankings[applicant][place])
 }
 
-// Closes the members whom every maximum matching needs.
+// Closes the members who aren't spare in their zone, since every maximum matching needs them.
 fn close_needed(edit open_applicants: List<Size>, edit is_open_item: [Bool], zones: Zones) {
   proved require is_open_item.size == zones.items.size
   proved require every applicant in open_applicants { applicant < zones.applicants.size }

@@ -38,16 +38,70 @@ spec fn Side.extends(self, was: Side) -> Bool {
 
 spec fn Side.unmatched_count(self) -> Int { @partners.count(partner => partner is none) }
 
-// The members who have a depth are exactly those whom a chain reaches.
+// A chain reaches each member whose depth is 0 or more. Either one of them is linked to an end, or
+// they're all whom a chain reaches without passing someone who's aside.
 spec fn Side.are_depths(self, other: Side, depths: [Int]) -> Bool {
-  depths.size == @partners.size
+  @has_starts(depths)
     and depths.size == @links.size
     and @has_sources(depths)
-    and every member, depth in depths {
-      unreached <= depth < 1 << 56
-        and (depth == 0) == (@partners[member] is none)
-        and (depth == unreached or are_reached(other, depths, @links[member]))
+    and (every depth in depths { depth < 1 << 56 })
+    and (@reaches_an_end(other, depths)
+      or every member, depth in depths { depth < 0 or are_reached(other, depths, @links[member]) })
+}
+
+// The chains start at the unmatched members who aren't aside.
+spec fn Side.has_starts(self, depths: [Int]) -> Bool {
+  depths.size == @partners.size and every member, depth in depths {
+    depth == aside or (depth >= unreached and (depth == 0) == (@partners[member] is none))
+  }
+}
+
+spec fn Side.reaches_an_end(self, other: Side, depths: [Int]) -> Bool {
+  any member in 0..min(depths.size, @links.size) {
+    depths[member] >= 0 and any across in @links[member] {
+      across < other.partners.size and other.partners[across] is none
     }
+  }
+}
+
+spec fn marks_aside(depths: [Int], is_aside: [Bool]) -> Bool {
+  depths.size == is_aside.size
+    and every member, depth in depths { (depth == aside) == is_aside[member] }
+}
+
+// Those in the group are only linked to each other's partners, unless they're still `pending`.
+spec fn Side.is_closed(self, other: Side, is_in: [Bool], pending: [Size]) -> Bool {
+  is_in.size == @links.size and every member, linked in @links {
+    if is_in[member] and not pending.has(member) {
+      every across in linked {
+        across < other.partners.size
+          and other.partners[across] is some(partner)
+          and partner < is_in.size
+          and is_in[partner]
+      }
+    }
+  }
+}
+
+spec fn Side.is_closed_aside(self, other: Side, depths: [Int]) -> Bool {
+  depths.size == @links.size and every member, depth in depths {
+    if depth == aside {
+      every across in @links[member] { other.is_partner_reached(depths, across) }
+    }
+  }
+}
+
+// Those who are aside have the partners that they had.
+spec fn Side.keeps_aside(self, was: Side, depths: [Int]) -> Bool {
+  depths.size == @partners.size
+    and depths.size == was.partners.size
+    and every member, depth in depths {
+      depth != aside or @partners[member] == was.partners[member]
+    }
+}
+
+spec fn keeps_marks(was: [Bool], now: [Bool]) -> Bool {
+  now.size == was.size and every at, is_marked in was { now[at] or not is_marked }
 }
 
 spec fn are_reached(other: Side, depths: [Int], linked: [Size]) -> Bool {
@@ -79,13 +133,9 @@ spec fn Side.is_source(self, depths: [Int], source: Int, member: Int) -> Bool {
 }
 
 spec fn Side.is_queued(self, depths: [Int], queue: [Size]) -> Bool {
-  depths.size == @partners.size
-    and (every member in queue { member < depths.size and depths[member] != unreached })
-    and every member, depth in depths {
-      unreached <= depth < queue.size
-        and (depth == 0) == (@partners[member] is none)
-        and (depth == unreached or queue.has(member))
-    }
+  @has_starts(depths)
+    and (every member in queue { member < depths.size and depths[member] >= 0 })
+    and every member, depth in depths { depth < queue.size and (depth < 0 or queue.has(member)) }
 }
 
 proof fn reaching_keeps_sources(side: Side, depths: [Int], source: Size, member: Size) {
@@ -174,14 +224,6 @@ spec fn Side.is_partner_reached(self, depths: [Int], member: Int) -> Bool {
     and depths[partner] != unreached
 }
 
-spec fn Side.has_reached_partner(self, depths: [Int], end: Int, across: Int) -> Bool {
-  require end <= depths.size, end <= @partners.size
-
-  any member in 0..end {
-    depths[member] != unreached and @partners[member] is some(partner) and partner == across
-  }
-}
-
 // What's true at depth 0, and passes from each member's source to them, is true of all who are
 // reached.
 proof fn holds_along_chains(side: Side, depths: [Int], holds: fn(Int) -> Bool, member: Int) {
@@ -211,58 +253,13 @@ proof fn holds_along_chains(side: Side, depths: [Int], holds: fn(Int) -> Bool, m
 proof fn spent_starts_are_stuck(side: Side, other: Side, depths: [Int], tried: [Int]) {
   require agree(side, other), side.are_depths(other, depths), side.are_link_counts(tried)
   require side.led_nowhere(other, depths, tried, [])
-  require every member, partner in side.partners {
-    partner is not none or side.is_spent(tried, member)
-  }
-
+  require side.is_closed_aside(other, depths)
+  require every member, depth in depths { depth != 0 or side.is_spent(tried, member) }
   claim side.is_stuck(other, depths)
 
-  prove every member, depth in depths { depth == unreached or side.is_spent(tried, member) } by {
+  prove every member, depth in depths { depth < 0 or side.is_spent(tried, member) } by {
     holds_along_chains(side, depths, each => side.is_spent(tried, each), member)
   }
-}
 
-// If the other side is stuck, a chain from this one never gets in among its members. All its
-// unmatched ones are there, so this side is stuck too.
-proof fn stuck_from_both_sides(side: Side, other: Side, depths: [Int], other_depths: [Int]) {
-  require agree(side, other), side.are_depths(other, depths), other.is_stuck(side, other_depths)
-  claim side.is_stuck(other, depths)
-  claim every member, depth in depths {
-    depth == unreached or not side.is_partner_reached(other_depths, member)
-  }
-
-  prove every member, depth in depths {
-    depth == unreached or not side.is_partner_reached(other_depths, member)
-  } by {
-    holds_along_chains(
-      side,
-      depths,
-      each => not side.is_partner_reached(other_depths, each),
-      member,
-    )
-  }
-}
-
-spec fn Matching.are_apart(self, from_applicants: [Int], from_items: [Int]) -> Bool {
-  @applicants.is_stuck(@items, from_applicants)
-    and @items.is_stuck(@applicants, from_items)
-    and every applicant, depth in from_applicants {
-      depth == unreached or not @applicants.is_partner_reached(from_items, applicant)
-    }
-}
-
-proof fn chains_stay_apart(pairs: Matching, from_applicants: [Int], from_items: [Int]) {
-  require pairs.is_maximum(), pairs.applicants.are_depths(pairs.items, from_applicants)
-  require pairs.items.are_depths(pairs.applicants, from_items)
-  claim pairs.are_apart(from_applicants, from_items)
-
-  prove every depths: List<Int> {
-    if pairs.items.is_stuck(pairs.applicants, depths) {
-      pairs.applicants.is_stuck(pairs.items, from_applicants)
-    }
-  } by {
-    stuck_from_both_sides(pairs.applicants, pairs.items, from_applicants, depths)
-  }
-
-  stuck_from_both_sides(pairs.items, pairs.applicants, from_items, from_applicants)
+  prove not side.reaches_an_end(other, depths)
 }
