@@ -46,7 +46,7 @@ These are proved of `assign` for rankings of any size, whose items are Ints or T
 
 rules.stet defines the terms in these claims. The proofs follow the searches themselves, and their lemmas are in theorems.stet and search/proofs/.
 
-**Other kinds of item** go through the same searches, which only see numbers. The steps to and from those numbers are only tested for them. Whatever the item, each answer is also checked before it's returned: that it's valid, and that it's popular or else has the most first choices and a real crowd. `assign` would panic if that failed.
+**Other kinds of item** go through the same searches, which only see numbers. Refusing repeats, and the steps to and from those numbers, are only tested for them. Whatever the item, each answer is also checked before it's returned: that it's valid, and that it's popular or else has the most first choices and a real crowd. `assign` would panic if that failed.
 
 `stet add` reports that one `panic`, and five loops that may not terminate, because it doesn't read the claims that rule them out. Your program's release proves the package's guards again for your own items, which can take half a minute the first time.
 

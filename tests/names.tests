@@ -1,6 +1,6 @@
 // Ties are settled by the order of the input, so renaming the items only renames the answer.
 
-import popular { Crowd, Fallback, Outcome, assign }
+import popular { Crowd, Fallback, Outcome, RepeatedItem, assign }
 import random
 import ./model { SmallWorld }
 import ./samples
@@ -43,4 +43,25 @@ test "renaming the items of small rankings only renames the answer" (world: Smal
 test "renaming the items of larger rankings only renames the answer" (seed: u64) {
   item_count = each(8, 25, 60, 150)
   expect_names_ignored(samples.skewed_rankings(seed, item_count, 6), item_count, seed)
+}
+
+data Desk { floor: Int?, name: Text }
+type Spot = lobby | room(Int) | shed(Text)
+
+// The proofs don't cover these. An item that's none or empty mustn't be taken for going without.
+test "other kinds of item get the same answer as numbers" (world: SmallWorld) {
+  rankings = model.strict_rankings(world)
+  expect_same_with_names<Int?>(rankings, [none, 0, 1, -1, Int.min_value()])
+  expect_same_with_names<List<Int>>(rankings, [[], [0], [0, 0], [1], [0, 1]])
+  expect_same_with_names<Spot>(rankings, [:lobby, :room(0), :shed(""), :room(1), :shed("a")])
+  desks = List.filled_by(5, at => Desk { floor: if at > 1 { at } else { none }, name: "{at % 2}" })
+  expect_same_with_names(rankings, desks)
+}
+
+test "other kinds of item are refused when they're repeated" {
+  expect assign<Int?>([[none], [none, 0, none]]) fails RepeatedItem { applicant: 1, place: 2 }
+  expect assign<Spot>([[:room(1), :room(2), :room(1)]]) fails RepeatedItem {
+    applicant: 0,
+    place: 2,
+  }
 }
