@@ -1,0 +1,20 @@
+// For items that the proofs don't cover, this check is all that stops a wrong answer.
+
+const three_alike: List<List<Int>> = [[0, 1], [0, 1], [0, 1]]
+
+fn fallback_passes(take assignment: List<Int?>, take applicants: List<Size>) -> Bool {
+  crowd = Crowd<Int> { applicants, items: [0, 1] }
+  Outcome<Int>.fallback(Fallback { assignment, crowd }).passes_checks(three_alike)
+}
+
+test fallback_passes {
+  [0, 1, none], [0, 1, 2]    => true
+  [0, 0, 1], [0, 1, 2]       => false  // An item is given twice.
+  [1, none, none], [0, 1, 2] => false  // The first choice is wasted.
+  [0, 1, none], [0, 1]       => false  // These two are no crowd.
+}
+
+test "an assignment that would lose a vote doesn't pass as popular" {
+  expect Outcome<Int>.popular([0, 1]).passes_checks(three_alike[..2])
+  expect not Outcome<Int>.popular([0, 1, none]).passes_checks(three_alike)
+}
