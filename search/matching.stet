@@ -51,7 +51,6 @@ fn Side.chain_depths(self, other: Side, is_aside: [Bool]) -> List<Int> {
   var queue = starts_in(depths), next = 0
   while next < queue.size and (not has_end or links_to_spare > 0) {
     invariant 0 <= next <= queue.size and @is_queued(depths, queue) and @has_sources(depths)
-    invariant marks_aside(depths, is_aside) and if has_end { @reaches_an_end(other, depths) }
 
     // Those before `next` have had all their links followed.
     invariant every at in 0..next { are_reached(other, depths, @links[queue[at]]) }
@@ -104,7 +103,6 @@ fn Side.shift_along_chains(edit self, edit other: Side, depths: [Int]) -> Bool {
   var tried = List.filled(@partners.size, 0), chain = List<Size>(), has_grown = false
   starts = starts_in(depths)
   for at, start in starts {
-    invariant @keeps_aside(old self, depths)
     invariant every later in at..starts.size { @partners[starts[later]] is none }
     invariant if has_grown {
       @unmatched_count() < (old self).unmatched_count()

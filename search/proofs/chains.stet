@@ -261,5 +261,6 @@ proof fn spent_starts_are_stuck(side: Side, other: Side, depths: [Int], tried: [
     holds_along_chains(side, depths, each => side.is_spent(tried, each), member)
   }
 
+  // So the search for depths can't have stopped early.
   prove not side.reaches_an_end(other, depths)
 }
