@@ -48,7 +48,7 @@ rules.stet defines the terms in these claims. The proofs follow the searches the
 
 **Other kinds of item** go through the same searches, which only see numbers. Refusing repeats, and the steps to and from those numbers, are only tested for them. Whatever the item, each answer is also checked before it's returned: that it's valid, and that it's popular or else has the most first choices and a real crowd. `assign` would panic if that failed.
 
-`stet add` reports that one `panic`, and five loops that may not terminate, because it doesn't read the claims that rule them out. Your program's release proves the package's guards again for your own items, which can take half a minute the first time.
+`stet add` reports that one `panic`, and six loops that may not terminate, because it doesn't read the claims that rule them out. Your program's release proves the package's guards again for your own items, which can take half a minute the first time. A program that says `must not panic` can't be released if its items are optionals, as the prover can't rule that `panic` out for them.
 
 **Only tested:**
 - Renaming the items only renames the answer, so ties don't depend on the names.
@@ -59,4 +59,6 @@ The tests also hold every possible vote in small cases. With up to 60 applicants
 ## Speed
 A popular assignment or a crowd takes close to linear time. A fallback takes a round of matching for each place in the rankings that it has to use. A million applicants who each rank ten random items take a few seconds, and so do 5,000 who all rank the same 5,000 items in the same order.
 
-The slow case is a huge input with some long rankings that agree, since each round looks at every applicant and item. Adding 300 people with the same 300 items to that million doubles its time, and 1,000 with the same 1,000 take it to about half a minute.
+Two slow cases are known:
+- Thousands of people share one order, and each stops at a different place in it. 4,000 people and items take about four seconds, and 8,000 take half a minute.
+- A huge input has some long rankings that agree, since each round looks at every applicant and item. Adding 300 people with the same 300 items to that million doubles its time, and 1,000 with the same 1,000 take it to about half a minute.
