@@ -5,6 +5,15 @@
 pub type SmallItem = Int where 0 <= it < 5
 pub type SmallWorld = List<List<SmallItem>> where it.size <= 5
 
+// The number of places that each of the five items has.
+pub type SmallCount = Int where 1 <= it <= 3
+pub type SmallCounts = [SmallCount; 5]
+
+pub fn capacities(counts: SmallCounts) -> List<Int> { counts.map(count => Int(count)) }
+
+// Capacities are listed by item, and an item that's past their end has one place.
+pub fn capacity(capacities: [Int], item: Size) -> Int { capacities.get(item) else 1 }
+
 pub fn strict_rankings(world: SmallWorld) -> List<List<Size>> {
   world.map(items => {
     var ranking = List<Size>()
@@ -13,25 +22,28 @@ pub fn strict_rankings(world: SmallWorld) -> List<List<Size>> {
   })
 }
 
-// Whether everyone has an item that they ranked or nothing, and no item is given twice.
-pub fn is_allowed(rankings: [List<Size>], assignment: [Size?]) -> Bool {
+// Whether everyone has an item that they ranked or nothing, and no item is overfilled.
+pub fn is_allowed(rankings: [List<Size>], assignment: [Size?], capacities: [Int] = []) -> Bool {
   if assignment.size != rankings.size { return false }
   for applicant, given in assignment {
     item = given else continue
-    if not rankings[applicant].has(item) or assignment[..applicant].has(given) { return false }
+    if not rankings[applicant].has(item) { return false }
+    if assignment.count(other => other == item) > capacity(capacities, item) { return false }
   }
 
   true
 }
 
-pub fn all_assignments(rankings: [List<Size>]) -> List<List<Size?>> {
+pub fn all_assignments(rankings: [List<Size>], capacities: [Int] = []) -> List<List<Size?>> {
   var assignments: List<List<Size?>> = [[]]
   for ranking in rankings {
     var longer = List<List<Size?>>()
     for assignment in assignments {
       longer.push(assignment + [none])
       for item in ranking {
-        if not assignment.has(item) { longer.push(assignment + [some(item)]) }
+        if assignment.count(other => other == item) < capacity(capacities, item) {
+          longer.push(assignment + [some(item)])
+        }
       }
     }
 
@@ -56,8 +68,8 @@ pub fn outvotes(rankings: [List<Size>], rival: [Size?], assignment: [Size?]) -> 
   margin > 0
 }
 
-pub fn popular_assignments(rankings: [List<Size>]) -> List<List<Size?>> {
-  all = all_assignments(rankings)
+pub fn popular_assignments(rankings: [List<Size>], capacities: [Int] = []) -> List<List<Size?>> {
+  all = all_assignments(rankings, capacities)
   all.filter(assignment => not all.any(rival => outvotes(rankings, rival, assignment)))
 }
 
@@ -73,8 +85,8 @@ pub fn choice_counts(rankings: [List<Size>], assignment: [Size?]) -> List<Int> {
   counts
 }
 
-pub fn best_choice_counts(rankings: [List<Size>]) -> List<Int> {
-  all_assignments(rankings).map(assignment => choice_counts(rankings, assignment)).max()
+pub fn best_choice_counts(rankings: [List<Size>], capacities: [Int] = []) -> List<Int> {
+  all_assignments(rankings, capacities).map(assignment => choice_counts(rankings, assignment)).max()
     else panic("giving out nothing is always allowed")
 }
 
@@ -88,4 +100,11 @@ test "the model finds the voting cycle among three people who agree" {
 
 test "the model doesn't count a tied vote as a loss" {
   expect popular_assignments([[0, 1], [0, 1]]) == [[0, 1], [1, 0]]
+}
+
+test "the model lets someone abstain between two places at one item" {
+  rankings: List<List<Size>> = List.filled(4, [0, 1])
+  expect popular_assignments(rankings, [2, 2]).size == 6
+  expect not is_allowed(rankings, [0, 0, 0, 1], [2, 2])
+  expect popular_assignments(rankings + [[0, 1]], [2, 2]).is_empty()
 }
