@@ -134,7 +134,7 @@ fn search<Item: Key + Copy + Owned>(rankings: [List<Item>]) -> Outcome<Item> {
       :popular(assignment)
     }
     :crowded(shortage) => {
-      numbers = rank_maximal.search(numbered.rankings, numbered.items.size)
+      numbers = rank_maximal.search(numbered.rankings, List.filled(numbered.items.size, 1))
       assignment = numbered.to_items(numbers)
       items = shortage.items.map(number => numbered.items[number])
       proof {

@@ -2,6 +2,7 @@
 
 part proofs/naming
 
+import ../capacity_rules { capacity_of }
 import ../rules
 import ../theorems
 
@@ -14,6 +15,18 @@ pub spec fn are_below(rankings: [List<Size>], item_count: Int) -> Bool {
   every ranking in rankings {
     every item in ranking { item < item_count }
   }
+}
+
+// The searches take each item's capacity from a list, and the rules take it from a map.
+pub spec fn counts_by_number(capacities: [Int]) -> SpecMap<Size, Int> {
+  opaque
+
+  claim every item: Size { capacity_of(result, item) == (capacities.get(item) else 1) }
+
+  last = capacities.last() else return SpecMap<Size, Int>()
+  earlier = counts_by_number(capacities[..capacities.size - 1])
+  item = Size.of(capacities.size - 1) else return earlier
+  earlier.with_entry(item, last)
 }
 
 // These are the same rankings, with one number for each item.

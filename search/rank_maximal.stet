@@ -3,25 +3,29 @@
 
 part proofs/rounds
 
-import ../rules { choice_count, is_valid, place_of, placed_count, ties_before }
+import ../capacity_rules { holder_count }
+import ../rules { choice_count, place_of, placed_count, ties_before }
 import ../theorems
-import ./matching { Matching, Zones, follows }
-import ./numbering { are_below }
+import ./matching { Matching, Zones, fits, follows }
+import ./numbering { are_below, counts_by_number }
 
 // Returns an assignment with the most first choices, then the most seconds, and so on down the
-// rankings. The items are numbers below `item_count`.
-pub fn search(rankings: [List<Size>], item_count: Size) -> List<Size?> {
-  proved require are_below(rankings, item_count)
+// rankings. The items are positions in `capacities`.
+pub fn search(rankings: [List<Size>], capacities: [Int]) -> List<Size?> {
+  proved require are_below(rankings, capacities.size)
+  proved require every capacity in capacities { capacity >= 0 }
   proved require every ranking in rankings { rules.is_strict(ranking) }
   claim never panics
   claim terminates
-  claim rules.has_best_choices(rankings, result)
+  claim capacity_rules.has_best_choices(rankings, counts_by_number(capacities), result)
 
-  var pairs = Matching.new(rankings.size, item_count)
+  item_count = capacities.size
+  var pairs = Matching.new(rankings.size, capacities)
   var zones = Zones.new(rankings.size, item_count)
   var open_applicants = List.filled_by(rankings.size, applicant => Size(applicant))
   var is_open_item = List.filled(item_count, true)
   spec var limits = Limits {
+    capacities,
     links: pairs.links(),
     is_open_applicant: rankings.map(_ => true),
     is_open_item,
@@ -32,10 +36,10 @@ pub fn search(rankings: [List<Size>], item_count: Size) -> List<Size?> {
     invariant limits.describe_best(rankings, pairs.given(), place)
     invariant limits.links == pairs.links() and limits.is_open_item == is_open_item
     invariant limits.fit(rankings)
-      and pairs.item_count() == item_count
-      and is_open_item.size == item_count
+      and pairs.capacities() == capacities
+      and limits.capacities == capacities
     invariant limits.are_listed_in(open_applicants, rankings, place)
-    invariant zones.items.size == item_count and zones.are_kept_by(pairs.given())
+    invariant zones.are_kept_by(pairs.given(), capacities)
     invariant zones.hold_except(pairs.links(), [])
     invariant every applicant in open_applicants {
       zones.applicants[applicant] is :spare_applicants
@@ -63,6 +67,7 @@ pub fn search(rankings: [List<Size>], item_count: Size) -> List<Size?> {
     close_needed(edit open_applicants, edit is_open_item, zones)
 
     spec next = Limits {
+      capacities,
       links: pairs.links(),
       is_open_applicant: limits.applicants_left_open(zones),
       is_open_item,
@@ -116,14 +121,14 @@ fn link_bids(
     bidder < rankings.size and place < rankings[bidder].size
   }
 
-  claim pairs.given() == (old pairs).given() and pairs.item_count() == (old pairs).item_count()
+  claim pairs.given() == (old pairs).given() and pairs.capacities() == (old pairs).capacities()
   claim adds_bids(rankings, (old pairs).links(), pairs.links(), bidders, place)
   claim every bidder in bidders { result.has(rankings[bidder][place]) }
   claim every item in result { item < pairs.item_count() }
 
   for applicant in bidders {
     invariant pairs.given() == (old pairs).given()
-      and pairs.item_count() == (old pairs).item_count()
+      and pairs.capacities() == (old pairs).capacities()
 
     pairs.link(applicant, rankings[applicant][place])
   }

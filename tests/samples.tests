@@ -17,3 +17,9 @@ pub fn skewed_rankings(seed: u64, item_count: Size, longest: Size) -> List<List<
 
   rankings
 }
+
+// Each item has from one to `most` places.
+pub fn capacities(seed: u64, item_count: Size, most: Size) -> List<Int> {
+  var rng = random.new(~seed)
+  List.filled_by(item_count, _ => rng.below(most) + 1)
+}

@@ -2,8 +2,10 @@
 
 part of rank_maximal
 
-// What the rounds so far allow. A member who isn't open has to be matched by one of these links.
+// What the rounds so far allow. A member who isn't open has to be matched by these links, an
+// item up to its capacity.
 spec data Limits {
+  capacities: List<Int>,
   links: List<List<Size>>,
   is_open_applicant: List<Bool>,
   is_open_item: List<Bool>,
@@ -13,6 +15,11 @@ spec fn Limits.fit(self, rankings: [List<Size>]) -> Bool {
   @links.size == rankings.size
     and @is_open_applicant.size == rankings.size
     and are_below(rankings, @is_open_item.size)
+    and @capacities.size == @is_open_item.size
+}
+
+spec fn is_valid(rankings: [List<Size>], capacities: [Int], assignment: [Size?]) -> Bool {
+  follows(assignment, rankings) and fits(assignment, capacities)
 }
 
 spec fn Limits.are_kept_by(self, assignment: [Size?]) -> Bool {
@@ -21,8 +28,11 @@ spec fn Limits.are_kept_by(self, assignment: [Size?]) -> Bool {
     and (every applicant, given in assignment {
       given is not none or @is_open_applicant[applicant]
     })
-    and every item, is_open in @is_open_item {
-      is_open or any given in assignment { given is some(held) and held == item }
+    and @capacities.size == @is_open_item.size
+    and every item: Size {
+      if item < @capacities.size and not @is_open_item[item] {
+        holder_count(assignment, item) >= @capacities[item]
+      }
     }
 }
 
@@ -76,11 +86,11 @@ spec fn Limits.judge(
 // What's true after the rounds for the places before `end`.
 spec fn Limits.describe_best(self, rankings: [List<Size>], best: [Size?], end: Int) -> Bool {
   opaque
-  is_valid(rankings, best)
+  is_valid(rankings, @capacities, best)
     and @are_kept_by(best)
     and are_ranked_before(rankings, @links, end)
     and every rival: List<Size?> {
-      if is_valid(rankings, rival) { @judge(rankings, best, rival, end) }
+      if is_valid(rankings, @capacities, rival) { @judge(rankings, best, rival, end) }
     }
 }
 
@@ -146,6 +156,8 @@ spec data Round {
   after: Limits,
 }
 
+spec fn Round.capacities(self) -> [Int] { @before.capacities }
+
 spec fn Round.takes_bids(self, rankings: [List<Size>]) -> Bool {
   @place >= 0
     and @before.fit(rankings)
@@ -161,6 +173,7 @@ spec fn Round.takes_bids(self, rankings: [List<Size>]) -> Bool {
 
 spec fn Round.closes_zones(self) -> Bool {
   @zones.enclose(@offered)
+    and @after.capacities == @before.capacities
     and matching.are_cut(@offered, @after.links, @zones.applicants, @zones.items)
     and @before.is_open_applicant.size == @zones.applicants.size
     and @after.is_open_applicant == @before.applicants_left_open(@zones)
@@ -174,7 +187,7 @@ spec fn Round.closes_zones(self) -> Bool {
 // A rival that has kept the limits so far can only use the next place for a bid.
 proof fn next_choices_are_bids(rankings: [List<Size>], limits: Limits, rival: [Size?], place: Int) {
   require limits.fit(rankings),
-    is_valid(rankings, rival),
+    is_valid(rankings, limits.capacities, rival),
     limits.are_kept_by(top_of(rankings, rival, place))
   claim every person, given in rival {
     if given is some(item) and place_of(rankings[person], given) == place {
@@ -190,7 +203,9 @@ proof fn empty_round_keeps_best(rankings: [List<Size>], limits: Limits, best: [S
 
   prove choice_count(rankings, best, place) == 0
   prove every rival: List<Size?> {
-    if is_valid(rankings, rival) { limits.judge(rankings, best, rival, place + 1) }
+    if is_valid(rankings, limits.capacities, rival) {
+      limits.judge(rankings, best, rival, place + 1)
+    }
   } by {
     prove limits.judge(rankings, best, rival, place)
     (top, longer) = (top_of(rankings, rival, place), top_of(rankings, rival, place + 1))
@@ -210,7 +225,9 @@ proof fn round_keeps_best(rankings: [List<Size>], round: Round, earlier: [Size?]
   require round.takes_bids(rankings),
     round.closes_zones(),
     round.before.describe_best(rankings, earlier, round.place)
-  require follows(best, round.offered), gives_nothing_twice(best), round.zones.are_kept_by(best)
+  require follows(best, round.offered),
+    fits(best, round.capacities()),
+    round.zones.are_kept_by(best, round.capacities())
   require matching.keeps_matched(earlier, best)
   claim round.after.describe_best(rankings, best, round.place + 1)
 
@@ -225,7 +242,9 @@ proof fn round_keeps_best(rankings: [List<Size>], round: Round, earlier: [Size?]
   // The shifts left the counts at the better places as they were.
   later_limits_keep_earlier(rankings, round, best)
   prove every rival: List<Size?> {
-    if is_valid(rankings, rival) { round.after.judge(rankings, best, rival, round.place + 1) }
+    if is_valid(rankings, round.capacities(), rival) {
+      round.after.judge(rankings, best, rival, round.place + 1)
+    }
   } by {
     tie_keeps_verdict(rankings, round.before, earlier, best, rival, round.place)
     round_judges(rankings, round, best, rival)
@@ -255,9 +274,11 @@ spec fn Round.is_sound(self, rankings: [List<Size>]) -> Bool {
 }
 
 proof fn round_judges(rankings: [List<Size>], round: Round, best: [Size?], rival: [Size?]) {
-  require round.is_sound(rankings), is_valid(rankings, best), is_valid(rankings, rival)
+  require round.is_sound(rankings),
+    is_valid(rankings, round.capacities(), best),
+    is_valid(rankings, round.capacities(), rival)
   require round.before.judge(rankings, best, rival, round.place)
-  require round.zones.are_kept_by(best),
+  require round.zones.are_kept_by(best, round.capacities()),
     follows(best, round.offered),
     top_of(rankings, best, round.place + 1) == best
   claim round.after.judge(rankings, best, rival, round.place + 1)
@@ -267,15 +288,18 @@ proof fn round_judges(rankings: [List<Size>], round: Round, best: [Size?], rival
   if round.after.are_kept_by(top) { later_limits_keep_earlier(rankings, round, rival) }
   if ties_before(rankings, rival, best, place) {
     zones_decide_later_limits(rankings, round, rival)
-    zones_bound_placed(round.zones, round.offered, best, top)
-    if round.zones.are_kept_by(top) { zones_bound_placed(round.zones, round.offered, top, best) }
+    matching.zones_bound_placed(round.zones, round.offered, round.capacities(), best, top)
+    if round.zones.are_kept_by(top, round.capacities()) {
+      matching.zones_bound_placed(round.zones, round.offered, round.capacities(), top, best)
+    }
+
     tops_differ_at_last_place(rankings, rival, best, place)
   }
 }
 
 // Only open members were given new links, so those who weren't open are matched by the old ones.
 proof fn later_limits_keep_earlier(rankings: [List<Size>], round: Round, assignment: [Size?]) {
-  require round.is_sound(rankings), is_valid(rankings, assignment)
+  require round.is_sound(rankings), is_valid(rankings, round.capacities(), assignment)
   require round.after.are_kept_by(top_of(rankings, assignment, round.place + 1))
   claim round.before.are_kept_by(top_of(rankings, assignment, round.place))
 
@@ -285,57 +309,12 @@ proof fn later_limits_keep_earlier(rankings: [List<Size>], round: Round, assignm
 }
 
 proof fn zones_decide_later_limits(rankings: [List<Size>], round: Round, rival: [Size?]) {
-  require round.is_sound(rankings), is_valid(rankings, rival)
+  require round.is_sound(rankings), is_valid(rankings, round.capacities(), rival)
   require round.before.are_kept_by(top_of(rankings, rival, round.place))
 
   top = top_of(rankings, rival, round.place + 1)
-  claim follows(top, round.offered) and gives_nothing_twice(top)
-  claim round.after.are_kept_by(top) == round.zones.are_kept_by(top)
-}
-
-spec fn gives_nothing_twice(assignment: [Size?]) -> Bool {
-  every applicant, given in assignment {
-    given is none or every other in 0..applicant { assignment[other] != given }
-  }
-}
-
-// An assignment that keeps the zones places the most, and a rival that places as many keeps them
-// too.
-proof fn zones_bound_placed(zones: Zones, links: [List<Size>], best: [Size?], rival: [Size?]) {
-  require zones.enclose(links), zones.are_kept_by(best), gives_nothing_twice(best)
-  require follows(rival, links), gives_nothing_twice(rival)
-  claim placed_count(rival) <= placed_count(best)
-  claim if placed_count(rival) == placed_count(best) { zones.are_kept_by(rival) }
-
-  // Each of the rival's pairs takes up an applicant who isn't spare, or an item that spare ones
-  // want.
-  theorems.pairing_bounds_placed(rival, best, person => {
-    if zones.applicants.get(person) == matching.Zone.spare_applicants {
-      displaced_by(best, rival, person)
-    } else {
-      person
-    }
-  })
-
-  // It also takes up an item that isn't spare, or an applicant who could have a spare one.
-  theorems.pairing_bounds_placed(rival, best, person => {
-    if zones.applicants.get(person) == matching.Zone.spare_items {
-      person
-    } else {
-      displaced_by(best, rival, person)
-    }
-  })
-}
-
-// Whoever has, in `best`, the item that the rival gives this person. It's -1 if nobody does.
-spec fn displaced_by(best: [Size?], rival: [Size?], person: Int) -> Int {
-  opaque
-
-  claim if 0 <= person < rival.size and best.has(rival[person]) {
-    0 <= result < best.size and best[result] == rival[person]
-  }
-
-  best.find(rival.get(person) else none) else -1
+  claim follows(top, round.offered) and fits(top, round.capacities())
+  claim round.after.are_kept_by(top) == round.zones.are_kept_by(top, round.capacities())
 }
 
 proof fn top_grows_by_place(rankings: [List<Size>], assignment: [Size?], place: Int) {
@@ -361,13 +340,15 @@ proof fn tops_differ_at_last_place(
 }
 
 proof fn last_round_is_best(rankings: [List<Size>], limits: Limits, best: [Size?], end: Int) {
-  require limits.describe_best(rankings, best, end),
+  require limits.fit(rankings),
+    limits.describe_best(rankings, best, end),
     every ranking in rankings { ranking.size <= end }
-  claim rules.has_best_choices(rankings, best)
+  claim capacity_rules.has_best_choices(rankings, counts_by_number(limits.capacities), best)
 
   prove every rival: List<Size?> {
     every place: Size {
-      if is_valid(rankings, rival) and ties_before(rankings, rival, best, place) {
+      if is_valid(rankings, limits.capacities, rival)
+          and ties_before(rankings, rival, best, place) {
         choice_count(rankings, rival, place) <= choice_count(rankings, best, place)
       }
     }
