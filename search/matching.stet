@@ -243,6 +243,13 @@ pub fn Matching.new(applicant_count: Size, capacities: [Int]) -> Matching {
 }
 
 pub fn Matching.assignment(self) -> List<Size?> { @applicants.partners }
+pub fn Matching.vacancies(self) -> List<Int> { @items.vacancies }
+
+pub fn Matching.item_of(self, applicant: Size) -> Size? {
+  proved require applicant < @given().size
+
+  @applicants.partners[applicant]
+}
 
 pub fn Matching.link(edit self, applicant: Size, item: Size) {
   proved require applicant < @given().size and item < @item_count()
@@ -261,12 +268,38 @@ pub fn Matching.maximize(edit self, was: Zones, wanted: [Size]) -> Zones {
   proved require was.hold_except(@links(), wanted) and every item in wanted { item < @item_count() }
   claim never panics
   claim terminates
-  claim follows(@given(), @links()) and fits(@given(), @capacities())
-  claim keeps_matched((old self).given(), @given())
-  claim @links() == (old self).links() and @capacities() == (old self).capacities()
-  claim result.are_kept_by(@given(), @capacities()) and result.enclose(@links())
+  claim @is_maximum(old self, result)
 
-  is_aside = @unaffected_items(was, wanted)
+  @maximize_except(@unaffected_items(was, wanted))
+}
+
+// The same, wherever the links were added.
+pub fn Matching.maximize_everywhere(edit self) -> Zones {
+  claim never panics
+  claim terminates
+  claim @is_maximum(old self, result)
+
+  @maximize_except(List.filled(@items.vacancies.size, false))
+}
+
+// It has only added pairs along the links that it had, and the zones show that no more can be
+// added.
+pub spec fn Matching.is_maximum(self, was: Matching, zones: Zones) -> Bool {
+  follows(@given(), @links())
+    and fits(@given(), @capacities())
+    and keeps_matched(was.given(), @given())
+    and @links() == was.links()
+    and @capacities() == was.capacities()
+    and zones.are_kept_by(@given(), @capacities())
+    and zones.enclose(@links())
+}
+
+fn Matching.maximize_except(edit self, is_aside: [Bool]) -> Zones {
+  proved require @items.is_closed(@applicants, is_aside)
+  claim never panics
+  claim terminates
+  claim @is_maximum(old self, result)
+
   loop {
     invariant agree(@items, @applicants)
       and @applicants.extends(old @applicants)
