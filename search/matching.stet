@@ -320,19 +320,41 @@ fn Matching.unaffected_items(self, zones: Zones, wanted: [Size]) -> List<Bool> {
   claim terminates
   claim @items.is_closed(@applicants, result)
 
-  var is_unaffected = zones.items.map(zone => zone is :spare_items), pending = copy wanted
-  while pending.pop() is some(item) {
-    invariant every each in pending { each < is_unaffected.size }
-    decreases (is_unaffected.count_of(true), pending.size)
+  var is_unaffected = zones.items.map(zone => zone is :spare_items)
+  @unmark_reached(edit is_unaffected, wanted)
+  is_unaffected
+}
 
-    if not is_unaffected[item] { continue }
-    is_unaffected[item] = false
+// The applicant, and those who stand in their way: the holders of their items, the holders of those
+// people's other items, and so on. They're in rising order.
+pub fn Matching.with_blockers(self, applicant: Size) -> List<Size> {
+  var is_out_of_reach = List.filled(@items.vacancies.size, true)
+  @unmark_reached(edit is_out_of_reach, @applicants.links[applicant])
+
+  var group = List<Size>()
+  for member, given in @applicants.partners {
+    if member == applicant or (given is some(item) and not is_out_of_reach[item]) {
+      group.push(member)
+    }
+  }
+
+  group
+}
+
+// Unmarks these items, then those that their holders are linked to, and so on. It doesn't go on
+// from an item that had no mark.
+fn Matching.unmark_reached(self, edit is_marked: [Bool], starts: [Size]) {
+  var pending = copy starts
+  while pending.pop() is some(item) {
+    invariant every each in pending { each < is_marked.size }
+    decreases (is_marked.count_of(true), pending.size)
+
+    if not is_marked[item] { continue }
+    is_marked[item] = false
     for applicant in @items.links[item] {
       if @applicants.partners[applicant] == item { pending.extend(@applicants.links[applicant]) }
     }
   }
-
-  is_unaffected
 }
 
 // Whoever was matched still is, and no item has fewer holders.

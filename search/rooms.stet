@@ -30,13 +30,32 @@ fn Demand.new(rankings: [List<Size>], capacities: [Int]) -> Demand {
   Demand { is_oversubscribed, rooms, backups }
 }
 
-// Returns a popular assignment that places as many applicants as any popular one does, if there is
-// one. The items are positions in `capacities`.
-pub fn search(rankings: [List<Size>], capacities: [Int]) -> List<Size?>? {
+// These contenders outnumber the rooms of these items, which are all their first choices and
+// backups.
+pub data Shortage { applicants: List<Size>, items: List<Size>, rooms: List<Int> }
+
+pub type Finding = found(List<Size?>) | crowded(Shortage)
+
+// Returns a popular assignment that places as many applicants as any popular one does, or else the
+// first shortage that rules one out. The items are positions in `capacities`.
+pub fn search(rankings: [List<Size>], capacities: [Int]) -> Finding {
   demand = Demand.new(rankings, capacities)
-  var seats = Matching.new(rankings.size, demand.rooms)
-  _ = demand.seat_contenders(edit seats, rankings, 0, rankings.size)
-  if not demand.are_seated(seats, 0, rankings.size) { return none }
+
+  // It tries everyone at once, and then halves its step to find the first who doesn't fit. Seating
+  // them one by one could search the whole matching for each.
+  var seats = Matching.new(rankings.size, demand.rooms), next: Size = 0, step = rankings.size
+  while next < rankings.size {
+    end = min(next + step, rankings.size)
+    var trial = copy seats
+    _ = demand.seat_contenders(edit trial, rankings, next, end)
+    if demand.are_seated(trial, next, end) {
+      (seats, next) = (trial, end)
+    } else if step == 1 {
+      return :crowded(demand.shortage_for(next, trial, rankings))
+    }
+
+    step = step.ceil_div(2)
+  }
 
   // Those who may go without come last, so that they only take room that's spare.
   for applicant, ranking in rankings {
@@ -48,7 +67,7 @@ pub fn search(rankings: [List<Size>], capacities: [Int]) -> List<Size?>? {
   }
 
   _ = seats.maximize_everywhere()
-  demand.fill_first_choices(seats, rankings)
+  :found(demand.fill_first_choices(seats, rankings))
 }
 
 // Seats as many more of the contenders from `start` to `end` as will fit, and unseats nobody.
@@ -78,6 +97,19 @@ fn Demand.are_seated(self, seats: Matching, start: Size, end: Size) -> Bool {
   }
 
   true
+}
+
+// The only contender who couldn't be seated, and those who stand in their way.
+fn Demand.shortage_for(self, refused: Size, seats: Matching, rankings: [List<Size>]) -> Shortage {
+  applicants = seats.with_blockers(refused)
+  items = @options_of(applicants, rankings)
+  Shortage { applicants, items, rooms: items.map(item => @rooms[item]) }
+}
+
+fn Demand.options_of(self, contenders: [Size], rankings: [List<Size>]) -> List<Size> {
+  var items = Set.of(contenders.map(applicant => rankings[applicant][0]))
+  items.extend(contenders.map(applicant => @backups[applicant] else never))
+  items.keys()
 }
 
 // Gives each first choice that has a place left to the earliest applicants who want it. That only

@@ -90,6 +90,56 @@ pub fn best_choice_counts(rankings: [List<Size>], capacities: [Int] = []) -> Lis
     else panic("giving out nothing is always allowed")
 }
 
+fn fan_count(rankings: [List<Size>], item: Size) -> Int {
+  rankings.count(ranking => ranking.first() == item)
+}
+
+pub fn is_oversubscribed(rankings: [List<Size>], capacities: [Int], item: Size) -> Bool {
+  fan_count(rankings, item) > capacity(capacities, item)
+}
+
+pub fn room(rankings: [List<Size>], capacities: [Int], item: Size) -> Int {
+  if is_oversubscribed(rankings, capacities, item) { return capacity(capacities, item) }
+  capacity(capacities, item) - fan_count(rankings, item)
+}
+
+// Each applicant's first choice if it's oversubscribed, and then their backup if they have one too.
+pub fn options(rankings: [List<Size>], capacities: [Int]) -> List<List<Size>> {
+  rankings.map(ranking => {
+    first = ranking.first() else return []
+    if not is_oversubscribed(rankings, capacities, first) { return [] }
+    spare = ranking.filter(item => fan_count(rankings, item) < capacity(capacities, item))
+    ranking[..1] + spare.first_items(1)
+  })
+}
+
+// Those who have an oversubscribed first choice and a backup.
+pub fn contenders(rankings: [List<Size>], capacities: [Int]) -> List<Size> {
+  all = options(rankings, capacities)
+  List
+    .filled_by(all.size, applicant => Size(applicant))
+    .filter(applicant => all[applicant].size == 2)
+}
+
+pub fn crowded_items(rankings: [List<Size>], capacities: [Int], group: [Size]) -> List<Size> {
+  all = options(rankings, capacities)
+  Set.of(group.map(member => all[member][0]) + group.map(member => all[member][1])).keys()
+}
+
+// A group comes after all its parts, and after every group that's complete sooner.
+fn groups_of(people: [Size]) -> List<List<Size>> {
+  var groups: List<List<Size>> = [[]]
+  for person in people { groups += groups.map(group => group + [person]) }
+  groups
+}
+
+pub fn first_crowd(rankings: [List<Size>], capacities: [Int]) -> List<Size>? {
+  groups_of(contenders(rankings, capacities)).first_where(group => {
+    items = crowded_items(rankings, capacities, group)
+    group.size > items.sum(item => room(rankings, capacities, item))
+  })
+}
+
 test "the model finds the voting cycle among three people who agree" {
   rankings: List<List<Size>> = [[0, 1, 2], [0, 1, 2], [0, 1, 2]]
   expect all_assignments(rankings).size == 34

@@ -18,6 +18,16 @@ pub fn skewed_rankings(seed: u64, item_count: Size, longest: Size) -> List<List<
   rankings
 }
 
+// Each of these applicants ranks up to four items, and most of them want one of the first two.
+pub fn crowded_rankings(seed: u64, applicant_count: Size, item_count: Size) -> List<List<Size>> {
+  var rng = random.new(seed)
+  List.filled_by(applicant_count, _ => {
+    var ranking: List<Size> = [rng.below(if rng.below(5) == 0 { item_count } else { 2 })]
+    for _ in 0..=rng.below(3) { _ = ranking.push_unique(rng.below(item_count)) }
+    ranking
+  })
+}
+
 // Each item has from one to `most` places.
 pub fn capacities(seed: u64, item_count: Size, most: Size) -> List<Int> {
   var rng = random.new(~seed)
