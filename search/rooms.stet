@@ -70,6 +70,22 @@ pub fn search(rankings: [List<Size>], capacities: [Int]) -> Finding {
   :found(demand.fill_first_choices(seats, rankings))
 }
 
+// How many places to add to each item so that some assignment is popular. It seats as many
+// contenders as will fit, and adds a place at the first choice of each one who's left out. That's
+// never more places than the item has people who rank it first, so nobody's backup changes.
+pub fn extra_places(rankings: [List<Size>], capacities: [Int]) -> List<Int> {
+  demand = Demand.new(rankings, capacities)
+  var seats = Matching.new(rankings.size, demand.rooms)
+  _ = demand.seat_contenders(edit seats, rankings, 0, rankings.size)
+
+  var extra = List.filled(capacities.size, 0)
+  for applicant, ranking in rankings {
+    if demand.is_left_out(seats, applicant) { extra[ranking[0]] += 1 }
+  }
+
+  extra
+}
+
 // Seats as many more of the contenders from `start` to `end` as will fit, and unseats nobody.
 fn Demand.seat_contenders(
   self,

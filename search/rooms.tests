@@ -49,3 +49,19 @@ test "the shortage is the first of all the groups that are crowds" (seed: u64) {
     }
   }
 }
+
+test "extra places go to the first choices of those who are left out" {
+  expect extra_places(List.filled(6, [0, 1]) + List.filled(3, [2, 3]), [2, 1, 1, 2]) == [3, 0, 0, 0]
+}
+
+test "the extra places add up to the shortfall, and are enough" (seed: u64) {
+  rankings = samples.crowded_rankings(seed, 8, 5)
+  capacities = samples.capacities(seed, 5, each(1, 2, 3))
+  extra = extra_places(rankings, capacities)
+  expect extra.sum() == model.shortfall(rankings, capacities)
+  for item, count in extra {
+    expect count == 0 or (count > 0 and model.is_oversubscribed(rankings, capacities, item))
+  }
+
+  expect search(rankings, List.filled_by(5, item => capacities[item] + extra[item])) is :found(_)
+}

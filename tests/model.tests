@@ -140,6 +140,13 @@ pub fn first_crowd(rankings: [List<Size>], capacities: [Int]) -> List<Size>? {
   })
 }
 
+// The fewest contenders who have to be set aside for the rest to fit.
+pub fn shortfall(rankings: [List<Size>], capacities: [Int]) -> Int {
+  rooms = List.filled_by(capacities.size, item => room(rankings, capacities, item))
+  pairs = options(rankings, capacities).filter(items => items.size == 2)
+  pairs.size - (all_assignments(pairs, rooms).map(placed_count).max() else 0)
+}
+
 test "the model finds the voting cycle among three people who agree" {
   rankings: List<List<Size>> = [[0, 1, 2], [0, 1, 2], [0, 1, 2]]
   expect all_assignments(rankings).size == 34
