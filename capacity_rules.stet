@@ -4,10 +4,14 @@
 
 pub module
 
-import ./rules { choice_count, first_choice_count, placed_count, ties_before, votes_for }
+import ./rules { choice_count, first_choice_count, is_first_choice, ties_before, votes_for }
 
 pub spec fn capacity_of<Item: Key + Copy + Owned>(counts: SpecMap<Item, Int>, item: Item) -> Int {
   counts.get(item) else 1
+}
+
+pub spec fn are_positive<Item: Key + Copy + Owned>(counts: SpecMap<Item, Int>) -> Bool {
+  every item: Item { capacity_of(counts, item) >= 1 }
 }
 
 pub spec fn holder_count<Item: Key + Copy + Owned>(assignment: [Item?], item: Item) -> Int {
@@ -28,6 +32,32 @@ pub spec fn is_valid<Item: Key + Copy + Owned>(
   }
 }
 
+// No other assignment wins a head-to-head vote against it.
+pub spec fn is_popular<Item: Key + Copy + Owned>(
+  rankings: [List<Item>],
+  counts: SpecMap<Item, Int>,
+  assignment: [Item?],
+) -> Bool {
+  is_valid(rankings, counts, assignment) and every rival: List<Item?> {
+    if is_valid(rankings, counts, rival) {
+      votes_for(rankings, rival, assignment) <= votes_for(rankings, assignment, rival)
+    }
+  }
+}
+
+// No other assignment gives more applicants their first choice.
+pub spec fn has_most_first_choices<Item: Key + Copy + Owned>(
+  rankings: [List<Item>],
+  counts: SpecMap<Item, Int>,
+  assignment: [Item?],
+) -> Bool {
+  is_valid(rankings, counts, assignment) and every rival: List<Item?> {
+    if is_valid(rankings, counts, rival) {
+      first_choice_count(rankings, rival) <= first_choice_count(rankings, assignment)
+    }
+  }
+}
+
 // It has the most first choices, then the most seconds, and so on down the rankings.
 pub spec fn has_best_choices<Item: Key + Copy + Owned>(
   rankings: [List<Item>],
@@ -41,4 +71,84 @@ pub spec fn has_best_choices<Item: Key + Copy + Owned>(
       }
     }
   }
+}
+
+// The number of applicants who rank the item first.
+pub spec fn fan_count<Item: Key + Copy + Owned>(rankings: [List<Item>], item: Item) -> Int {
+  range_list(0, rankings.size).count(person => is_first_choice(rankings[person], item))
+}
+
+pub spec fn is_oversubscribed<Item: Key + Copy + Owned>(
+  rankings: [List<Item>],
+  counts: SpecMap<Item, Int>,
+  item: Item,
+) -> Bool {
+  fan_count(rankings, item) > capacity_of(counts, item)
+}
+
+// An oversubscribed item's room is all its places. Any other's is what's left after those who rank
+// it first.
+pub spec fn room_of<Item: Key + Copy + Owned>(
+  rankings: [List<Item>],
+  counts: SpecMap<Item, Int>,
+  item: Item,
+) -> Int {
+  if is_oversubscribed(rankings, counts, item) { return capacity_of(counts, item) }
+  capacity_of(counts, item) - fan_count(rankings, item)
+}
+
+pub spec fn total_room<Item: Key + Copy + Owned>(
+  rankings: [List<Item>],
+  counts: SpecMap<Item, Int>,
+  items: [Item],
+) -> Int {
+  items.sum(item => room_of(rankings, counts, item))
+}
+
+// A ranking's backup is its best item that fewer applicants rank first than it has places.
+pub spec fn backup_of<Item: Key + Copy + Owned>(
+  rankings: [List<Item>],
+  counts: SpecMap<Item, Int>,
+  ranking: [Item],
+) -> Item? {
+  ranking[try ranking.find_where(item => fan_count(rankings, item) < capacity_of(counts, item))]
+}
+
+// The ranking has an oversubscribed first choice and a backup.
+pub spec fn is_contender<Item: Key + Copy + Owned>(
+  rankings: [List<Item>],
+  counts: SpecMap<Item, Int>,
+  ranking: [Item],
+) -> Bool {
+  ranking.size > 0
+    and is_oversubscribed(rankings, counts, ranking[0])
+    and backup_of(rankings, counts, ranking) is not none
+}
+
+// It's a contender's ranking, and its first choice and its backup are both among these items.
+pub spec fn is_confined<Item: Key + Copy + Owned>(
+  rankings: [List<Item>],
+  counts: SpecMap<Item, Int>,
+  ranking: [Item],
+  items: [Item],
+) -> Bool {
+  is_contender(rankings, counts, ranking)
+    and items.has(ranking[0])
+    and backup_of(rankings, counts, ranking) is some(backup)
+    and items.has(backup)
+}
+
+// These are different applicants, and they outnumber the room of the items that they're confined
+// to.
+pub spec fn is_crowded<Item: Key + Copy + Owned>(
+  rankings: [List<Item>],
+  counts: SpecMap<Item, Int>,
+  applicants: [Size],
+  items: [Item],
+) -> Bool {
+  applicants.size > total_room(rankings, counts, items)
+    and applicants.all_distinct(applicant => applicant)
+    and every applicant in applicants {
+      applicant < rankings.size and is_confined(rankings, counts, rankings[applicant], items)
+    }
 }

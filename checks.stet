@@ -2,81 +2,93 @@
 // never to fail for Ints and Texts, and stays for the sake of other items, which the proofs don't
 // cover.
 
+import ./capacity_rules { are_positive }
 import ./rules
 import ./theorems
 
-pub fn is_valid<Item: Key + Copy + Owned>(rankings: [List<Item>], assignment: [Item?]) -> Bool {
-  claim result == rules.is_valid(rankings, assignment)
+pub fn capacity<Item: Key + Copy + Owned>(counts: Map<Item, Int>, item: Item) -> Int {
+  counts.get(item) else 1
+}
+
+pub fn is_valid<Item: Key + Copy + Owned>(
+  rankings: [List<Item>],
+  assignment: [Item?],
+  counts: Map<Item, Int> = Map(),
+) -> Bool {
+  claim result == capacity_rules.is_valid(rankings, SpecMap.of(counts), assignment)
 
   if assignment.size != rankings.size { return false }
-  var taken = Set<Item>()
+  var taken = Map<Item, Int>()
   for applicant, given in assignment {
-    invariant every held: Item { taken.has(held) == assignment[..applicant].has(held) }
-
     item = given else continue
-    if not rankings[applicant].has(item) or not taken.add(item) { return false }
+    edit holders = taken.get_or_insert(item, 0)
+    if not rankings[applicant].has(item) or holders >= capacity(counts, item) { return false }
+    holders += 1
   }
 
   true
 }
 
-pub fn is_popular<Item: Key + Copy + Owned>(rankings: [List<Item>], assignment: [Item?]) -> Bool {
-  claim result == rules.is_popular(rankings, assignment)
+pub fn is_popular<Item: Key + Copy + Owned>(
+  rankings: [List<Item>],
+  assignment: [Item?],
+  counts: Map<Item, Int> = Map(),
+) -> Bool {
+  proved require are_positive(SpecMap.of(counts))
+  claim result == capacity_rules.is_popular(rankings, SpecMap.of(counts), assignment)
 
-  proof if rules.is_popular(rankings, assignment) {
-    theorems.popular_is_settled(rankings, assignment)
-  }
-
-  if not is_valid(rankings, assignment) { return false }
+  if not is_valid(rankings, assignment, counts) { return false }
   held = held_as_first(rankings, assignment)
   for applicant, ranking in rankings {
     envied = ranking[..ranking.find_where(item => assignment[applicant] == item) else ranking.size]
-    if not envied.all(item => held.has(item)) { return false }
+    if not envied.all(item => fills(held, counts, item)) { return false }
   }
 
-  proof theorems.settled_is_popular(rankings, assignment)
   true
 }
 
 pub fn has_most_first_choices<Item: Key + Copy + Owned>(
   rankings: [List<Item>],
   assignment: [Item?],
+  counts: Map<Item, Int> = Map(),
 ) -> Bool {
-  claim result == rules.has_most_first_choices(rankings, assignment)
+  proved require are_positive(SpecMap.of(counts))
+  claim result == capacity_rules.has_most_first_choices(rankings, SpecMap.of(counts), assignment)
 
-  proof if rules.has_most_first_choices(rankings, assignment) {
-    theorems.the_most_first_choices_are_all(rankings, assignment)
+  if not is_valid(rankings, assignment, counts) { return false }
+  held = held_as_first(rankings, assignment)
+  for applicant, ranking in rankings {
+    if ranking is [first, ..]
+        and assignment[applicant] != first
+        and not fills(held, counts, first) {
+      return false
+    }
   }
 
-  if not is_valid(rankings, assignment) { return false }
-  held = held_as_first(rankings, assignment)
-  if not rankings.all(ranking => ranking.is_empty() or held.has(ranking[0])) { return false }
-
-  proof theorems.all_first_choices_are_the_most(rankings, assignment)
   true
 }
 
+// How many of each item's holders rank it first.
 fn held_as_first<Item: Key + Copy + Owned>(
   rankings: [List<Item>],
   assignment: [Item?],
-) -> Set<Item> {
+) -> Map<Item, Int> {
   require assignment.size == rankings.size
-  claim every item: Item {
-    result.has(item) == theorems.is_held_as_first(rankings, assignment, item)
-  }
 
-  var held = Set<Item>()
+  var held = Map<Item, Int>()
   for applicant, ranking in rankings {
-    invariant every item: Item {
-      held.has(item) == any holder in 0..applicant {
-        assignment[holder] == item and rules.is_first_choice(rankings[holder], item)
-      }
-    }
-
-    if ranking is [first, ..] and assignment[applicant] == first { held.add(first) }
+    if ranking is [first, ..] and assignment[applicant] == first { held.increment(first) }
   }
 
   held
+}
+
+fn fills<Item: Key + Copy + Owned>(
+  people: Map<Item, Int>,
+  counts: Map<Item, Int>,
+  item: Item,
+) -> Bool {
+  (people.get(item) else 0) >= capacity(counts, item)
 }
 
 pub fn is_crowded<Item: Key + Copy + Owned>(
@@ -126,4 +138,46 @@ fn first_choices<Item: Key + Copy + Owned>(rankings: [List<Item>]) -> Set<Item> 
   }
 
   firsts
+}
+
+// Whether the applicants are a crowd, now that items can have several places.
+pub fn outnumber_room<Item: Key + Copy + Owned>(
+  rankings: [List<Item>],
+  applicants: [Size],
+  items: [Item],
+  counts: Map<Item, Int>,
+) -> Bool {
+  proved require are_positive(SpecMap.of(counts))
+  claim if result {
+    capacity_rules.is_crowded(rankings, SpecMap.of(counts), applicants, items)
+  }
+
+  fans = fan_counts(rankings)
+  var excess: Int = applicants.size
+  for item in items {
+    (places, fan_count) = (capacity(counts, item), fans.get(item) else 0)
+    room = if fan_count > places { places } else { places - fan_count }
+    if room > excess { return false }
+    excess -= room
+  }
+
+  shared = Set.of(items)
+  for at, applicant in applicants {
+    if at > 0 and applicant <= applicants[at - 1] { return false }
+    ranking = rankings.get(applicant) else return false
+    backup = ranking.find_where(item => not fills(fans, counts, item)) else return false
+    if (fans.get(ranking[0]) else 0) <= capacity(counts, ranking[0]) { return false }
+    if not shared.has(ranking[0]) or not shared.has(ranking[backup]) { return false }
+  }
+
+  excess > 0
+}
+
+fn fan_counts<Item: Key + Copy + Owned>(rankings: [List<Item>]) -> Map<Item, Int> {
+  var fans = Map<Item, Int>()
+  for ranking in rankings {
+    if ranking is [first, ..] { fans.increment(first) }
+  }
+
+  fans
 }

@@ -1,4 +1,4 @@
-import ./tests/model { SmallWorld }
+import ./tests/model { SmallCounts, SmallWorld }
 
 const two_rivals: List<List<Int>> = [[0, 1], [0]]
 
@@ -36,4 +36,43 @@ test is_crowded_among_six {
   [0, 1, 4], [0, 1] => false  // One may go without.
   [0, 1, 5], [0, 1] => false  // One has a first choice elsewhere.
   [0, 1, 6], [0, 1] => false  // One doesn't exist.
+}
+
+test "an item may be given as often as it has places, and no more" {
+  counts = Map<Int, Int>.of_pairs([(0, 2)])
+  expect is_valid<Int>(two_rivals, [0, 0], counts)
+  expect not is_valid<Int>([[0], [0], [0]], [0, 0, 0], counts)
+}
+
+test "with several places, exactly the right assignments pass each check" (
+  world: SmallWorld,
+  counts: SmallCounts,
+) {
+  (rankings, capacities) = (model.strict_rankings(world), model.capacities(counts))
+  given = model.by_item(capacities)
+  winners = model.popular_assignments(rankings, capacities)
+  most = model.best_choice_counts(rankings, capacities).first() else 0
+  for assignment in model.all_assignments(rankings, capacities) {
+    expect is_popular(rankings, assignment, given) == winners.has(assignment)
+    count = model.choice_counts(rankings, assignment).first() else 0
+    expect has_most_first_choices(rankings, assignment, given) == (count == most)
+  }
+}
+
+// Items 0 and 1 have two places each, and 3 has more than anyone could fill.
+fn outnumber_room_among_eight(applicants: [Size], items: [Int]) -> Bool {
+  rankings: List<List<Int>> = [[0, 1], [0, 2, 1], [0, 1], [0, 1], [1], [0, 3], [0], [2, 1]]
+  outnumber_room(rankings, applicants, items, Map.of_pairs([(0, 2), (1, 2), (3, Int.max_value())]))
+}
+
+test outnumber_room_among_eight {
+  [0, 1, 2, 3], [0, 1]    => true
+  [0, 1, 2], [0, 1]       => false  // There's room for all three.
+  [0, 1, 2, 2], [0, 1]    => false  // One is counted twice.
+  [0, 1, 2, 5], [0, 1]    => false  // One has a backup elsewhere.
+  [0, 1, 2, 5], [0, 1, 3] => false  // That backup has room.
+  [0, 1, 2, 6], [0, 1]    => false  // One may go without.
+  [0, 1, 2, 7], [0, 1, 2] => false  // One is sure of their first choice.
+  [0, 1, 2, 8], [0, 1]    => false  // One doesn't exist.
+  [], []                  => false
 }

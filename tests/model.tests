@@ -11,6 +11,10 @@ pub type SmallCounts = [SmallCount; 5]
 
 pub fn capacities(counts: SmallCounts) -> List<Int> { counts.map(count => Int(count)) }
 
+pub fn by_item(capacities: [Int]) -> Map<Size, Int> {
+  Map.of_pairs(List.filled_by(capacities.size, item => (Size(item), capacities[item])))
+}
+
 // Capacities are listed by item, and an item that's past their end has one place.
 pub fn capacity(capacities: [Int], item: Size) -> Int { capacities.get(item) else 1 }
 
