@@ -6,7 +6,7 @@ import ./capacity_rules { are_positive }
 import ./rules
 import ./theorems
 
-pub fn capacity<Item: Key + Copy + Owned>(counts: Map<Item, Int>, item: Item) -> Int {
+fn capacity<Item: Key + Copy + Owned>(counts: Map<Item, Int>, item: Item) -> Int {
   counts.get(item) else 1
 }
 

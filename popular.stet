@@ -12,6 +12,7 @@ import ./rules
 import ./search/majority
 import ./search/numbering { Numbering }
 import ./search/rank_maximal
+import ./search/rooms
 import ./theorems
 
 // An assignment has each applicant's item at that applicant's position, or none if they go without.
@@ -34,6 +35,21 @@ RepeatedItem is Shown {
     "rankings[{@applicant}][{@place}] repeats an earlier item of that ranking"
   }
 }
+
+// What `assign_places` gives. It's labeled as an Outcome is.
+pub type PlacesOutcome<Item: Key + Owned> = popular(List<Item?>) | fallback(PlacesFallback<Item>)
+
+// The assignment is chosen as a Fallback's is, and doesn't use the extra places.
+pub data PlacesFallback<Item: Key + Owned> {
+  assignment: List<Item?>,
+  crowd: Crowd<Item>,
+  rooms: List<Int>,              // The room of each of the crowd's items, in their order.
+  extra_places: Map<Item, Int>,  // Adding all of these to the counts gives a popular assignment.
+}
+
+// This item's count of places is below one. It prints as its fields, since a message of its own
+// would only be there for items that are Shown.
+pub data BadCount<Item: Owned> { item: Item, count: Int }
 
 // Takes a ranking for each applicant, which lists the items that they would accept, best first.
 // Returns a popular assignment if there is one, and otherwise a fallback.
@@ -87,20 +103,38 @@ pub fn assign<Item: Key + Copy + Owned>(rankings: [List<Item>]) -> Outcome<Item>
       and rules.is_in_order(rankings, fallback.crowd.applicants, fallback.crowd.items)
   }
 
-  for applicant, ranking in rankings {
-    if first_repeat(ranking) is some(place) { fail RepeatedItem { applicant, place } }
-  }
-
+  refuse_repeats(rankings)
   outcome = search(rankings)
   proof if outcome is :fallback(fallback) {
     theorems.best_choices_start_with_firsts(rankings, fallback.assignment)
   }
 
-  if not outcome.passes_checks(rankings) {
-    panic("the search gave an answer that breaks the rules")
+  if not outcome.passes_checks(rankings) { answer_is_wrong() }
+  outcome
+}
+
+// Does what `assign` does, for items that have the given counts of places. An item with no count
+// has one place. A fallback also says what to add so that some assignment is popular.
+pub fn assign_places<Item: Key + Copy + Owned>(
+  rankings: [List<Item>],
+  counts: Map<Item, Int>,
+) -> PlacesOutcome<Item> fails RepeatedItem | BadCount<Item> {
+  refuse_repeats(rankings)
+  for item, count in counts {
+    if count < 1 { fail BadCount { item, count } }
   }
 
+  outcome = search_places(rankings, counts)
+  if not outcome.passes_checks(rankings, counts) { answer_is_wrong() }
   outcome
+}
+
+fn answer_is_wrong() -> never { panic("the search gave an answer that breaks the rules") }
+
+fn refuse_repeats<Item: Key + Copy + Owned>(rankings: [List<Item>]) fails RepeatedItem {
+  for applicant, ranking in rankings {
+    if first_repeat(ranking) is some(place) { fail RepeatedItem { applicant, place } }
+  }
 }
 
 fn first_repeat<Item: Key + Copy + Owned>(ranking: [Item]) -> Size? {
@@ -149,6 +183,34 @@ fn search<Item: Key + Copy + Owned>(rankings: [List<Item>]) -> Outcome<Item> {
   }
 }
 
+fn search_places<Item: Key + Copy + Owned>(
+  rankings: [List<Item>],
+  counts: Map<Item, Int>,
+) -> PlacesOutcome<Item> {
+  numbered = Numbering<Item>.new(rankings)
+  capacities = numbered.items.map(item => counts.get(item) else 1)
+
+  // The two searches settle ties differently, and one place each has to give `assign`'s answer.
+  if capacities.all(capacity => capacity == 1)
+      and majority.search(numbered.rankings, capacities.size) is :found(numbers) {
+    return :popular(numbered.to_items(numbers))
+  }
+
+  match rooms.search(numbered.rankings, capacities) {
+    :found(numbers) => :popular(numbered.to_items(numbers))
+    :crowded(shortage) => {
+      numbers = rank_maximal.search(numbered.rankings, capacities)
+      items = shortage.items.map(number => numbered.items[number])
+      :fallback(PlacesFallback {
+        assignment: numbered.to_items(numbers),
+        crowd: Crowd { applicants: shortage.applicants, items },
+        rooms: shortage.rooms,
+        extra_places: numbered.to_counts(rooms.extra_places(numbered.rankings, capacities)),
+      })
+    }
+  }
+}
+
 fn Outcome.assignment(self) -> [Item?] {
   match self {
     :popular(assignment) => assignment
@@ -162,6 +224,20 @@ fn Outcome.passes_checks<Item: Key + Copy + Owned>(self, rankings: [List<Item>])
     :fallback(fallback) => {
       checks.has_most_first_choices(rankings, fallback.assignment)
         and checks.is_crowded(rankings, fallback.crowd.applicants, fallback.crowd.items)
+    }
+  }
+}
+
+fn PlacesOutcome.passes_checks<Item: Key + Copy + Owned>(
+  self,
+  rankings: [List<Item>],
+  counts: Map<Item, Int>,
+) -> Bool {
+  match self {
+    :popular(assignment) => checks.is_popular(rankings, assignment, counts)
+    :fallback(fallback) => {
+      checks.has_most_first_choices(rankings, fallback.assignment, counts)
+        and checks.outnumber_room(rankings, fallback.crowd.applicants, fallback.crowd.items, counts)
     }
   }
 }

@@ -18,3 +18,31 @@ test "an assignment that would lose a vote doesn't pass as popular" {
   expect Outcome<Int>.popular([0, 1]).passes_checks(three_alike[..2])
   expect not Outcome<Int>.popular([0, 1, none]).passes_checks(three_alike)
 }
+
+const five_alike: List<List<Int>> = List.filled(5, [0, 1])
+
+fn two_each() -> Map<Int, Int> { Map.of_pairs([(0, 2), (1, 2)]) }
+
+fn places_fallback_passes(take assignment: List<Int?>, take applicants: List<Size>) -> Bool {
+  crowd = Crowd<Int> { applicants, items: [0, 1] }
+  fallback = PlacesFallback {
+    assignment,
+    crowd,
+    rooms: [2, 2],
+    extra_places: Map.of_pairs([(0, 1)]),
+  }
+
+  PlacesOutcome<Int>.fallback(fallback).passes_checks(five_alike, two_each())
+}
+
+test places_fallback_passes {
+  [0, 0, 1, 1, none], [0, 1, 2, 3, 4]    => true
+  [0, 0, 0, 1, 1], [0, 1, 2, 3, 4]       => false  // An item is overfilled.
+  [0, 1, 1, none, none], [0, 1, 2, 3, 4] => false  // A first choice is wasted.
+  [0, 0, 1, 1, none], [0, 1, 2, 3]       => false  // These four are no crowd.
+}
+
+test "an assignment to several places that would lose a vote doesn't pass as popular" {
+  expect PlacesOutcome<Int>.popular([0, 0, 1, 1]).passes_checks(five_alike[..4], two_each())
+  expect not PlacesOutcome<Int>.popular([0, 0, 1, 1, none]).passes_checks(five_alike, two_each())
+}

@@ -101,3 +101,13 @@ pub fn Numbering.to_items(self, assignment: [Size?]) -> List<Item?> {
 
   assignment.map(given => given.map(number => @items[number]))
 }
+
+// Takes a count for each number, and leaves out the items whose count is 0.
+pub fn Numbering.to_counts(self, by_number: [Int]) -> Map<Item, Int> {
+  var counts = Map<Item, Int>()
+  for number, count in by_number {
+    if count != 0 { counts[@items[number]] = count }
+  }
+
+  counts
+}

@@ -1,0 +1,99 @@
+// Examples of items that have several places.
+
+import popular { BadCount, Crowd, PlacesFallback, PlacesOutcome, RepeatedItem, assign_places }
+
+// "a b c" is one ranking, best first.
+fn ask(rankings: [Str], take counts: List<(Text, Int)>) -> PlacesOutcome<Text> {
+  assign_places(rankings.map(line => line.words().map(word => Text(word))), Map.of_pairs(counts))
+}
+
+fn popular_for(rankings: [Str], take counts: List<(Text, Int)>) -> List<Text> {
+  :popular(assignment) = ask(rankings, counts) else panic("it should be popular")
+  spelled(assignment)
+}
+
+fn fallback_for(rankings: [Str], take counts: List<(Text, Int)>) -> PlacesFallback<Text> {
+  :fallback(fallback) = ask(rankings, counts) else panic("it should be a fallback")
+  fallback
+}
+
+fn spelled(assignment: [Text?]) -> List<Text> { assignment.map(given => given else "-") }
+
+fn extras(fallback: PlacesFallback<Text>) -> List<Text> {
+  fallback.extra_places.map((item, count) => "{count} at {item}")
+}
+
+test "four who agree fill two items of two places" {
+  expect popular_for(["a b"; 4], [("a", 2), ("b", 2)]).sorted() == ["a", "a", "b", "b"]
+}
+
+test "a fifth makes a crowd, and one more place clears it" {
+  fallback = fallback_for(["a b"; 5], [("a", 2), ("b", 2)])
+  expect spelled(fallback.assignment).sorted() == ["-", "a", "a", "b", "b"]
+  expect fallback.crowd == Crowd<Text> { applicants: [0, 1, 2, 3, 4], items: ["a", "b"] }
+  expect fallback.rooms == [2, 2] and extras(fallback) == ["1 at a"]
+  expect popular_for(["a b"; 5], [("a", 3), ("b", 2)]).sorted() == ["a", "a", "a", "b", "b"]
+}
+
+test "someone's first choice is a backup only while it has a place to spare" {
+  three = popular_for(["a b c", "a b c", "b"], [("b", 2)])
+  expect three[..2].sorted() == ["a", "b"] and three[2] == "b"
+  four = popular_for(["a b c", "a b c", "b", "b"], [("b", 2)])
+  expect four[..2].sorted() == ["a", "c"] and four[2..] == ["b", "b"]
+}
+
+test "a backup's room is what's left after those who rank it first" {
+  fallback = fallback_for(["a b c", "a b c", "a b c", "b"], [("b", 2)])
+  given = spelled(fallback.assignment)
+  expect given[..3].sorted() == ["a", "b", "c"] and given[3] == "b"
+  expect fallback.crowd == Crowd<Text> { applicants: [0, 1, 2], items: ["a", "b"] }
+  expect fallback.rooms == [1, 1] and extras(fallback) == ["1 at a"]
+}
+
+test "of two popular assignments, the one that places more is given" {
+  expect popular_for(["a", "a", "a b", "b"], [("a", 2), ("b", 2)]) == ["a", "a", "b", "b"]
+}
+
+test "the first crowd is named, but the extra places clear them all" {
+  fallback = fallback_for(["a b", "c d", "c d", "c d", "a b", "a b", "a b"], [])
+  expect spelled(fallback.assignment).sorted() == ["-", "-", "-", "a", "b", "c", "d"]
+  expect fallback.crowd == Crowd<Text> { applicants: [1, 2, 3], items: ["c", "d"] }
+  expect fallback.rooms == [1, 1] and extras(fallback) == ["2 at a", "1 at c"]
+}
+
+test "a count can be the largest Int" {
+  huge = Int.max_value()
+  expect popular_for(["a b"; 3], [("a", huge), ("b", huge)]) == ["a", "a", "a"]
+  expect popular_for(["a b"; 3], [("b", huge)]).sorted() == ["a", "b", "b"]
+  fallback = fallback_for(["a b c"; 4], [("c", huge)])
+  expect spelled(fallback.assignment).sorted() == ["a", "b", "c", "c"]
+}
+
+test "a count for an item that nobody ranks changes nothing" {
+  fallback = fallback_for(["a b"; 3], [("z", 5)])
+  expect fallback.crowd == Crowd<Text> { applicants: [0, 1, 2], items: ["a", "b"] }
+  expect fallback.rooms == [1, 1] and extras(fallback) == ["1 at a"]
+  expect fallback == fallback_for(["a b"; 3], [])
+}
+
+test "counts with nobody at all, and with someone who accepts nothing" {
+  expect popular_for([], [("a", 2)]).is_empty()
+  expect popular_for(["", "a", "a"], [("a", 2)]) == ["-", "a", "a"]
+}
+
+test "the first count below one is refused, even if nobody ranks its item" {
+  low = each(0, -1, Int.min_value())
+  expect ask(["a b"], [("a", 2), ("z", low), ("b", 0)]) fails BadCount { item: "z", .. }
+  expect ask([], [("z", low)]) fails BadCount { item: "z", .. }
+}
+
+test "a repeat is reported before a bad count" {
+  expect ask(["a b a"], [("a", 2), ("z", 0), ("b", 0)]) fails RepeatedItem {
+    applicant: 0,
+    place: 2,
+  }
+}
+
+test "a bad count's message names the item" {
+  expect "{BadCount<Text> { item: "z", count: 0 }}" == `BadCount { item: "z", count: 0 }`
+}
