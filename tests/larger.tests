@@ -1,8 +1,8 @@
-// Checks `assign` on rankings that are too large to hold every vote on. The answers come from a
+// Checks both calls on rankings that are too large to hold every vote on. The answers come from a
 // textbook matching, which calls nothing of the package's.
 
-import popular { Crowd, assign }
-import ./model { SmallWorld }
+import popular { Crowd, assign, assign_places }
+import ./model { SmallCounts, SmallWorld }
 import ./samples
 
 // Each applicant's first choice and backup, where they have them.
@@ -96,4 +96,79 @@ test "a large crowd is reported if it's complete before a smaller one" {
   rankings: List<List<Int>> = [[0, 1], [0, 1], [2, 3], [2, 3], [0, 3], [8, 9], [8, 9], [8, 9]]
   :fallback(fallback) = assign(rankings) else panic("nothing is popular")
   expect fallback.crowd == Crowd<Int> { applicants: [0, 1, 2, 3, 4], items: [0, 2, 1, 3] }
+}
+
+// The model's options, with each place of an item's room as an item of its own.
+fn seat_options(rankings: [List<Size>], capacities: [Int]) -> List<List<Size>> {
+  rooms = List.filled_by(capacities.size, item => model.room(rankings, capacities, item))
+  model.options(rankings, capacities).map(items => items.flat_map(item => {
+    List.filled_by(rooms[item], at => Size(at * capacities.size + item))
+  }))
+}
+
+fn first_crowd_with_places(rankings: [List<Size>], capacities: [Int]) -> List<Size>? {
+  options = seat_options(rankings, capacities)
+  var group = List<Size>()
+  for applicant in model.contenders(rankings, capacities) {
+    group.push(applicant)
+    if most_seated(options, group) == group.size { continue }
+    return group.filter(absent => {
+      most_seated(options, group.filter(member => member != absent)) == group.size - 1
+    })
+  }
+
+  none
+}
+
+fn most_placed_with_places(rankings: [List<Size>], capacities: [Int]) -> Int {
+  sure_count = rankings.count(ranking => {
+    ranking is [first, ..] and not model.is_oversubscribed(rankings, capacities, first)
+  })
+
+  everyone = List.filled_by(rankings.size, applicant => Size(applicant))
+  sure_count + most_seated(seat_options(rankings, capacities), everyone)
+}
+
+test "with places too, the textbook matching agrees with the model's votes" (
+  world: SmallWorld,
+  counts: SmallCounts,
+) {
+  (rankings, capacities) = (model.strict_rankings(world), model.capacities(counts))
+  most = model.popular_assignments(rankings, capacities).map(model.placed_count).max()
+  is_crowded = first_crowd_with_places(rankings, capacities) is not none
+  expect most == if is_crowded { none } else { some(most_placed_with_places(rankings, capacities)) }
+}
+
+test "larger rankings with places get the most placed, or the first crowd and the shortfall" (
+  seed: u64,
+) {
+  (item_count, most) = each((6, 12), (12, 6), (25, 3), (40, 2))
+  rankings = samples.skewed_rankings(seed, item_count, each(3, 6))
+  capacities = samples.capacities(seed, item_count, most)
+  crowd = first_crowd_with_places(rankings, capacities)
+  match assign_places(rankings, model.by_item(capacities)) {
+    :popular(assignment) => {
+      expect crowd is none and model.is_allowed(rankings, assignment, capacities)
+      expect model.placed_count(assignment) == most_placed_with_places(rankings, capacities)
+    }
+    :fallback(fallback) => {
+      expect crowd == fallback.crowd.applicants
+      expect fallback.crowd.items
+        == model.crowded_items(rankings, capacities, fallback.crowd.applicants)
+      expect fallback.rooms
+        == fallback.crowd.items.map(item => model.room(rankings, capacities, item))
+
+      contenders = model.contenders(rankings, capacities)
+      shortfall = contenders.size - most_seated(seat_options(rankings, capacities), contenders)
+      expect fallback.extra_places.values().sum() == shortfall
+
+      var more = model.by_item(capacities)
+      for item, count in fallback.extra_places {
+        expect count >= 1 and model.is_oversubscribed(rankings, capacities, item)
+        more[item] += count
+      }
+
+      expect assign_places(rankings, more) is :popular(_)
+    }
+  }
 }

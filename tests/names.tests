@@ -1,6 +1,6 @@
 // Ties are settled by the order of the input, so renaming the items only renames the answer.
 
-import popular { Crowd, Fallback, Outcome, RepeatedItem, assign }
+import popular { Crowd, Fallback, Outcome, RepeatedItem, assign, assign_places }
 import random
 import ./model { SmallWorld }
 import ./samples
@@ -64,4 +64,54 @@ test "other kinds of item are refused when they're repeated" {
     applicant: 0,
     place: 2,
   }
+}
+
+// The named counts are also given in another order.
+fn expect_same_places_with_names<Name: Key + Copy + Owned>(
+  rankings: [List<Size>],
+  names: [Name],
+  seed: u64,
+) {
+  capacities = samples.capacities(seed, names.size, 3)
+  var rng = random.new(seed)
+  var counts = List.filled_by(names.size, item => (names[item], capacities[item]))
+  rng.shuffle(edit counts)
+
+  named =
+    assign_places(rankings.map(ranking => ranking.map(item => names[item])), Map.of_pairs(counts))
+  match (assign_places(rankings, model.by_item(capacities)) catch _ { panic("it was refused") }) {
+    :popular(assignment) => {
+      expect named == :popular(assignment.map(given => given.map(item => names[item])))
+    }
+    :fallback(plain) => {
+      :fallback(fallback) = named else panic("the labels differ")
+      expect fallback.assignment == plain.assignment.map(given => given.map(item => names[item]))
+      expect fallback.crowd.applicants == plain.crowd.applicants and fallback.rooms == plain.rooms
+      expect fallback.crowd.items == plain.crowd.items.map(item => names[item])
+      expect fallback.extra_places.map((item, count) => (item, count))
+        == plain.extra_places.map((item, count) => (names[item], count))
+    }
+  }
+}
+
+test "neither the items' names nor the order of the counts settles a tie" (seed: u64) {
+  item_count = each(8, 25, 60)
+  rankings = samples.skewed_rankings(seed, item_count, 6)
+  var rng = random.new(seed), numbers = List.filled_by(item_count, item => item * 1000 - 2000)
+  rng.shuffle(edit numbers)
+  expect_same_places_with_names(rankings, numbers, seed)
+  expect_same_places_with_names<Text>(rankings, numbers.map(number => "topic {number}"), seed)
+}
+
+test "other kinds of item get the same places as numbers" (seed: u64) {
+  rankings = samples.crowded_rankings(seed, 9, 5)
+  expect_same_places_with_names<Int?>(rankings, [none, 0, 1, -1, Int.min_value()], seed)
+  expect_same_places_with_names<List<Int>>(rankings, [[], [0], [0, 0], [1], [0, 1]], seed)
+  expect_same_places_with_names<Spot>(
+    rankings,
+    [:lobby, :room(0), :shed(""), :room(1), :shed("a")],
+    seed,
+  )
+  desks = List.filled_by(5, at => Desk { floor: if at > 1 { at } else { none }, name: "{at % 2}" })
+  expect_same_places_with_names(rankings, desks, seed)
 }

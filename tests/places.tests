@@ -1,6 +1,10 @@
-// Examples of items that have several places.
+// Checks `assign_places` on examples, against the model, and against `assign`.
 
-import popular { BadCount, Crowd, PlacesFallback, PlacesOutcome, RepeatedItem, assign_places }
+import popular {
+  BadCount, Crowd, PlacesFallback, PlacesOutcome, RepeatedItem, assign, assign_places,
+}
+import ./model
+import ./samples
 
 // "a b c" is one ranking, best first.
 fn ask(rankings: [Str], take counts: List<(Text, Int)>) -> PlacesOutcome<Text> {
@@ -96,4 +100,38 @@ test "a repeat is reported before a bad count" {
 
 test "a bad count's message names the item" {
   expect "{BadCount<Text> { item: "z", count: 0 }}" == `BadCount { item: "z", count: 0 }`
+}
+
+test "crowded rankings are answered as the model's votes say" (seed: u64) {
+  rankings = samples.crowded_rankings(seed, each(5, 6), 3)
+  capacities = samples.capacities(seed, 3, 2)
+  winners = model.popular_assignments(rankings, capacities)
+  match assign_places(rankings, model.by_item(capacities)) {
+    :popular(assignment) => {
+      expect winners.has(assignment)
+      expect winners.map(model.placed_count).max() == model.placed_count(assignment)
+    }
+    :fallback(fallback) => {
+      expect winners.is_empty() and model.is_allowed(rankings, fallback.assignment, capacities)
+      expect model.choice_counts(rankings, fallback.assignment)
+        == model.best_choice_counts(rankings, capacities)
+      expect fallback.crowd.applicants == model.first_crowd(rankings, capacities)
+      expect fallback.extra_places.values().sum() == model.shortfall(rankings, capacities)
+    }
+  }
+}
+
+test "one place for every item gives the label, assignment and crowd that `assign` does" (
+  seed: u64,
+) {
+  item_count = each(8, 25, 60, 150)
+  rankings = samples.skewed_rankings(seed, item_count, each(2, 6))
+
+  // Nobody ranks the item that has five places.
+  counts = each(Map<Size, Int>(), model.by_item(List.filled(item_count, 1) + [5]))
+  expect assign(rankings) == match assign_places(rankings, counts) {
+    :popular(assignment) => :popular(assignment)
+    :fallback(fallback) =>
+      :fallback(popular.Fallback { assignment: fallback.assignment, crowd: fallback.crowd })
+  }
 }
