@@ -4,7 +4,9 @@
 
 pub module
 
-import ./rules { choice_count, first_choice_count, is_first_choice, ties_before, votes_for }
+import ./rules {
+  choice_count, first_choice_count, is_first_choice, placed_count, ties_before, votes_for,
+}
 
 pub spec fn capacity_of<Item: Key + Copy + Owned>(counts: SpecMap<Item, Int>, item: Item) -> Int {
   counts.get(item) else 1
@@ -15,7 +17,7 @@ pub spec fn are_positive<Item: Key + Copy + Owned>(counts: SpecMap<Item, Int>) -
 }
 
 pub spec fn holder_count<Item: Key + Copy + Owned>(assignment: [Item?], item: Item) -> Int {
-  assignment.count_of(some(item))
+  range_list(0, assignment.size).count(person => assignment[person] == item)
 }
 
 // Nobody receives an item that they didn't rank, and no item goes to more applicants than it has
@@ -42,6 +44,17 @@ pub spec fn is_popular<Item: Key + Copy + Owned>(
     if is_valid(rankings, counts, rival) {
       votes_for(rankings, rival, assignment) <= votes_for(rankings, assignment, rival)
     }
+  }
+}
+
+// It's popular, and no other popular assignment gives more applicants an item.
+pub spec fn is_largest_popular<Item: Key + Copy + Owned>(
+  rankings: [List<Item>],
+  counts: SpecMap<Item, Int>,
+  assignment: [Item?],
+) -> Bool {
+  is_popular(rankings, counts, assignment) and every rival: List<Item?> {
+    if is_popular(rankings, counts, rival) { placed_count(rival) <= placed_count(assignment) }
   }
 }
 
@@ -151,4 +164,10 @@ pub spec fn is_crowded<Item: Key + Copy + Owned>(
     and every applicant in applicants {
       applicant < rankings.size and is_confined(rankings, counts, rankings[applicant], items)
     }
+}
+
+pub spec fn is_rising(applicants: [Size]) -> Bool {
+  every at, applicant in applicants {
+    every earlier in 0..at { applicants[earlier] < applicant }
+  }
 }

@@ -2,7 +2,9 @@
 // never to fail for Ints and Texts, and stays for the sake of other items, which the proofs don't
 // cover.
 
-import ./capacity_rules { are_positive }
+import ./capacity_rules { are_positive, capacity_of, fan_count, holder_count }
+import ./capacity_theorems
+import ./counting
 import ./rules
 import ./theorems
 
@@ -20,7 +22,23 @@ pub fn is_valid<Item: Key + Copy + Owned>(
   if assignment.size != rankings.size { return false }
   var taken = Map<Item, Int>()
   for applicant, given in assignment {
+    invariant every held: Item {
+      (taken.get(held) else 0)
+        == range_list(0, applicant).count(person => assignment[person] == held)
+    }
+
+    invariant every person in 0..applicant {
+      if assignment[person] is some(held) {
+        rankings[person].has(held)
+          and (taken.get(held) else 0) <= capacity_of(SpecMap.of(counts), held)
+      }
+    }
+
     item = given else continue
+    prove (taken.get(item) else 0) < holder_count(assignment, item) by {
+      counting.later_holder_counts(assignment, item, applicant)
+    }
+
     edit holders = taken.get_or_insert(item, 0)
     if not rankings[applicant].has(item) or holders >= capacity(counts, item) { return false }
     holders += 1
@@ -37,6 +55,10 @@ pub fn is_popular<Item: Key + Copy + Owned>(
   proved require are_positive(SpecMap.of(counts))
   claim result == capacity_rules.is_popular(rankings, SpecMap.of(counts), assignment)
 
+  proof if capacity_rules.is_popular(rankings, SpecMap.of(counts), assignment) {
+    capacity_theorems.popular_is_settled(rankings, SpecMap.of(counts), assignment)
+  }
+
   if not is_valid(rankings, assignment, counts) { return false }
   held = held_as_first(rankings, assignment)
   for applicant, ranking in rankings {
@@ -44,6 +66,7 @@ pub fn is_popular<Item: Key + Copy + Owned>(
     if not envied.all(item => fills(held, counts, item)) { return false }
   }
 
+  proof capacity_theorems.settled_is_popular(rankings, SpecMap.of(counts), assignment)
   true
 }
 
@@ -55,6 +78,10 @@ pub fn has_most_first_choices<Item: Key + Copy + Owned>(
   proved require are_positive(SpecMap.of(counts))
   claim result == capacity_rules.has_most_first_choices(rankings, SpecMap.of(counts), assignment)
 
+  proof if capacity_rules.has_most_first_choices(rankings, SpecMap.of(counts), assignment) {
+    capacity_theorems.the_most_first_choices_serve_fans(rankings, SpecMap.of(counts), assignment)
+  }
+
   if not is_valid(rankings, assignment, counts) { return false }
   held = held_as_first(rankings, assignment)
   for applicant, ranking in rankings {
@@ -65,6 +92,7 @@ pub fn has_most_first_choices<Item: Key + Copy + Owned>(
     }
   }
 
+  proof capacity_theorems.served_fans_are_the_most(rankings, SpecMap.of(counts), assignment)
   true
 }
 
@@ -74,9 +102,18 @@ fn held_as_first<Item: Key + Copy + Owned>(
   assignment: [Item?],
 ) -> Map<Item, Int> {
   require assignment.size == rankings.size
+  claim every item: Item {
+    (result.get(item) else 0) == capacity_theorems.fan_holder_count(rankings, assignment, item)
+  }
 
   var held = Map<Item, Int>()
   for applicant, ranking in rankings {
+    invariant every item: Item {
+      (held.get(item) else 0) == range_list(0, applicant).count(
+        person => assignment[person] == item and rules.is_first_choice(rankings[person], item)
+      )
+    }
+
     if ranking is [first, ..] and assignment[applicant] == first { held.increment(first) }
   }
 
@@ -155,8 +192,8 @@ pub fn outnumber_room<Item: Key + Copy + Owned>(
   fans = fan_counts(rankings)
   var excess: Int = applicants.size
   for item in items {
-    (places, fan_count) = (capacity(counts, item), fans.get(item) else 0)
-    room = if fan_count > places { places } else { places - fan_count }
+    (places, first_count) = (capacity(counts, item), fans.get(item) else 0)
+    room = if first_count > places { places } else { places - first_count }
     if room > excess { return false }
     excess -= room
   }
@@ -174,8 +211,15 @@ pub fn outnumber_room<Item: Key + Copy + Owned>(
 }
 
 fn fan_counts<Item: Key + Copy + Owned>(rankings: [List<Item>]) -> Map<Item, Int> {
+  claim every item: Item { (result.get(item) else 0) == fan_count(rankings, item) }
+
   var fans = Map<Item, Int>()
-  for ranking in rankings {
+  for applicant, ranking in rankings {
+    invariant every item: Item {
+      (fans.get(item) else 0)
+        == range_list(0, applicant).count(person => rules.is_first_choice(rankings[person], item))
+    }
+
     if ranking is [first, ..] { fans.increment(first) }
   }
 

@@ -161,18 +161,30 @@ fn search<Item: Key + Copy + Owned>(rankings: [List<Item>]) -> Outcome<Item> {
   }
 
   numbered = Numbering<Item>.new(rankings)
+  spec no_counts = SpecMap<Item, Int>()
   match majority.search(numbered.rankings, numbered.items.size) {
     :found(numbers) => {
       assignment = numbered.to_items(numbers)
-      proof numbering.largest_is_kept(numbered, rankings, numbers, assignment)
+      proof {
+        by_number = SpecMap<Size, Int>()
+        theorems.one_place_keeps_largest(numbered.rankings, by_number, numbers)
+        numbering.largest_is_kept(numbered, rankings, no_counts, by_number, numbers, assignment)
+        theorems.one_place_keeps_largest(rankings, no_counts, assignment)
+      }
+
       :popular(assignment)
     }
     :crowded(shortage) => {
-      numbers = rank_maximal.search(numbered.rankings, List.filled(numbered.items.size, 1))
+      capacities = List.filled(numbered.items.size, 1)
+      numbers = rank_maximal.search(numbered.rankings, capacities)
       assignment = numbered.to_items(numbers)
       items = shortage.items.map(number => numbered.items[number])
       proof {
-        numbering.best_choices_are_kept(numbered, rankings, numbers, assignment)
+        by_number = numbering.counts_by_number(capacities)
+        numbering.best_choices_are_kept(
+          numbered, rankings, no_counts, by_number, numbers, assignment,
+        )
+        theorems.one_place_keeps_rules(rankings, no_counts, assignment)
         numbering.first_crowd_is_kept(
           numbered, rankings, shortage.applicants, shortage.items, items,
         )
@@ -219,10 +231,12 @@ fn Outcome.assignment(self) -> [Item?] {
 }
 
 fn Outcome.passes_checks<Item: Key + Copy + Owned>(self, rankings: [List<Item>]) -> Bool {
+  no_counts = Map<Item, Int>()
+  proof theorems.one_place_keeps_rules(rankings, SpecMap.of(no_counts), @assignment())
   match self {
-    :popular(assignment) => checks.is_popular(rankings, assignment)
+    :popular(assignment) => checks.is_popular(rankings, assignment, no_counts)
     :fallback(fallback) => {
-      checks.has_most_first_choices(rankings, fallback.assignment)
+      checks.has_most_first_choices(rankings, fallback.assignment, no_counts)
         and checks.is_crowded(rankings, fallback.crowd.applicants, fallback.crowd.items)
     }
   }

@@ -13,6 +13,7 @@
 part proofs/chains
 
 import ../capacity_rules { holder_count }
+import ../counting
 import ../rules { placed_count }
 
 // The depths of an item that no chain has reached, and of one that's left out of the search.
@@ -197,7 +198,29 @@ fn Items.shift_along(edit self, edit applicants: Applicants, edit chain: List<Si
     }
   }
 
-  for item in chain { applicants.partners[@links[item][tried[item] - 1]] = item }
+  for at, item in chain {
+    invariant applicants.extends(old applicants) and follows(applicants.partners, applicants.links)
+    invariant every applicant, partner in old applicants.partners {
+      applicants.partners[applicant] == partner
+        or any done in 0..at { @target(tried, chain[done]) == applicant }
+    }
+
+    invariant applicants.unmatched_count()
+      == (old applicants).unmatched_count() - Int(at == chain.size)
+    invariant every each: Size {
+      holder_count(applicants.partners, each) + Int(at < chain.size and each == chain[at])
+        == holder_count(old applicants.partners, each) + Int(each == chain[0])
+    }
+
+    target = @links[item][tried[item] - 1]
+    proof counting.one_moves(
+      applicants.partners,
+      applicants.partners.with_item_at(target, item),
+      target,
+    )
+    applicants.partners[target] = item
+  }
+
   @vacancies[chain[0]] -= 1
   chain.clear()
 }
@@ -325,14 +348,45 @@ fn Matching.unaffected_items(self, zones: Zones, wanted: [Size]) -> List<Bool> {
   is_unaffected
 }
 
+// The group has everyone who holds an item that one of its members is linked to.
+pub spec fn Matching.is_blockade(self, group: [Size]) -> Bool {
+  every member in group {
+    member < @links().size and every item in @links()[member] { @is_held_within(group, item) }
+  }
+}
+
+pub spec fn Matching.is_held_within(self, group: [Size], item: Size) -> Bool {
+  every holder: Size {
+    if holder < @given().size and @given()[holder] == item { group.has(holder) }
+  }
+}
+
 // The applicant, and those who stand in their way: the holders of their items, the holders of those
 // people's other items, and so on. They're in rising order.
 pub fn Matching.with_blockers(self, applicant: Size) -> List<Size> {
+  proved require applicant < @given().size
+  claim never panics
+  claim terminates
+  claim result.has(applicant) and @is_blockade(result) and capacity_rules.is_rising(result)
+  claim every member in result { member == applicant or @given()[member] is not none }
+  claim every group: List<Size> {
+    if group.has(applicant) and @is_blockade(group) {
+      every member in result { group.has(member) }
+    }
+  }
+
   var is_out_of_reach = List.filled(@items.vacancies.size, true)
   @unmark_reached(edit is_out_of_reach, @applicants.links[applicant])
 
   var group = List<Size>()
   for member, given in @applicants.partners {
+    invariant capacity_rules.is_rising(group)
+    invariant every other: Size {
+      group.has(other)
+        == (other < member
+          and (other == applicant or (@given()[other] is some(item) and not is_out_of_reach[item])))
+    }
+
     if member == applicant or (given is some(item) and not is_out_of_reach[item]) {
       group.push(member)
     }
@@ -344,16 +398,59 @@ pub fn Matching.with_blockers(self, applicant: Size) -> List<Size> {
 // Unmarks these items, then those that their holders are linked to, and so on. It doesn't go on
 // from an item that had no mark.
 fn Matching.unmark_reached(self, edit is_marked: [Bool], starts: [Size]) {
+  proved require is_marked.size == @item_count() and every item in starts { item < @item_count() }
+  claim terminates
+  claim keeps_marks(is_marked, old is_marked) and every item in starts { not is_marked[item] }
+  claim @has_gone_on(old is_marked, is_marked, [])
+  claim every group: List<Size> {
+    if @is_blockade(group) and every item in starts { @is_held_within(group, item) } {
+      @has_stayed_within(group, old is_marked, is_marked, [])
+    }
+  }
+
   var pending = copy starts
   while pending.pop() is some(item) {
     invariant every each in pending { each < is_marked.size }
+    invariant keeps_marks(is_marked, old is_marked)
+    invariant every start in starts { not is_marked[start] or pending.has(start) }
+    invariant @has_gone_on(old is_marked, is_marked, pending)
+    invariant every group: List<Size> {
+      if @is_blockade(group) and every start in starts { @is_held_within(group, start) } {
+        @has_stayed_within(group, old is_marked, is_marked, pending)
+      }
+    }
+
     decreases (is_marked.count_of(true), pending.size)
 
     if not is_marked[item] { continue }
     is_marked[item] = false
-    for applicant in @items.links[item] {
-      if @applicants.partners[applicant] == item { pending.extend(@applicants.links[applicant]) }
+    @add_holders_links(edit pending, item)
+  }
+}
+
+fn Matching.add_holders_links(self, edit pending: List<Size>, item: Size) {
+  proved require item < @item_count()
+  claim every each in old pending { pending.has(each) }
+  claim every holder, given in @given() {
+    if given == item {
+      every each in @links()[holder] { pending.has(each) }
     }
+  }
+
+  claim every each in pending {
+    (old pending).has(each) or any holder in @items.links[item] {
+      @given()[holder] == item and @links()[holder].has(each)
+    }
+  }
+
+  for at, applicant in @items.links[item] {
+    invariant every holder in @items.links[item][..at] {
+      if @given()[holder] == item {
+        every each in @links()[holder] { pending.has(each) }
+      }
+    }
+
+    if @applicants.partners[applicant] == item { pending.extend(@applicants.links[applicant]) }
   }
 }
 

@@ -2,7 +2,8 @@
 
 part proofs/naming
 
-import ../capacity_rules { capacity_of }
+import ../capacity_rules { are_positive, capacity_of, holder_count, is_popular, is_valid }
+import ../capacity_theorems { fan_holder_count, is_settled }
 import ../rules
 import ../theorems
 
@@ -21,12 +22,16 @@ pub spec fn are_below(rankings: [List<Size>], item_count: Int) -> Bool {
 pub spec fn counts_by_number(capacities: [Int]) -> SpecMap<Size, Int> {
   opaque
 
-  claim every item: Size { capacity_of(result, item) == (capacities.get(item) else 1) }
+  claim are_capacities(capacities, result)
 
   last = capacities.last() else return SpecMap<Size, Int>()
   earlier = counts_by_number(capacities[..capacities.size - 1])
   item = Size.of(capacities.size - 1) else return earlier
   earlier.with_entry(item, last)
+}
+
+pub spec fn are_capacities(capacities: [Int], counts: SpecMap<Size, Int>) -> Bool {
+  every item: Size { capacity_of(counts, item) == (capacities.get(item) else 1) }
 }
 
 // These are the same rankings, with one number for each item.

@@ -4,6 +4,7 @@
 part proofs/rounds
 
 import ../capacity_rules { holder_count }
+import ../counting
 import ../rules { choice_count, place_of, placed_count, ties_before }
 import ../theorems
 import ./matching { Matching, Zones, fits, follows }
@@ -82,7 +83,7 @@ pub fn search(rankings: [List<Size>], capacities: [Int]) -> List<Size?> {
     spec limits = next
   }
 
-  proof last_round_is_best(rankings, limits, pairs.given(), longest)
+  proof last_round_is_best(rankings, counts_by_number(capacities), limits, pairs.given(), longest)
   pairs.assignment()
 }
 

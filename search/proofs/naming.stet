@@ -27,6 +27,38 @@ spec fn Numbering.number_of(self, item: Item) -> Size? {
   Size.of(try @items.find(item))
 }
 
+// These are the same rankings and counts, in items and in numbers.
+pub spec fn Numbering.translates(
+  self,
+  rankings: [List<Item>],
+  counts: SpecMap<Item, Int>,
+  by_number: SpecMap<Size, Int>,
+) -> Bool {
+  @stands_for(rankings)
+    and theorems.fits_a_list(rankings.size)
+    and are_positive(counts)
+    and are_positive(by_number)
+    and every number: Size {
+      if number < @items.size {
+        capacity_of(by_number, number) == capacity_of(counts, @items[number])
+      }
+    }
+}
+
+proof fn holders_are_kept<Item: Key + Copy + Owned>(
+  numbered: Numbering<Item>,
+  rankings: [List<Item>],
+  numbers: [Size?],
+  named: [Item?],
+) {
+  require numbered.stands_for(rankings), numbered.names(numbers, named)
+  claim every number: Size {
+    if number < numbered.items.size {
+      holder_count(named, numbered.items[number]) == holder_count(numbers, number)
+    }
+  }
+}
+
 proof fn places_are_kept<Item: Key + Copy + Owned>(
   numbered: Numbering<Item>,
   rankings: [List<Item>],
@@ -36,14 +68,34 @@ proof fn places_are_kept<Item: Key + Copy + Owned>(
   require numbered.stands_for(rankings),
     numbered.names(numbers, named),
     numbers.size == rankings.size
-  claim rules.is_valid(rankings, named) == rules.is_valid(numbered.rankings, numbers)
   claim every person, ranking in rankings {
     rules.place_of(ranking, named[person])
       == rules.place_of(numbered.rankings[person], numbers[person])
   }
 }
 
-proof fn counts_are_kept<Item: Key + Copy + Owned>(
+proof fn validity_is_kept<Item: Key + Copy + Owned>(
+  numbered: Numbering<Item>,
+  rankings: [List<Item>],
+  counts: SpecMap<Item, Int>,
+  by_number: SpecMap<Size, Int>,
+  numbers: [Size?],
+  named: [Item?],
+) {
+  require numbered.translates(rankings, counts, by_number),
+    numbered.names(numbers, named),
+    numbers.size == rankings.size
+  claim is_valid(rankings, counts, named) == is_valid(numbered.rankings, by_number, numbers)
+
+  holders_are_kept(numbered, rankings, numbers, named)
+  prove every person, given in numbers {
+    if given is some(number) {
+      rankings[person].has(numbered.items[number]) == numbered.rankings[person].has(number)
+    }
+  }
+}
+
+proof fn choices_are_kept<Item: Key + Copy + Owned>(
   numbered: Numbering<Item>,
   rankings: [List<Item>],
   numbers: [Size?],
@@ -52,7 +104,6 @@ proof fn counts_are_kept<Item: Key + Copy + Owned>(
   require numbered.stands_for(rankings),
     numbered.names(numbers, named),
     numbers.size == rankings.size
-  claim rules.is_valid(rankings, named) == rules.is_valid(numbered.rankings, numbers)
   claim every place: Size {
     rules.choice_count(rankings, named, place)
       == rules.choice_count(numbered.rankings, numbers, place)
@@ -64,73 +115,96 @@ proof fn counts_are_kept<Item: Key + Copy + Owned>(
 pub proof fn best_choices_are_kept<Item: Key + Copy + Owned>(
   numbered: Numbering<Item>,
   rankings: [List<Item>],
+  counts: SpecMap<Item, Int>,
+  by_number: SpecMap<Size, Int>,
   numbers: [Size?],
   named: [Item?],
 ) {
-  require theorems.fits_a_list(rankings.size)
-  require numbered.stands_for(rankings), numbered.names(numbers, named)
-  require rules.has_best_choices(numbered.rankings, numbers)
-  claim rules.has_best_choices(rankings, named)
+  require numbered.translates(rankings, counts, by_number), numbered.names(numbers, named)
+  require capacity_rules.has_best_choices(numbered.rankings, by_number, numbers)
+  claim capacity_rules.has_best_choices(rankings, counts, named)
 
-  counts_are_kept(numbered, rankings, numbers, named)
+  validity_is_kept(numbered, rankings, counts, by_number, numbers, named)
+  choices_are_kept(numbered, rankings, numbers, named)
   prove every rival: List<Item?> {
     every place: Size {
-      if rules.is_valid(rankings, rival) and rules.ties_before(rankings, rival, named, place) {
+      if is_valid(rankings, counts, rival) and rules.ties_before(rankings, rival, named, place) {
         rules.choice_count(rankings, rival, place) <= rules.choice_count(rankings, named, place)
       }
     }
   } by {
-    counts_are_kept(numbered, rankings, numbered.to_numbers(rival), rival)
+    validity_is_kept(numbered, rankings, counts, by_number, numbered.to_numbers(rival), rival)
+    choices_are_kept(numbered, rankings, numbered.to_numbers(rival), rival)
     prove rules.ties_before(numbered.rankings, numbered.to_numbers(rival), numbers, place)
+  }
+}
+
+proof fn settling_is_kept<Item: Key + Copy + Owned>(
+  numbered: Numbering<Item>,
+  rankings: [List<Item>],
+  counts: SpecMap<Item, Int>,
+  by_number: SpecMap<Size, Int>,
+  numbers: [Size?],
+  named: [Item?],
+) {
+  require numbered.translates(rankings, counts, by_number),
+    numbered.names(numbers, named),
+    numbers.size == rankings.size
+  claim is_settled(rankings, counts, named) == is_settled(numbered.rankings, by_number, numbers)
+
+  places_are_kept(numbered, rankings, numbers, named)
+  prove every number: Size {
+    if number < numbered.items.size {
+      fan_holder_count(rankings, named, numbered.items[number])
+        == fan_holder_count(numbered.rankings, numbers, number)
+    }
   }
 }
 
 proof fn popularity_is_kept<Item: Key + Copy + Owned>(
   numbered: Numbering<Item>,
   rankings: [List<Item>],
+  counts: SpecMap<Item, Int>,
+  by_number: SpecMap<Size, Int>,
   numbers: [Size?],
   named: [Item?],
 ) {
-  require theorems.fits_a_list(rankings.size)
-  require numbered.stands_for(rankings),
+  require numbered.translates(rankings, counts, by_number),
     numbered.names(numbers, named),
     numbers.size == rankings.size
-  claim rules.is_popular(rankings, named) == rules.is_popular(numbered.rankings, numbers)
+  claim is_popular(rankings, counts, named) == is_popular(numbered.rankings, by_number, numbers)
   claim rules.placed_count(named) == rules.placed_count(numbers)
 
-  places_are_kept(numbered, rankings, numbers, named)
-  prove every number: Size {
-    if number < numbered.items.size {
-      theorems.is_held_as_first(rankings, named, numbered.items[number])
-        == theorems.is_held_as_first(numbered.rankings, numbers, number)
-    }
-  }
-
-  if rules.is_popular(rankings, named) {
-    theorems.popular_is_settled(rankings, named)
-    theorems.settled_is_popular(numbered.rankings, numbers)
-  } else if rules.is_popular(numbered.rankings, numbers) {
-    theorems.popular_is_settled(numbered.rankings, numbers)
-    theorems.settled_is_popular(rankings, named)
+  validity_is_kept(numbered, rankings, counts, by_number, numbers, named)
+  settling_is_kept(numbered, rankings, counts, by_number, numbers, named)
+  if is_popular(rankings, counts, named) {
+    capacity_theorems.popular_is_settled(rankings, counts, named)
+    capacity_theorems.settled_is_popular(numbered.rankings, by_number, numbers)
+  } else if is_popular(numbered.rankings, by_number, numbers) {
+    capacity_theorems.popular_is_settled(numbered.rankings, by_number, numbers)
+    capacity_theorems.settled_is_popular(rankings, counts, named)
   }
 }
 
 pub proof fn largest_is_kept<Item: Key + Copy + Owned>(
   numbered: Numbering<Item>,
   rankings: [List<Item>],
+  counts: SpecMap<Item, Int>,
+  by_number: SpecMap<Size, Int>,
   numbers: [Size?],
   named: [Item?],
 ) {
-  require theorems.fits_a_list(rankings.size)
-  require numbered.stands_for(rankings), numbered.names(numbers, named)
-  require rules.is_largest_popular(numbered.rankings, numbers)
-  claim rules.is_largest_popular(rankings, named)
+  require numbered.translates(rankings, counts, by_number), numbered.names(numbers, named)
+  require capacity_rules.is_largest_popular(numbered.rankings, by_number, numbers)
+  claim capacity_rules.is_largest_popular(rankings, counts, named)
 
-  popularity_is_kept(numbered, rankings, numbers, named)
+  popularity_is_kept(numbered, rankings, counts, by_number, numbers, named)
   prove every rival: List<Item?> {
-    if rules.is_popular(rankings, rival) { rules.placed_count(rival) <= rules.placed_count(named) }
+    if is_popular(rankings, counts, rival) {
+      rules.placed_count(rival) <= rules.placed_count(named)
+    }
   } by {
-    popularity_is_kept(numbered, rankings, numbered.to_numbers(rival), rival)
+    popularity_is_kept(numbered, rankings, counts, by_number, numbered.to_numbers(rival), rival)
   }
 }
 

@@ -339,20 +339,28 @@ proof fn tops_differ_at_last_place(
   if place > 0 { tops_differ_at_last_place(rankings, this, that, place - 1) }
 }
 
-proof fn last_round_is_best(rankings: [List<Size>], limits: Limits, best: [Size?], end: Int) {
-  require limits.fit(rankings),
-    limits.describe_best(rankings, best, end),
+proof fn last_round_is_best(
+  rankings: [List<Size>],
+  counts: SpecMap<Size, Int>,
+  limits: Limits,
+  best: [Size?],
+  end: Int,
+) {
+  require limits.fit(rankings), numbering.are_capacities(limits.capacities, counts)
+  require limits.describe_best(rankings, best, end),
     every ranking in rankings { ranking.size <= end }
-  claim capacity_rules.has_best_choices(rankings, counts_by_number(limits.capacities), best)
+  claim capacity_rules.has_best_choices(rankings, counts, best)
 
   prove every rival: List<Size?> {
     every place: Size {
-      if is_valid(rankings, limits.capacities, rival)
+      if capacity_rules.is_valid(rankings, counts, rival)
           and ties_before(rankings, rival, best, place) {
         choice_count(rankings, rival, place) <= choice_count(rankings, best, place)
       }
     }
   } by {
+    counting.all_have_holders(rival)
+    prove is_valid(rankings, limits.capacities, rival)
     prove place < end or choice_count(rankings, rival, place) == 0
   }
 }

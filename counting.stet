@@ -1,0 +1,108 @@
+// Facts about how many applicants hold each item.
+
+import ./capacity_rules { holder_count }
+import ./rules { placed_count }
+
+// Only this person's item differs.
+pub proof fn one_moves<Item: Key + Copy + Owned>(was: [Item?], now: [Item?], mover: Int) {
+  require 0 <= mover < was.size, now.size == was.size
+  require every person, given in was { person == mover or now[person] == given }
+  claim every item: Item {
+    holder_count(now, item) - Int(now[mover] == item)
+      == holder_count(was, item) - Int(was[mover] == item)
+  }
+
+  claim placed_count(now) - Int(now[mover] is not none)
+    == placed_count(was) - Int(was[mover] is not none)
+
+  people = range_list(0, was.size)
+  prove every item: Item {
+    holder_count(now, item) - Int(now[mover] == item)
+      == holder_count(was, item) - Int(was[mover] == item)
+  } by {
+    count_differs_at(people, mover, person => now[person] == item, person => was[person] == item)
+  }
+
+  count_differs_at(
+    people,
+    mover,
+    person => now[person] is not none,
+    person => was[person] is not none,
+  )
+}
+
+pub proof fn all_have_holders<Item: Key + Copy + Owned>(assignment: [Item?]) {
+  claim every item: Item {
+    holder_count(assignment, item) >= 0
+      and (holder_count(assignment, item) > 0) == any given in assignment { given == item }
+  }
+}
+
+// If this gives out no more of any item than that does, it places no more in all. If it places as
+// many, it gives out just as many of each.
+pub proof fn fewer_of_each<Item: Key + Copy + Owned>(this: [Item?], that: [Item?]) {
+  require every item: Item { holder_count(this, item) <= holder_count(that, item) }
+  decreases placed_count(this)
+  claim placed_count(this) <= placed_count(that)
+  claim if placed_count(this) == placed_count(that) {
+    every item: Item { holder_count(this, item) == holder_count(that, item) }
+  }
+
+  if this.find_where(given => given is not none) is some(person) and this[person] is some(held) {
+    all_have_holders(this)
+    all_have_holders(that)
+    prove holder_count(this, held) > 0 and holder_count(that, held) > 0
+    other = that.find_where(given => given == held) else -1
+    (this_less, that_less) = (this.with_item_at(person, none), that.with_item_at(other, none))
+    one_moves(this, this_less, person)
+    one_moves(that, that_less, other)
+    fewer_of_each(this_less, that_less)
+  } else {
+    prove placed_count(this) == 0
+    prove if placed_count(that) == 0 {
+      every item: Item { holder_count(this, item) == holder_count(that, item) }
+    }
+  }
+}
+
+// If that places everyone whom this does, it places as many, and more unless they're the same
+// people.
+pub proof fn fewer_people<Item: Key + Copy + Owned>(this: [Item?], that: [Item?], end: Int) {
+  require 0 <= end <= this.size, that.size == this.size
+  require every person, given in this { given is none or that[person] is not none }
+
+  spec these = range_list(0, end).count(person => this[person] is not none)
+  spec those = range_list(0, end).count(person => that[person] is not none)
+  claim these <= those
+  claim if these == those {
+    every person in 0..end { (this[person] is none) == (that[person] is none) }
+  }
+
+  if end > 0 { fewer_people(this, that, end - 1) }
+}
+
+pub proof fn one_holder_at_most<Item: Key + Copy + Owned>(
+  assignment: [Item?],
+  item: Item,
+  end: Int,
+) {
+  require 0 <= end <= assignment.size
+
+  count = range_list(0, end).count(person => assignment[person] == item)
+  claim (count == 0) == every person in 0..end { assignment[person] != item }
+  claim (count <= 1) == every person in 0..end {
+    assignment[person] != item or every other in 0..person { assignment[other] != item }
+  }
+
+  if end > 0 { one_holder_at_most(assignment, item, end - 1) }
+}
+
+pub proof fn later_holder_counts<Item: Key + Copy + Owned>(
+  assignment: [Item?],
+  item: Item,
+  holder: Int,
+) {
+  require 0 <= holder < assignment.size, assignment[holder] == item
+  claim range_list(0, holder).count(person => assignment[person] == item)
+    < holder_count(assignment, item)
+}
