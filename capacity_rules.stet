@@ -127,14 +127,21 @@ pub spec fn backup_of<Item: Key + Copy + Owned>(
   ranking[try ranking.find_where(item => fan_count(rankings, item) < capacity_of(counts, item))]
 }
 
+pub spec fn has_oversubscribed_first<Item: Key + Copy + Owned>(
+  rankings: [List<Item>],
+  counts: SpecMap<Item, Int>,
+  ranking: [Item],
+) -> Bool {
+  ranking.size > 0 and is_oversubscribed(rankings, counts, ranking[0])
+}
+
 // The ranking has an oversubscribed first choice and a backup.
 pub spec fn is_contender<Item: Key + Copy + Owned>(
   rankings: [List<Item>],
   counts: SpecMap<Item, Int>,
   ranking: [Item],
 ) -> Bool {
-  ranking.size > 0
-    and is_oversubscribed(rankings, counts, ranking[0])
+  has_oversubscribed_first(rankings, counts, ranking)
     and backup_of(rankings, counts, ranking) is not none
 }
 

@@ -305,14 +305,17 @@ pub fn Matching.maximize_everywhere(edit self) -> Zones {
   @maximize_except(List.filled(@items.vacancies.size, false))
 }
 
-// It has only added pairs along the links that it had, and the zones show that no more can be
-// added.
+// It has only added pairs along the links that it had, and no more can be added.
 pub spec fn Matching.is_maximum(self, was: Matching, zones: Zones) -> Bool {
-  follows(@given(), @links())
-    and fits(@given(), @capacities())
-    and keeps_matched(was.given(), @given())
+  keeps_matched(was.given(), @given())
     and @links() == was.links()
     and @capacities() == was.capacities()
+    and @is_shown_maximum_by(zones)
+}
+
+pub spec fn Matching.is_shown_maximum_by(self, zones: Zones) -> Bool {
+  follows(@given(), @links())
+    and fits(@given(), @capacities())
     and zones.are_kept_by(@given(), @capacities())
     and zones.enclose(@links())
 }

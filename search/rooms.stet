@@ -6,14 +6,35 @@
 // their backups. Someone who has no backup may go without instead. So all that's hard is to fit the
 // contenders, who have an oversubscribed first choice and a backup, into the items' room.
 
-import ./matching { Matching, Zones }
+part proofs/filling
+
+import ../capacity_rules { are_positive, backup_of, fan_count, holder_count, is_contender, room_of }
+import ../capacity_theorems
+import ../counting
+import ../room_theorems { contested_part, gives_options }
+import ../rules { is_first_choice, placed_count }
+import ../theorems
+import ./matching { Matching, Zones, fits, follows }
+import ./numbering { are_below, counts_by_number }
 
 // What the first choices leave of each item. Only a contender has a backup here.
 type Demand { is_oversubscribed: List<Bool>, rooms: List<Int>, backups: List<Size?> }
 
 fn Demand.new(rankings: [List<Size>], capacities: [Int]) -> Demand {
+  proved require are_below(rankings, capacities.size)
+  proved require every capacity in capacities { capacity >= 1 }
+  claim result.is_for(rankings, counts_by_number(capacities))
+    and result.rooms.size == capacities.size
+
   var fan_counts = List.filled(capacities.size, 0)
-  for ranking in rankings {
+  for applicant, ranking in rankings {
+    invariant fan_counts.size == capacities.size and every item: Size {
+      if item < capacities.size {
+        fan_counts[item]
+          == range_list(0, applicant).count(person => is_first_choice(rankings[person], item))
+      }
+    }
+
     if ranking is [first, ..] { fan_counts[first] += 1 }
   }
 
@@ -39,12 +60,25 @@ pub type Finding = found(List<Size?>) | crowded(Shortage)
 // Returns a popular assignment that places as many applicants as any popular one does, or else the
 // first shortage that rules one out. The items are positions in `capacities`.
 pub fn search(rankings: [List<Size>], capacities: [Int]) -> Finding {
+  proved require are_below(rankings, capacities.size)
+  proved require every capacity in capacities { capacity >= 1 }
+  spec counts = counts_by_number(capacities)
+  claim never panics
+  claim terminates
+  claim if result is :found(assignment) {
+    capacity_rules.is_largest_popular(rankings, counts, assignment)
+  }
+
   demand = Demand.new(rankings, capacities)
 
   // It tries everyone at once, and then halves its step to find the first who doesn't fit. Seating
   // them one by one could search the whole matching for each.
   var seats = Matching.new(rankings.size, demand.rooms), next: Size = 0, step = rankings.size
   while next < rankings.size {
+    invariant next <= rankings.size and (step >= 1 or rankings.is_empty())
+    invariant demand.is_linked(seats, rankings, next, 0) and demand.has_seated(seats.given(), next)
+    decreases (rankings.size - next, step)
+
     end = min(next + step, rankings.size)
     var trial = copy seats
     _ = demand.seat_contenders(edit trial, rankings, next, end)
@@ -59,6 +93,9 @@ pub fn search(rankings: [List<Size>], capacities: [Int]) -> Finding {
 
   // Those who may go without come last, so that they only take room that's spare.
   for applicant, ranking in rankings {
+    invariant demand.is_linked(seats, rankings, rankings.size, applicant)
+    invariant demand.has_seated(seats.given(), rankings.size)
+
     if ranking is [first, ..]
         and demand.is_oversubscribed[first]
         and demand.backups[applicant] is none {
@@ -66,14 +103,19 @@ pub fn search(rankings: [List<Size>], capacities: [Int]) -> Finding {
     }
   }
 
-  _ = seats.maximize_everywhere()
-  :found(demand.fill_first_choices(seats, rankings))
+  _zones = seats.maximize_everywhere()
+  assignment = demand.fill_first_choices(seats, rankings)
+  proof filled_seating_is_largest(rankings, counts, demand, seats, _zones, assignment)
+  :found(assignment)
 }
 
 // How many places to add to each item so that some assignment is popular. It seats as many
 // contenders as will fit, and adds a place at the first choice of each one who's left out. That's
 // never more places than the item has people who rank it first, so nobody's backup changes.
 pub fn extra_places(rankings: [List<Size>], capacities: [Int]) -> List<Int> {
+  proved require are_below(rankings, capacities.size)
+  proved require every capacity in capacities { capacity >= 1 }
+
   demand = Demand.new(rankings, capacities)
   var seats = Matching.new(rankings.size, demand.rooms)
   _ = demand.seat_contenders(edit seats, rankings, 0, rankings.size)
@@ -94,7 +136,17 @@ fn Demand.seat_contenders(
   start: Size,
   end: Size,
 ) -> Zones {
+  proved require @fits(rankings)
+    and start <= end <= rankings.size
+    and @is_linked(seats, rankings, start, 0)
+  claim never panics
+  claim terminates
+  claim @is_linked(seats, rankings, end, 0) and seats.is_shown_maximum_by(result)
+  claim matching.keeps_matched((old seats).given(), seats.given())
+
   for applicant in start..end {
+    invariant @is_linked(seats, rankings, applicant, 0) and seats.given() == (old seats).given()
+
     backup = @backups[applicant] else continue
     seats.link(applicant, rankings[applicant][0])
     seats.link(applicant, backup)
@@ -104,10 +156,17 @@ fn Demand.seat_contenders(
 }
 
 fn Demand.is_left_out(self, seats: Matching, applicant: Size) -> Bool {
+  proved require applicant < @backups.size and applicant < seats.given().size
+
   @backups[applicant] is not none and seats.item_of(applicant) is none
 }
 
 fn Demand.are_seated(self, seats: Matching, start: Size, end: Size) -> Bool {
+  proved require end <= @backups.size and end <= seats.given().size
+  claim result == every applicant in start..end {
+    @backups[applicant] is none or seats.given()[applicant] is not none
+  }
+
   for applicant in start..end {
     if @is_left_out(seats, applicant) { return false }
   }
@@ -117,6 +176,8 @@ fn Demand.are_seated(self, seats: Matching, start: Size, end: Size) -> Bool {
 
 // The only contender who couldn't be seated, and those who stand in their way.
 fn Demand.shortage_for(self, refused: Size, seats: Matching, rankings: [List<Size>]) -> Shortage {
+  proved require refused < seats.given().size
+
   applicants = seats.with_blockers(refused)
   items = @options_of(applicants, rankings)
   Shortage { applicants, items, rooms: items.map(item => @rooms[item]) }
@@ -131,9 +192,20 @@ fn Demand.options_of(self, contenders: [Size], rankings: [List<Size>]) -> List<S
 // Gives each first choice that has a place left to the earliest applicants who want it. That only
 // frees backups, so one pass is enough.
 fn Demand.fill_first_choices(self, seats: Matching, rankings: [List<Size>]) -> List<Size?> {
+  proved require @fits(rankings) and @is_linked(seats, rankings, rankings.size, rankings.size)
+  claim @has_filled(rankings, seats.given(), result, rankings.size)
+
   var assignment = seats.assignment(), vacancies = seats.vacancies()
   for applicant, ranking in rankings {
+    invariant @has_filled(rankings, seats.given(), assignment, applicant)
+    invariant vacancies.size == @rooms.size and every item: Size {
+      if item < @rooms.size and @is_oversubscribed[item] {
+        vacancies[item] + holder_count(assignment, item) == @rooms[item]
+      }
+    }
+
     first = ranking.first() else continue
+    proof counting.one_moves(assignment, assignment.with_item_at(applicant, first), applicant)
     if not @is_oversubscribed[first] {
       assignment[applicant] = first
     } else if vacancies[first] > 0 and assignment[applicant] != first {

@@ -1,0 +1,166 @@
+// Why a popular assignment comes down to fitting people into the room of their first choices and
+// backups.
+
+import ./capacity_rules {
+  are_positive, backup_of, capacity_of, fan_count, has_oversubscribed_first, holder_count,
+  is_oversubscribed, is_valid, room_of,
+}
+import ./capacity_theorems { fan_holder_count, is_filled_by_fans, is_settled, serves_fans }
+import ./rules { is_first_choice, place_of }
+
+// Everyone has their first choice, or else it's oversubscribed and they have their backup, if any.
+pub spec fn gives_options<Item: Key + Copy + Owned>(
+  rankings: [List<Item>],
+  counts: SpecMap<Item, Int>,
+  assignment: [Item?],
+) -> Bool {
+  assignment.size == rankings.size and every applicant, ranking in rankings {
+    is_first_choice(ranking, assignment[applicant])
+      or (assignment[applicant] == backup_of(rankings, counts, ranking)
+        and (ranking.size == 0 or is_oversubscribed(rankings, counts, ranking[0])))
+  }
+}
+
+pub proof fn settled_gives_options<Item: Key + Copy + Owned>(
+  rankings: [List<Item>],
+  counts: SpecMap<Item, Int>,
+  assignment: [Item?],
+) {
+  require are_positive(counts),
+    is_valid(rankings, counts, assignment),
+    is_settled(rankings, counts, assignment)
+  claim gives_options(rankings, counts, assignment)
+
+  prove serves_fans(rankings, counts, assignment)
+  prove every applicant, ranking in rankings {
+    is_first_choice(ranking, assignment[applicant])
+      or (assignment[applicant] == backup_of(rankings, counts, ranking)
+        and (ranking.size == 0 or is_oversubscribed(rankings, counts, ranking[0])))
+  } by {
+    if ranking.size > 0 and not is_first_choice(ranking, assignment[applicant]) {
+      settled_gives_backup(rankings, counts, assignment, applicant)
+    }
+  }
+}
+
+proof fn settled_gives_backup<Item: Key + Copy + Owned>(
+  rankings: [List<Item>],
+  counts: SpecMap<Item, Int>,
+  assignment: [Item?],
+  applicant: Int,
+) {
+  require is_valid(rankings, counts, assignment),
+    is_settled(rankings, counts, assignment),
+    serves_fans(rankings, counts, assignment)
+  require 0 <= applicant < rankings.size,
+    rankings[applicant].size > 0,
+    assignment[applicant] != rankings[applicant][0]
+
+  ranking = rankings[applicant]
+  claim is_oversubscribed(rankings, counts, ranking[0])
+  claim assignment[applicant] == backup_of(rankings, counts, ranking)
+
+  some_are_not_both(rankings, assignment, ranking[0], applicant)
+  place = place_of(ranking, assignment[applicant])
+  prove every better in 0..place {
+    fan_count(rankings, ranking[better]) >= capacity_of(counts, ranking[better])
+  } by {
+    capacity_theorems.fan_holders_are_both(rankings, assignment, ranking[better])
+  }
+
+  // The applicant's own item isn't full of fans, so it can't have had enough of them.
+  if assignment[applicant] is some(item) {
+    some_are_not_both(rankings, assignment, item, applicant)
+    capacity_theorems.served_fans_are_counted(rankings, counts, assignment, item)
+    prove fan_count(rankings, item) < capacity_of(counts, item) and ranking[place] == item
+  }
+}
+
+proof fn some_are_not_both<Item: Key + Copy + Owned>(
+  rankings: [List<Item>],
+  assignment: [Item?],
+  item: Item,
+  person: Int,
+) {
+  require assignment.size == rankings.size, 0 <= person < rankings.size
+
+  (is_holder, is_fan) = (assignment[person] == item, is_first_choice(rankings[person], item))
+  claim if is_holder and not is_fan {
+    fan_holder_count(rankings, assignment, item) < holder_count(assignment, item)
+  }
+
+  claim if is_fan and not is_holder {
+    fan_holder_count(rankings, assignment, item) < fan_count(rankings, item)
+  }
+}
+
+pub proof fn options_settle<Item: Key + Copy + Owned>(
+  rankings: [List<Item>],
+  counts: SpecMap<Item, Int>,
+  assignment: [Item?],
+) {
+  require gives_options(rankings, counts, assignment), serves_fans(rankings, counts, assignment)
+  claim is_settled(rankings, counts, assignment)
+
+  prove every applicant, ranking in rankings {
+    every place in 0..place_of(ranking, assignment[applicant]) {
+      is_filled_by_fans(rankings, counts, assignment, ranking[place])
+    }
+  } by {
+    prove fan_count(rankings, ranking[place]) >= capacity_of(counts, ranking[place])
+    capacity_theorems.served_fans_are_counted(rankings, counts, assignment, ranking[place])
+  }
+}
+
+// What an assignment gives to those whose first choice is oversubscribed.
+pub spec fn contested_part<Item: Key + Copy + Owned>(
+  rankings: [List<Item>],
+  counts: SpecMap<Item, Int>,
+  assignment: [Item?],
+) -> [Item?] {
+  opaque
+
+  require assignment.size == rankings.size
+  claim result.size == rankings.size
+  claim every person, given in result {
+    given
+      == if has_oversubscribed_first(rankings, counts, rankings[person]) {
+        assignment[person]
+      } else {
+        none
+      }
+  }
+
+  range_list(0, rankings.size).map(person => {
+    if has_oversubscribed_first(rankings, counts, rankings[person]) {
+      assignment[person]
+    } else {
+      none
+    }
+  })
+}
+
+// The rest of an item's holders are all its fans if it isn't oversubscribed, and otherwise nobody.
+pub proof fn contested_part_takes_the_room<Item: Key + Copy + Owned>(
+  rankings: [List<Item>],
+  counts: SpecMap<Item, Int>,
+  assignment: [Item?],
+  item: Item,
+) {
+  require gives_options(rankings, counts, assignment)
+  claim holder_count(contested_part(rankings, counts, assignment), item)
+      - room_of(rankings, counts, item)
+    == holder_count(assignment, item) - capacity_of(counts, item)
+
+  part = contested_part(rankings, counts, assignment)
+  if is_oversubscribed(rankings, counts, item) {
+    prove every person, given in assignment { (given == item) == (part[person] == item) }
+    prove holder_count(part, item) == holder_count(assignment, item)
+  } else {
+    prove every person, given in assignment {
+      Int(given == item) == Int(part[person] == item) + Int(is_first_choice(rankings[person], item))
+    }
+
+    prove holder_count(assignment, item) == holder_count(part, item) + fan_count(rankings, item)
+  }
+}
