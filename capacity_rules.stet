@@ -178,3 +178,61 @@ pub spec fn is_rising(applicants: [Size]) -> Bool {
     every earlier in 0..at { applicants[earlier] < applicant }
   }
 }
+
+// Every crowd that's complete by the time of this one's last member has all of this one in it. So
+// no crowd forms sooner, and no smaller part of this one is a crowd.
+pub spec fn is_first_crowd<Item: Key + Copy + Owned>(
+  rankings: [List<Item>],
+  counts: SpecMap<Item, Int>,
+  applicants: [Size],
+) -> Bool {
+  last = applicants.last() else return false
+  every group: List<Size> {
+    every items: List<Item> {
+      if is_crowded(rankings, counts, group, items) and every member in group { member <= last } {
+        every applicant in applicants { group.has(applicant) }
+      }
+    }
+  }
+}
+
+// Each item is there once, and is one of the applicants' first choices or backups. The first
+// choices, which are the oversubscribed ones, come before the backups.
+pub spec fn are_options_in_order<Item: Key + Copy + Owned>(
+  rankings: [List<Item>],
+  counts: SpecMap<Item, Int>,
+  applicants: [Size],
+  items: [Item],
+) -> Bool {
+  items.all_distinct(item => item)
+    and (every item in items {
+      any member in applicants {
+        member < rankings.size
+          and (is_first_choice(rankings[member], item)
+            or backup_of(rankings, counts, rankings[member]) == item)
+      }
+    })
+    and every at, item in items {
+      if is_oversubscribed(rankings, counts, item) {
+        every earlier in 0..at { is_oversubscribed(rankings, counts, items[earlier]) }
+      }
+    }
+}
+
+// It's the first crowd to form, has no needless member, is one too many for its room and is in
+// order.
+pub spec fn is_named_crowd<Item: Key + Copy + Owned>(
+  rankings: [List<Item>],
+  counts: SpecMap<Item, Int>,
+  applicants: [Size],
+  items: [Item],
+  rooms: [Int],
+) -> Bool {
+  is_crowded(rankings, counts, applicants, items)
+    and is_first_crowd(rankings, counts, applicants)
+    and applicants.size == total_room(rankings, counts, items) + 1
+    and is_rising(applicants)
+    and are_options_in_order(rankings, counts, applicants, items)
+    and rooms.size == items.size
+    and every at, item in items { rooms[at] == room_of(rankings, counts, item) }
+}

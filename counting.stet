@@ -106,3 +106,36 @@ pub proof fn later_holder_counts<Item: Key + Copy + Owned>(
   claim range_list(0, holder).count(person => assignment[person] == item)
     < holder_count(assignment, item)
 }
+
+// Those who hold any of these items.
+pub spec fn holders_of<Item: Key + Copy + Owned>(assignment: [Item?], items: [Item]) -> [Int] {
+  opaque
+
+  claim result.all_distinct(person => person)
+  claim every person: Int {
+    result.has(person)
+      == (0 <= person < assignment.size and assignment[person] is some(item) and items.has(item))
+  }
+
+  claim every person in result { 0 <= person < assignment.size }
+  claim result.size == range_list(0, assignment.size)
+    .count(person => assignment[person] is some(item) and items.has(item))
+
+  range_list(0, assignment.size)
+    .filter(person => assignment[person] is some(item) and items.has(item))
+}
+
+pub proof fn holders_add_up<Item: Key + Copy + Owned>(assignment: [Item?], items: [Item]) {
+  total = items.sum(item => holder_count(assignment, item))
+  claim holders_of(assignment, items).size <= total
+  claim if items.all_distinct(item => item) { holders_of(assignment, items).size == total }
+
+  if items.last() is some(last) {
+    earlier = items[..items.size - 1]
+    holders_add_up(assignment, earlier)
+    prove every item: Item { items.has(item) == (earlier.has(item) or item == last) }
+    prove holders_of(assignment, items).size
+      == holders_of(assignment, earlier).size
+        + if earlier.has(last) { 0 } else { holder_count(assignment, last) }
+  }
+}

@@ -3,10 +3,12 @@
 
 import ./capacity_rules {
   are_positive, backup_of, capacity_of, fan_count, has_oversubscribed_first, holder_count,
-  is_oversubscribed, is_valid, room_of,
+  is_oversubscribed, is_valid, is_crowded, total_room, room_of,
 }
 import ./capacity_theorems { fan_holder_count, is_filled_by_fans, is_settled, serves_fans }
+import ./counting { holders_of }
 import ./rules { is_first_choice, place_of }
+import ./theorems
 
 // Everyone has their first choice, or else it's oversubscribed and they have their backup, if any.
 pub spec fn gives_options<Item: Key + Copy + Owned>(
@@ -162,5 +164,87 @@ pub proof fn contested_part_takes_the_room<Item: Key + Copy + Owned>(
     }
 
     prove holder_count(assignment, item) == holder_count(part, item) + fan_count(rankings, item)
+  }
+}
+
+pub proof fn valid_keeps_to_the_room<Item: Key + Copy + Owned>(
+  rankings: [List<Item>],
+  counts: SpecMap<Item, Int>,
+  assignment: [Item?],
+) {
+  require are_positive(counts),
+    is_valid(rankings, counts, assignment),
+    gives_options(rankings, counts, assignment)
+
+  part = contested_part(rankings, counts, assignment)
+  claim every item: Item { holder_count(part, item) <= room_of(rankings, counts, item) }
+
+  capacity_theorems.valid_overfills_nothing(rankings, counts, assignment)
+  prove every item: Item { holder_count(part, item) <= room_of(rankings, counts, item) } by {
+    contested_part_takes_the_room(rankings, counts, assignment, item)
+  }
+}
+
+// If a crowd's items aren't overfilled, and all its members hold one of them but for `left_out`,
+// then it has that person, is just one too many, and has everyone who holds one of its items.
+pub proof fn crowd_fills_its_room<Item: Key + Copy + Owned>(
+  rankings: [List<Item>],
+  counts: SpecMap<Item, Int>,
+  seats: [Item?],
+  group: [Size],
+  items: [Item],
+  left_out: Int,
+) {
+  require seats.size == rankings.size, is_crowded(rankings, counts, group, items)
+  require every item in items { holder_count(seats, item) <= room_of(rankings, counts, item) }
+  require every member in group {
+    member == left_out or (seats[member] is some(item) and items.has(item))
+  }
+
+  claim (any member in group { member == left_out })
+    and group.size == total_room(rankings, counts, items) + 1
+  claim every holder: Size {
+    if holder < seats.size and seats[holder] is some(item) and items.has(item) { group.has(holder) }
+  }
+
+  holders = holders_of(seats, items)
+  counting.holders_add_up(seats, items)
+  sum_le(items, item => holder_count(seats, item), item => room_of(rankings, counts, item))
+  people = holders + [left_out]
+  pigeonhole(group, member => Int(member), people)
+  prove people[holders.size] == left_out
+  prove every at, holder in holders { people[at] == holder }
+}
+
+// A popular assignment would have to fit every member of a crowd into its room.
+pub proof fn crowd_leaves_nothing_popular<Item: Key + Copy + Owned>(
+  rankings: [List<Item>],
+  counts: SpecMap<Item, Int>,
+  group: [Size],
+  items: [Item],
+) {
+  require theorems.fits_a_list(rankings.size),
+    are_positive(counts),
+    is_crowded(rankings, counts, group, items)
+  claim every assignment: List<Item?> {
+    not capacity_rules.is_popular(rankings, counts, assignment)
+  }
+
+  prove every assignment: List<Item?> {
+    not capacity_rules.is_popular(rankings, counts, assignment)
+  } by {
+    if capacity_rules.is_popular(rankings, counts, assignment) {
+      capacity_theorems.popular_is_settled(rankings, counts, assignment)
+      settled_gives_options(rankings, counts, assignment)
+      valid_keeps_to_the_room(rankings, counts, assignment)
+      crowd_fills_its_room(
+        rankings,
+        counts,
+        contested_part(rankings, counts, assignment),
+        group,
+        items,
+        -1,
+      )
+    }
   }
 }

@@ -364,19 +364,26 @@ pub spec fn Matching.is_held_within(self, group: [Size], item: Size) -> Bool {
   }
 }
 
+// These make the smallest blockade that has the applicant.
+pub spec fn Matching.are_with_blockers(self, applicant: Size, members: [Size]) -> Bool {
+  members.has(applicant)
+    and @is_blockade(members)
+    and capacity_rules.is_rising(members)
+    and (every member in members { member == applicant or @given()[member] is not none })
+    and every group: List<Size> {
+      if group.has(applicant) and @is_blockade(group) {
+        every member in members { group.has(member) }
+      }
+    }
+}
+
 // The applicant, and those who stand in their way: the holders of their items, the holders of those
 // people's other items, and so on. They're in rising order.
 pub fn Matching.with_blockers(self, applicant: Size) -> List<Size> {
   proved require applicant < @given().size
   claim never panics
   claim terminates
-  claim result.has(applicant) and @is_blockade(result) and capacity_rules.is_rising(result)
-  claim every member in result { member == applicant or @given()[member] is not none }
-  claim every group: List<Size> {
-    if group.has(applicant) and @is_blockade(group) {
-      every member in result { group.has(member) }
-    }
-  }
+  claim @are_with_blockers(applicant, result)
 
   var is_out_of_reach = List.filled(@items.vacancies.size, true)
   @unmark_reached(edit is_out_of_reach, @applicants.links[applicant])

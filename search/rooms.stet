@@ -6,9 +6,11 @@
 // their backups. Someone who has no backup may go without instead. So all that's hard is to fit the
 // contenders, who have an oversubscribed first choice and a backup, into the items' room.
 
-part proofs/filling
+part proofs/crowding, proofs/filling
 
-import ../capacity_rules { are_positive, backup_of, fan_count, holder_count, is_contender, room_of }
+import ../capacity_rules {
+  are_positive, backup_of, fan_count, holder_count, is_contender, is_crowded, room_of,
+}
 import ../capacity_theorems
 import ../counting
 import ../room_theorems { contested_part, gives_options }
@@ -55,6 +57,10 @@ fn Demand.new(rankings: [List<Size>], capacities: [Int]) -> Demand {
 // backups.
 pub data Shortage { applicants: List<Size>, items: List<Size>, rooms: List<Int> }
 
+pub spec fn Shortage.is_first_in(self, rankings: [List<Size>], counts: SpecMap<Size, Int>) -> Bool {
+  capacity_rules.is_named_crowd(rankings, counts, @applicants, @items, @rooms)
+}
+
 pub type Finding = found(List<Size?>) | crowded(Shortage)
 
 // Returns a popular assignment that places as many applicants as any popular one does, or else the
@@ -69,6 +75,11 @@ pub fn search(rankings: [List<Size>], capacities: [Int]) -> Finding {
     capacity_rules.is_largest_popular(rankings, counts, assignment)
   }
 
+  claim if result is :crowded(shortage) {
+    shortage.is_first_in(rankings, counts)
+      and every item in shortage.items { item < capacities.size }
+  }
+
   demand = Demand.new(rankings, capacities)
 
   // It tries everyone at once, and then halves its step to find the first who doesn't fit. Seating
@@ -81,11 +92,13 @@ pub fn search(rankings: [List<Size>], capacities: [Int]) -> Finding {
 
     end = min(next + step, rankings.size)
     var trial = copy seats
-    _ = demand.seat_contenders(edit trial, rankings, next, end)
+    _zones = demand.seat_contenders(edit trial, rankings, next, end)
     if demand.are_seated(trial, next, end) {
       (seats, next) = (trial, end)
     } else if step == 1 {
-      return :crowded(demand.shortage_for(next, trial, rankings))
+      shortage = demand.shortage_for(next, trial, rankings)
+      proof blockers_are_the_first_crowd(rankings, counts, demand, trial, _zones, next, shortage)
+      return :crowded(shortage)
     }
 
     step = step.ceil_div(2)
@@ -176,7 +189,13 @@ fn Demand.are_seated(self, seats: Matching, start: Size, end: Size) -> Bool {
 
 // The only contender who couldn't be seated, and those who stand in their way.
 fn Demand.shortage_for(self, refused: Size, seats: Matching, rankings: [List<Size>]) -> Shortage {
-  proved require refused < seats.given().size
+  proved require @fits(rankings) and @is_refused(seats, rankings, refused)
+  claim never panics
+  claim terminates
+  claim seats.are_with_blockers(refused, result.applicants)
+  claim @lists_options(rankings, result.applicants, result.items)
+  claim result.rooms.size == result.items.size
+    and every at, item in result.items { result.rooms[at] == @rooms[item] }
 
   applicants = seats.with_blockers(refused)
   items = @options_of(applicants, rankings)
@@ -184,8 +203,19 @@ fn Demand.shortage_for(self, refused: Size, seats: Matching, rankings: [List<Siz
 }
 
 fn Demand.options_of(self, contenders: [Size], rankings: [List<Size>]) -> List<Size> {
+  proved require @fits(rankings)
+  proved require every applicant in contenders {
+    applicant < rankings.size and @backups[applicant] is not none
+  }
+
+  claim never panics
+  claim @lists_options(rankings, contenders, result)
+
   var items = Set.of(contenders.map(applicant => rankings[applicant][0]))
+  spec firsts = items.keys()
+  prove every item in firsts { item < @rooms.size and @is_oversubscribed[item] }
   items.extend(contenders.map(applicant => @backups[applicant] else never))
+  prove firsts.is_prefix_of(items.keys())
   items.keys()
 }
 

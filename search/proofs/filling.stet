@@ -197,11 +197,7 @@ proof fn no_more_fit(
   part = contested_part(rankings, counts, rival)
   claim placed_count(part) <= placed_count(seats.given())
 
-  capacity_theorems.valid_overfills_nothing(rankings, counts, rival)
-  prove every item: Size { holder_count(part, item) <= room_of(rankings, counts, item) } by {
-    room_theorems.contested_part_takes_the_room(rankings, counts, rival, item)
-  }
-
+  room_theorems.valid_keeps_to_the_room(rankings, counts, rival)
   prove follows(part, seats.links())
   matching.zones_bound_placed(zones, seats.links(), demand.rooms, seats.given(), part)
 }

@@ -1,0 +1,169 @@
+// Why the first contender who can't be seated, with those in their way, is the first crowd.
+
+part of rooms
+
+// The contenders before this one are seated, and this one isn't.
+spec fn Demand.is_refused(self, seats: Matching, rankings: [List<Size>], refused: Size) -> Bool {
+  require @fits(rankings)
+
+  refused < rankings.size
+    and @is_linked(seats, rankings, refused + 1, 0)
+    and @has_seated(seats.given(), refused)
+    and @backups[refused] is not none
+    and seats.given()[refused] is none
+}
+
+// These items are the applicants' first choices and then their backups, once each.
+spec fn Demand.lists_options(
+  self,
+  rankings: [List<Size>],
+  applicants: [Size],
+  items: [Size],
+) -> Bool {
+  require @fits(rankings)
+
+  items.all_distinct(item => item)
+    and (every member in applicants {
+      member < rankings.size
+        and @backups[member] is some(backup)
+        and items.has(rankings[member][0])
+        and items.has(backup)
+    })
+    and (every item in items {
+      item < @rooms.size
+        and any member in applicants { rankings[member][0] == item or @backups[member] == item }
+    })
+    and every at, item in items {
+      if @is_oversubscribed[item] {
+        every earlier in 0..at { @is_oversubscribed[items[earlier]] }
+      }
+    }
+}
+
+proof fn blockers_are_the_first_crowd(
+  rankings: [List<Size>],
+  counts: SpecMap<Size, Int>,
+  demand: Demand,
+  seats: Matching,
+  zones: Zones,
+  refused: Size,
+  shortage: Shortage,
+) {
+  require demand.is_for(rankings, counts),
+    demand.is_refused(seats, rankings, refused),
+    seats.is_shown_maximum_by(zones)
+  require seats.are_with_blockers(refused, shortage.applicants),
+    demand.lists_options(rankings, shortage.applicants, shortage.items)
+  require shortage.rooms.size == shortage.items.size
+  require every at, item in shortage.items { shortage.rooms[at] == demand.rooms[item] }
+  claim shortage.is_first_in(rankings, counts)
+
+  (applicants, items) = (shortage.applicants, shortage.items)
+  prove every member in applicants { member <= refused }
+  prove applicants.last() == refused
+  blockers_are_spare(seats, zones, refused, applicants)
+  prove every item in items {
+    holder_count(seats.given(), item) == room_of(rankings, counts, item)
+      and seats.is_held_within(applicants, item)
+  }
+
+  full_blockade_outnumbers_room(rankings, counts, seats, refused, applicants, items)
+  prove is_crowded(rankings, counts, applicants, items)
+  crowd_is_a_blockade(rankings, counts, demand, seats, refused, applicants, items)
+  prove every group: List<Size> {
+    every shared: List<Size> {
+      if is_crowded(rankings, counts, group, shared)
+          and every member in group { member <= refused } {
+        every applicant in applicants { group.has(applicant) }
+      }
+    }
+  } by {
+    crowd_is_a_blockade(rankings, counts, demand, seats, refused, group, shared)
+  }
+
+  prove capacity_rules.are_options_in_order(rankings, counts, applicants, items)
+}
+
+// The spare applicants are a blockade, so they include the smallest one.
+proof fn blockers_are_spare(seats: Matching, zones: Zones, refused: Size, applicants: [Size]) {
+  require seats.is_shown_maximum_by(zones), theorems.fits_a_list(seats.given().size)
+  require refused < seats.given().size,
+    seats.given()[refused] is none,
+    seats.are_with_blockers(refused, applicants)
+  claim every member in applicants { zones.applicants[member] is :spare_applicants }
+
+  spare =
+    applicants.filter(member => zones.applicants.get(member) == matching.Zone.spare_applicants)
+  pigeonhole_in_range(applicants, member => Int(member), 0, seats.given().size)
+  prove spare.has(refused) and seats.is_blockade(spare)
+}
+
+// Its members fill all of the room, which leaves none for the one who was refused.
+proof fn full_blockade_outnumbers_room(
+  rankings: [List<Size>],
+  counts: SpecMap<Size, Int>,
+  seats: Matching,
+  refused: Size,
+  applicants: [Size],
+  items: [Size],
+) {
+  require applicants.has(refused), refused < seats.given().size, seats.given()[refused] is none
+  require items.all_distinct(item => item)
+  require every item in items {
+    holder_count(seats.given(), item) == room_of(rankings, counts, item)
+      and seats.is_held_within(applicants, item)
+  }
+
+  claim applicants.size > capacity_rules.total_room(rankings, counts, items)
+
+  holders = counting.holders_of(seats.given(), items)
+  counting.holders_add_up(seats.given(), items)
+  sum_same(
+    items,
+    item => holder_count(seats.given(), item),
+    item => room_of(rankings, counts, item),
+  )
+  members = applicants.map(member => Int(member))
+  prove every member in applicants { members.has(member) }
+  pigeonhole(holders + [refused], person => person, members)
+}
+
+// A crowd up to the refused contender has to include them, as the rest are seated. Those then use
+// up all of its room, so none of them can move out of the way.
+proof fn crowd_is_a_blockade(
+  rankings: [List<Size>],
+  counts: SpecMap<Size, Int>,
+  demand: Demand,
+  seats: Matching,
+  refused: Size,
+  group: [Size],
+  items: [Size],
+) {
+  require demand.is_for(rankings, counts), demand.is_refused(seats, rankings, refused)
+  require follows(seats.given(), seats.links()), fits(seats.given(), demand.rooms)
+  require is_crowded(rankings, counts, group, items), every member in group { member <= refused }
+  claim group.has(refused) and seats.is_blockade(group)
+  claim group.size == capacity_rules.total_room(rankings, counts, items) + 1
+
+  seats_keep_to_the_room(rankings, counts, demand, seats.given())
+  prove every member in group {
+    every item in seats.links()[member] { items.has(item) }
+  }
+
+  room_theorems.crowd_fills_its_room(rankings, counts, seats.given(), group, items, refused)
+}
+
+// That includes the numbers that aren't any item's.
+proof fn seats_keep_to_the_room(
+  rankings: [List<Size>],
+  counts: SpecMap<Size, Int>,
+  demand: Demand,
+  seated: [Size?],
+) {
+  require demand.is_for(rankings, counts), fits(seated, demand.rooms)
+  claim every item: Size {
+    holder_count(seated, item) <= room_of(rankings, counts, item)
+  }
+
+  counting.all_have_holders(seated)
+}
