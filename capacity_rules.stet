@@ -236,3 +236,86 @@ pub spec fn is_named_crowd<Item: Key + Copy + Owned>(
     and rooms.size == items.size
     and every at, item in items { rooms[at] == room_of(rankings, counts, item) }
 }
+
+// Some of the contenders have their first choice or their backup, within its room. Nobody else has
+// anything.
+pub spec fn is_seating<Item: Key + Copy + Owned>(
+  rankings: [List<Item>],
+  counts: SpecMap<Item, Int>,
+  seats: [Item?],
+) -> Bool {
+  seats.size == rankings.size and every applicant, ranking in rankings {
+    if seats[applicant] is some(item) {
+      is_contender(rankings, counts, ranking)
+        and (ranking[0] == item or backup_of(rankings, counts, ranking) == item)
+        and holder_count(seats, item) <= room_of(rankings, counts, item)
+    }
+  }
+}
+
+pub spec fn set_aside_count<Item: Key + Copy + Owned>(
+  rankings: [List<Item>],
+  counts: SpecMap<Item, Int>,
+  seats: [Item?],
+) -> Int {
+  require seats.size == rankings.size
+
+  range_list(0, rankings.size)
+    .count(person => is_contender(rankings, counts, rankings[person]) and seats[person] is none)
+}
+
+// It's the fewest contenders who would have to be set aside for the rest to fit.
+pub spec fn is_shortfall<Item: Key + Copy + Owned>(
+  rankings: [List<Item>],
+  counts: SpecMap<Item, Int>,
+  count: Int,
+) -> Bool {
+  (any seats: List<Item?> {
+    is_seating(rankings, counts, seats) and set_aside_count(rankings, counts, seats) == count
+  })
+    and every seats: List<Item?> {
+      if is_seating(rankings, counts, seats) { set_aside_count(rankings, counts, seats) >= count }
+    }
+}
+
+// Each item gets at least one extra place, and ends up with no more than it has people who rank it
+// first. So it was oversubscribed. The extra places add up to the shortfall.
+pub spec fn make_up_shortfall<Item: Key + Copy + Owned>(
+  rankings: [List<Item>],
+  counts: SpecMap<Item, Int>,
+  extra: Map<Item, Int>,
+) -> Bool {
+  (every item, count in extra {
+    count >= 1 and capacity_of(counts, item) + count <= fan_count(rankings, item)
+  }) and is_shortfall(rankings, counts, extra.values().sum())
+}
+
+// Once the extra places are added to the counts, there's no crowd at all.
+pub spec fn clear_every_crowd<Item: Key + Copy + Owned>(
+  rankings: [List<Item>],
+  counts: SpecMap<Item, Int>,
+  extra: Map<Item, Int>,
+) -> Bool {
+  every more: Map<Item, Int> {
+    if is_total(counts, extra, SpecMap.of(more)) { has_no_crowd(rankings, SpecMap.of(more)) }
+  }
+}
+
+pub spec fn is_total<Item: Key + Copy + Owned>(
+  counts: SpecMap<Item, Int>,
+  extra: Map<Item, Int>,
+  total: SpecMap<Item, Int>,
+) -> Bool {
+  every item: Item {
+    capacity_of(total, item) == capacity_of(counts, item) + (extra.get(item) else 0)
+  }
+}
+
+pub spec fn has_no_crowd<Item: Key + Copy + Owned>(
+  rankings: [List<Item>],
+  counts: SpecMap<Item, Int>,
+) -> Bool {
+  every group: List<Size> {
+    every items: List<Item> { not is_crowded(rankings, counts, group, items) }
+  }
+}

@@ -3,7 +3,8 @@
 
 import ./capacity_rules {
   are_positive, backup_of, capacity_of, fan_count, has_oversubscribed_first, holder_count,
-  is_oversubscribed, is_valid, is_crowded, total_room, room_of,
+  is_oversubscribed, is_valid, is_contender, is_seating, set_aside_count, is_crowded, total_room,
+  room_of,
 }
 import ./capacity_theorems { fan_holder_count, is_filled_by_fans, is_settled, serves_fans }
 import ./counting { holders_of }
@@ -246,5 +247,249 @@ pub proof fn crowd_leaves_nothing_popular<Item: Key + Copy + Owned>(
         -1,
       )
     }
+  }
+}
+
+// No seating sets fewer contenders aside, and the first choices of those whom it does are full.
+pub spec fn is_fullest_seating<Item: Key + Copy + Owned>(
+  rankings: [List<Item>],
+  counts: SpecMap<Item, Int>,
+  seats: [Item?],
+) -> Bool {
+  is_seating(rankings, counts, seats)
+    and (every applicant, ranking in rankings {
+      if is_contender(rankings, counts, ranking) and seats[applicant] is none {
+        holder_count(seats, ranking[0]) >= capacity_of(counts, ranking[0])
+      }
+    })
+    and every rival: List<Item?> {
+      if is_seating(rankings, counts, rival) {
+        set_aside_count(rankings, counts, rival) >= set_aside_count(rankings, counts, seats)
+      }
+    }
+}
+
+// The number of contenders who rank the item first, and are set aside.
+pub spec fn set_aside_fan_count<Item: Key + Copy + Owned>(
+  rankings: [List<Item>],
+  counts: SpecMap<Item, Int>,
+  seats: [Item?],
+  item: Item,
+) -> Int {
+  require seats.size == rankings.size
+
+  range_list(0, rankings.size).count(
+    person => is_contender(rankings, counts, rankings[person])
+      and seats[person] is none
+      and is_first_choice(rankings[person], item)
+  )
+}
+
+// The list has that count for each item, and the seating is a fullest one.
+pub spec fn tallies_set_aside(
+  rankings: [List<Size>],
+  counts: SpecMap<Size, Int>,
+  seats: [Size?],
+  extra: [Int],
+) -> Bool {
+  is_fullest_seating(rankings, counts, seats)
+    and extra.sum() == set_aside_count(rankings, counts, seats)
+    and every item: Size {
+      if item < extra.size {
+        extra[item] == set_aside_fan_count(rankings, counts, seats, item)
+      }
+    }
+}
+
+// The extra places are one at the first choice of each contender whom a fullest seating sets aside.
+pub spec fn are_for_set_aside<Item: Key + Copy + Owned>(
+  rankings: [List<Item>],
+  counts: SpecMap<Item, Int>,
+  seats: [Item?],
+  extra: Map<Item, Int>,
+) -> Bool {
+  is_fullest_seating(rankings, counts, seats)
+    and extra.values().sum() == set_aside_count(rankings, counts, seats)
+    and (every _, count in extra { count != 0 })
+    and every item: Item {
+      (extra.get(item) else 0) == set_aside_fan_count(rankings, counts, seats, item)
+    }
+}
+
+pub proof fn extra_places_are_right<Item: Key + Copy + Owned>(
+  rankings: [List<Item>],
+  counts: SpecMap<Item, Int>,
+  seats: [Item?],
+  extra: Map<Item, Int>,
+) {
+  require theorems.fits_a_list(rankings.size),
+    are_positive(counts),
+    are_for_set_aside(rankings, counts, seats, extra)
+  claim capacity_rules.make_up_shortfall(rankings, counts, extra)
+  claim capacity_rules.clear_every_crowd(rankings, counts, extra)
+
+  prove every item: Item {
+    if extra.get(item) is some(count) {
+      count >= 1 and capacity_of(counts, item) + count <= fan_count(rankings, item)
+    }
+  } by {
+    set_aside_are_spare_fans(rankings, counts, seats, item)
+  }
+
+  prove capacity_rules.is_shortfall(rankings, counts, set_aside_count(rankings, counts, seats))
+  prove every more: Map<Item, Int> {
+    if capacity_rules.is_total(counts, extra, SpecMap.of(more)) {
+      capacity_rules.has_no_crowd(rankings, SpecMap.of(more))
+    }
+  } by {
+    prove only_serves_more_fans(rankings, counts, SpecMap.of(more))
+    prove every item: Item {
+      capacity_of(SpecMap.of(more), item)
+        == capacity_of(counts, item) + set_aside_fan_count(rankings, counts, seats, item)
+    }
+
+    everyone_fits(rankings, counts, seats, SpecMap.of(more))
+  }
+}
+
+proof fn set_aside_are_spare_fans<Item: Key + Copy + Owned>(
+  rankings: [List<Item>],
+  counts: SpecMap<Item, Int>,
+  seats: [Item?],
+  item: Item,
+) {
+  require is_fullest_seating(rankings, counts, seats)
+
+  count = set_aside_fan_count(rankings, counts, seats, item)
+  claim count == 0 or (count > 0 and capacity_of(counts, item) + count <= fan_count(rankings, item))
+
+  if count != 0 {
+    prove is_oversubscribed(rankings, counts, item)
+      and holder_count(seats, item) >= capacity_of(counts, item)
+    prove every person, given in seats { given != item or is_first_choice(rankings[person], item) }
+    prove holder_count(seats, item) + count <= fan_count(rankings, item)
+  }
+}
+
+// An item only gains places for those who rank it first.
+spec fn only_serves_more_fans<Item: Key + Copy + Owned>(
+  rankings: [List<Item>],
+  counts: SpecMap<Item, Int>,
+  more: SpecMap<Item, Int>,
+) -> Bool {
+  every item: Item {
+    capacity_of(more, item) == capacity_of(counts, item)
+      or capacity_of(counts, item) < capacity_of(more, item) <= fan_count(rankings, item)
+  }
+}
+
+proof fn backups_stay<Item: Key + Copy + Owned>(
+  rankings: [List<Item>],
+  counts: SpecMap<Item, Int>,
+  more: SpecMap<Item, Int>,
+) {
+  require only_serves_more_fans(rankings, counts, more)
+  claim every ranking in rankings {
+    backup_of(rankings, more, ranking) == backup_of(rankings, counts, ranking)
+  }
+}
+
+// Those who are still contenders keep their seats, or take the new ones at their first choices.
+spec fn reseated<Item: Key + Copy + Owned>(
+  rankings: [List<Item>],
+  counts: SpecMap<Item, Int>,
+  seats: [Item?],
+) -> [Item?] {
+  opaque
+
+  require seats.size == rankings.size
+  claim result.size == rankings.size
+  claim every person, ranking in rankings {
+    result[person] == new_seat(rankings, counts, ranking, seats[person])
+  }
+
+  range_list(0, rankings.size)
+    .map(person => new_seat(rankings, counts, rankings[person], seats[person]))
+}
+
+spec fn new_seat<Item: Key + Copy + Owned>(
+  rankings: [List<Item>],
+  counts: SpecMap<Item, Int>,
+  ranking: [Item],
+  seat: Item?,
+) -> Item? {
+  if not is_contender(rankings, counts, ranking) { return none }
+  if seat is none { ranking[0] } else { seat }
+}
+
+proof fn everyone_fits<Item: Key + Copy + Owned>(
+  rankings: [List<Item>],
+  counts: SpecMap<Item, Int>,
+  seats: [Item?],
+  more: SpecMap<Item, Int>,
+) {
+  require are_positive(counts),
+    is_seating(rankings, counts, seats),
+    only_serves_more_fans(rankings, counts, more)
+  require every item: Item {
+    capacity_of(more, item)
+      == capacity_of(counts, item) + set_aside_fan_count(rankings, counts, seats, item)
+  }
+
+  claim capacity_rules.has_no_crowd(rankings, more)
+
+  backups_stay(rankings, counts, more)
+  now = reseated(rankings, more, seats)
+  prove every item: Item { holder_count(now, item) <= room_of(rankings, more, item) } by {
+    reseated_keeps_to_the_room(rankings, counts, seats, more, item)
+  }
+
+  prove every group: List<Size> {
+    every items: List<Item> { not is_crowded(rankings, more, group, items) }
+  } by {
+    if is_crowded(rankings, more, group, items) {
+      crowd_fills_its_room(rankings, more, now, group, items, -1)
+    }
+  }
+}
+
+proof fn reseated_keeps_to_the_room<Item: Key + Copy + Owned>(
+  rankings: [List<Item>],
+  counts: SpecMap<Item, Int>,
+  seats: [Item?],
+  more: SpecMap<Item, Int>,
+  item: Item,
+) {
+  require are_positive(counts),
+    is_seating(rankings, counts, seats),
+    only_serves_more_fans(rankings, counts, more)
+  require capacity_of(more, item)
+    == capacity_of(counts, item) + set_aside_fan_count(rankings, counts, seats, item)
+
+  now = reseated(rankings, more, seats)
+  claim holder_count(now, item) <= room_of(rankings, more, item)
+
+  backups_stay(rankings, counts, more)
+  counting.all_have_holders(seats)
+  prove every ranking in rankings {
+    is_contender(rankings, counts, ranking) or not is_contender(rankings, more, ranking)
+  }
+
+  if is_oversubscribed(rankings, counts, item) and not is_oversubscribed(rankings, more, item) {
+    // It now just fits its fans, so they aren't contenders any more.
+    prove every given in now { given != item }
+    prove holder_count(now, item) == 0
+  } else {
+    prove holder_count(seats, item) <= room_of(rankings, counts, item)
+    prove every person, given in now {
+      given != item
+        or seats[person] == item
+        or (is_contender(rankings, counts, rankings[person])
+          and seats[person] is none
+          and is_first_choice(rankings[person], item))
+    }
+
+    prove holder_count(now, item)
+      <= holder_count(seats, item) + set_aside_fan_count(rankings, counts, seats, item)
   }
 }

@@ -128,16 +128,39 @@ pub fn search(rankings: [List<Size>], capacities: [Int]) -> Finding {
 pub fn extra_places(rankings: [List<Size>], capacities: [Int]) -> List<Int> {
   proved require are_below(rankings, capacities.size)
   proved require every capacity in capacities { capacity >= 1 }
+  spec counts = counts_by_number(capacities)
+  claim never panics
+  claim terminates
+  claim result.size == capacities.size
+  claim any seated: List<Size?> {
+    room_theorems.tallies_set_aside(rankings, counts, seated, result)
+  }
 
   demand = Demand.new(rankings, capacities)
   var seats = Matching.new(rankings.size, demand.rooms)
-  _ = demand.seat_contenders(edit seats, rankings, 0, rankings.size)
+  _zones = demand.seat_contenders(edit seats, rankings, 0, rankings.size)
+  spec seated = seats.given()
 
   var extra = List.filled(capacities.size, 0)
   for applicant, ranking in rankings {
+    invariant extra.size == capacities.size and every count in extra { 0 <= count <= applicant }
+    invariant extra.sum() == range_list(0, applicant)
+      .count(person => is_contender(rankings, counts, rankings[person]) and seated[person] is none)
+    invariant every item: Size {
+      if item < extra.size {
+        extra[item] == range_list(0, applicant).count(
+          person => is_contender(rankings, counts, rankings[person])
+            and seated[person] is none
+            and is_first_choice(rankings[person], item)
+        )
+      }
+    }
+
     if demand.is_left_out(seats, applicant) { extra[ranking[0]] += 1 }
   }
 
+  proof maximum_is_fullest(rankings, counts, demand, seats, _zones)
+  prove room_theorems.tallies_set_aside(rankings, counts, seated, extra)
   extra
 }
 

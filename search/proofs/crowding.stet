@@ -167,3 +167,49 @@ proof fn seats_keep_to_the_room(
 
   counting.all_have_holders(seated)
 }
+
+proof fn maximum_is_fullest(
+  rankings: [List<Size>],
+  counts: SpecMap<Size, Int>,
+  demand: Demand,
+  seats: Matching,
+  zones: Zones,
+) {
+  require demand.is_for(rankings, counts),
+    demand.is_linked(seats, rankings, rankings.size, 0),
+    seats.is_shown_maximum_by(zones)
+  claim room_theorems.is_fullest_seating(rankings, counts, seats.given())
+
+  seated = seats.given()
+  prove capacity_rules.is_seating(rankings, counts, seated)
+  prove every applicant, ranking in rankings {
+    if is_contender(rankings, counts, ranking) and seated[applicant] is none {
+      seats.links()[applicant].has(ranking[0])
+        and holder_count(seated, ranking[0]) >= capacity_rules.capacity_of(counts, ranking[0])
+    }
+  }
+
+  prove every rival: List<Size?> {
+    if capacity_rules.is_seating(rankings, counts, rival) {
+      capacity_rules.set_aside_count(rankings, counts, rival)
+        >= capacity_rules.set_aside_count(rankings, counts, seated)
+    }
+  } by {
+    counting.all_have_holders(rival)
+    prove follows(rival, seats.links()) and fits(rival, demand.rooms)
+    matching.zones_bound_placed(zones, seats.links(), demand.rooms, seated, rival)
+    contenders_are_seated_or_set_aside(rankings, counts, rival)
+    contenders_are_seated_or_set_aside(rankings, counts, seated)
+  }
+}
+
+proof fn contenders_are_seated_or_set_aside(
+  rankings: [List<Size>],
+  counts: SpecMap<Size, Int>,
+  seated: [Size?],
+) {
+  require capacity_rules.is_seating(rankings, counts, seated)
+  claim placed_count(seated) + capacity_rules.set_aside_count(rankings, counts, seated)
+    == range_list(0, rankings.size)
+      .count(person => is_contender(rankings, counts, rankings[person]))
+}
