@@ -1,9 +1,13 @@
 // Turns the caller's items into numbers for the searches, and their answers back into items.
 
-part proofs/naming
+part proofs/naming, proofs/naming_rooms
 
-import ../capacity_rules { are_positive, capacity_of, holder_count, is_popular, is_valid }
+import ../capacity_rules {
+  are_positive, backup_of, capacity_of, fan_count, holder_count, is_contender, is_popular,
+  is_seating, is_valid, room_of, set_aside_count, total_room,
+}
 import ../capacity_theorems { fan_holder_count, is_settled }
+import ../room_theorems { set_aside_fan_count }
 import ../rules
 import ../theorems
 
@@ -107,10 +111,24 @@ pub fn Numbering.to_items(self, assignment: [Size?]) -> List<Item?> {
   assignment.map(given => given.map(number => @items[number]))
 }
 
-// Takes a count for each number, and leaves out the items whose count is 0.
+// These are the same counts, by number and by item. The items whose count is 0 are left out.
+pub spec fn Numbering.names_counts(self, by_number: [Int], counts: Map<Item, Int>) -> Bool {
+  by_number.size == @items.size
+    and counts.values().sum() == by_number.sum()
+    and (every item, count in counts { count != 0 and @items.has(item) })
+    and every number, item in @items { (counts.get(item) else 0) == by_number[number] }
+}
+
 pub fn Numbering.to_counts(self, by_number: [Int]) -> Map<Item, Int> {
+  proved require by_number.size == @items.size and @items.all_distinct(item => item)
+  claim @names_counts(by_number, result)
+
   var counts = Map<Item, Int>()
   for number, count in by_number {
+    invariant counts.values().sum() == by_number[..number].sum()
+    invariant every item, given in counts { given != 0 and @items[..number].has(item) }
+    invariant every done in 0..number { (counts.get(@items[done]) else 0) == by_number[done] }
+
     if count != 0 { counts[@items[number]] = count }
   }
 
