@@ -185,13 +185,17 @@ pub fn outnumber_room<Item: Key + Copy + Owned>(
   counts: Map<Item, Int>,
 ) -> Bool {
   proved require are_positive(SpecMap.of(counts))
-  claim if result {
-    capacity_rules.is_crowded(rankings, SpecMap.of(counts), applicants, items)
-  }
+  spec given = SpecMap.of(counts)
+  claim result
+    == (capacity_rules.is_crowded(rankings, given, applicants, items)
+      and capacity_rules.is_rising(applicants))
 
   fans = fan_counts(rankings)
   var excess: Int = applicants.size
-  for item in items {
+  for at, item in items {
+    invariant excess >= 0
+      and excess == applicants.size - capacity_rules.total_room(rankings, given, items[..at])
+
     (places, first_count) = (capacity(counts, item), fans.get(item) else 0)
     room = if first_count > places { places } else { places - first_count }
     if room > excess { return false }
@@ -200,9 +204,19 @@ pub fn outnumber_room<Item: Key + Copy + Owned>(
 
   shared = Set.of(items)
   for at, applicant in applicants {
+    invariant every i in 0..at {
+      every j in 0..i { applicants[j] < applicants[i] }
+    }
+
+    invariant every member in applicants[..at] {
+      member < rankings.size
+        and capacity_rules.is_confined(rankings, given, rankings[member], items)
+    }
+
     if at > 0 and applicant <= applicants[at - 1] { return false }
     ranking = rankings.get(applicant) else return false
     backup = ranking.find_where(item => not fills(fans, counts, item)) else return false
+    prove capacity_rules.backup_of(rankings, given, ranking) == ranking[backup]
     if (fans.get(ranking[0]) else 0) <= capacity(counts, ranking[0]) { return false }
     if not shared.has(ranking[0]) or not shared.has(ranking[backup]) { return false }
   }

@@ -7,7 +7,10 @@ pub module
 // and the prover can't do that for an optional.
 must only panic explicitly
 
+import ./capacity_rules
+import ./capacity_theorems
 import ./checks
+import ./room_theorems
 import ./rules
 import ./search/majority
 import ./search/numbering { Numbering }
@@ -119,12 +122,84 @@ pub fn assign_places<Item: Key + Copy + Owned>(
   rankings: [List<Item>],
   counts: Map<Item, Int>,
 ) -> PlacesOutcome<Item> fails RepeatedItem | BadCount<Item> {
+  spec places = SpecMap.of(counts)
+  spec are_strict = every ranking in rankings { rules.is_strict(ranking) }
+
+  // Every call ends, with an answer or a refusal.
+  claim never panics
+  claim terminates
+
+  // Only a repeated item or a count below one is refused.
+  claim succeeds == (are_strict and every _, count in counts { count >= 1 })
+
+  // The refusal of a repeat names the earliest, in the earliest ranking that has one.
+  claim if fails RepeatedItem { applicant, place } {
+    applicant < rankings.size
+      and rules.is_first_repeat(rankings[applicant], place)
+      and every earlier in 0..applicant { rules.is_strict(rankings[earlier]) }
+  }
+
+  // A count is only refused if nothing is repeated, and it's the first bad one that was given.
+  claim if fails BadCount { item, count } {
+    are_strict
+      and counts.entry_list().find_where(entry => entry.value < 1) is some(at)
+      and counts.entry_list()[at].key == item
+      and counts.entry_list()[at].value == count
+  }
+
+  // Nobody receives an unranked item, and no item goes to more applicants than it has places.
+  claim if succeeds {
+    capacity_rules.is_valid(rankings, places, result.assignment())
+  }
+
+  // An assignment that's labeled popular never loses a vote.
+  claim if succeeds and result is :popular(assignment) {
+    capacity_rules.is_popular(rankings, places, assignment)
+  }
+
+  // It also places as many applicants as any popular assignment does.
+  claim if succeeds and result is :popular(assignment) {
+    capacity_rules.is_largest_popular(rankings, places, assignment)
+  }
+
+  // A fallback is only given if no assignment is popular.
+  claim if succeeds and result is :fallback(_) {
+    every assignment: List<Item?> { not capacity_rules.is_popular(rankings, places, assignment) }
+  }
+
+  // It gives as many first choices as possible, then as many seconds, and so on.
+  claim if succeeds and result is :fallback(fallback) {
+    capacity_rules.has_most_first_choices(rankings, places, fallback.assignment)
+      and capacity_rules.has_best_choices(rankings, places, fallback.assignment)
+  }
+
+  // Its crowd is real, is the first to form, has no needless member, is in order and has its rooms.
+  claim if succeeds and result is :fallback(fallback) {
+    capacity_rules.is_named_crowd(
+      rankings, places, fallback.crowd.applicants, fallback.crowd.items, fallback.rooms,
+    )
+  }
+
+  // Its extra places are at oversubscribed items, add up to the shortfall and would leave no crowd.
+  // proved.stet goes on to add them, and shows that the answer is then popular.
+  claim if succeeds and result is :fallback(fallback) {
+    capacity_rules.make_up_shortfall(rankings, places, fallback.extra_places)
+      and capacity_rules.clear_every_crowd(rankings, places, fallback.extra_places)
+  }
+
   refuse_repeats(rankings)
   for item, count in counts {
     if count < 1 { fail BadCount { item, count } }
   }
 
   outcome = search_places(rankings, counts)
+  proof if outcome is :fallback(fallback) {
+    capacity_theorems.best_choices_start_with_firsts(rankings, places, fallback.assignment)
+    room_theorems.crowd_leaves_nothing_popular(
+      rankings, places, fallback.crowd.applicants, fallback.crowd.items,
+    )
+  }
+
   if not outcome.passes_checks(rankings, counts) { answer_is_wrong() }
   outcome
 }
@@ -199,26 +274,49 @@ fn search_places<Item: Key + Copy + Owned>(
   rankings: [List<Item>],
   counts: Map<Item, Int>,
 ) -> PlacesOutcome<Item> {
-  numbered = Numbering<Item>.new(rankings)
-  capacities = numbered.items.map(item => counts.get(item) else 1)
-
-  // The two searches settle ties differently, and one place each has to give `assign`'s answer.
-  if capacities.all(capacity => capacity == 1)
-      and majority.search(numbered.rankings, capacities.size) is :found(numbers) {
-    return :popular(numbered.to_items(numbers))
+  spec places = SpecMap.of(counts)
+  proved require every ranking in rankings { rules.is_strict(ranking) }
+  proved require capacity_rules.are_positive(places)
+  claim if result is :popular(assignment) {
+    capacity_rules.is_largest_popular(rankings, places, assignment)
   }
 
+  claim if result is :fallback(fallback) {
+    capacity_rules.has_best_choices(rankings, places, fallback.assignment)
+      and capacity_rules.is_named_crowd(
+        rankings, places, fallback.crowd.applicants, fallback.crowd.items, fallback.rooms,
+      )
+      and capacity_rules.make_up_shortfall(rankings, places, fallback.extra_places)
+      and capacity_rules.clear_every_crowd(rankings, places, fallback.extra_places)
+  }
+
+  numbered = Numbering<Item>.new(rankings)
+  capacities = numbered.items.map(item => counts.get(item) else 1)
+  spec by_number = numbering.counts_by_number(capacities)
+  prove numbered.translates(rankings, places, by_number)
   match rooms.search(numbered.rankings, capacities) {
-    :found(numbers) => :popular(numbered.to_items(numbers))
+    :found(numbers) => {
+      assignment = numbered.to_items(numbers)
+      proof numbering.largest_is_kept(numbered, rankings, places, by_number, numbers, assignment)
+      :popular(assignment)
+    }
     :crowded(shortage) => {
       numbers = rank_maximal.search(numbered.rankings, capacities)
+      assignment = numbered.to_items(numbers)
       items = shortage.items.map(number => numbered.items[number])
-      :fallback(PlacesFallback {
-        assignment: numbered.to_items(numbers),
-        crowd: Crowd { applicants: shortage.applicants, items },
-        rooms: shortage.rooms,
-        extra_places: numbered.to_counts(rooms.extra_places(numbered.rankings, capacities)),
-      })
+      tally = rooms.extra_places(numbered.rankings, capacities)
+      extra_places = numbered.to_counts(tally)
+      proof {
+        numbering.best_choices_are_kept(numbered, rankings, places, by_number, numbers, assignment)
+        numbering.named_crowd_is_kept(
+          numbered, rankings, places, by_number, shortage.applicants, shortage.items, items,
+          shortage.rooms,
+        )
+        numbering.extra_places_are_kept(numbered, rankings, places, by_number, tally, extra_places)
+      }
+
+      crowd = Crowd { applicants: shortage.applicants, items }
+      :fallback(PlacesFallback { assignment, crowd, rooms: shortage.rooms, extra_places })
     }
   }
 }
@@ -242,11 +340,20 @@ fn Outcome.passes_checks<Item: Key + Copy + Owned>(self, rankings: [List<Item>])
   }
 }
 
+spec fn PlacesOutcome.assignment(self) -> [Item?] {
+  match self {
+    :popular(assignment) => assignment
+    :fallback(fallback) => fallback.assignment
+  }
+}
+
 fn PlacesOutcome.passes_checks<Item: Key + Copy + Owned>(
   self,
   rankings: [List<Item>],
   counts: Map<Item, Int>,
 ) -> Bool {
+  proved require capacity_rules.are_positive(SpecMap.of(counts))
+
   match self {
     :popular(assignment) => checks.is_popular(rankings, assignment, counts)
     :fallback(fallback) => {

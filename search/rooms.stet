@@ -16,6 +16,7 @@ import ../counting
 import ../room_theorems { contested_part, gives_options }
 import ../rules { is_first_choice, placed_count }
 import ../theorems
+import ./majority
 import ./matching { Matching, Zones, fits, follows }
 import ./numbering { are_below, counts_by_number }
 
@@ -66,7 +67,7 @@ pub type Finding = found(List<Size?>) | crowded(Shortage)
 // Returns a popular assignment that places as many applicants as any popular one does, or else the
 // first shortage that rules one out. The items are positions in `capacities`.
 pub fn search(rankings: [List<Size>], capacities: [Int]) -> Finding {
-  proved require are_below(rankings, capacities.size)
+  proved require are_below(rankings, capacities.size) and capacities.size <= 1 << 32
   proved require every capacity in capacities { capacity >= 1 }
   spec counts = counts_by_number(capacities)
   claim never panics
@@ -78,6 +79,13 @@ pub fn search(rankings: [List<Size>], capacities: [Int]) -> Finding {
   claim if result is :crowded(shortage) {
     shortage.is_first_in(rankings, counts)
       and every item in shortage.items { item < capacities.size }
+  }
+
+  // The two searches settle ties differently, and one place each has to give `assign`'s answer.
+  if capacities.all(capacity => capacity == 1)
+      and majority.search(rankings, capacities.size) is :found(assignment) {
+    proof theorems.one_place_keeps_largest(rankings, counts, assignment)
+    return :found(assignment)
   }
 
   demand = Demand.new(rankings, capacities)
