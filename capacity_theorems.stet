@@ -117,16 +117,23 @@ proof fn settled_survives<Item: Key + Copy + Owned>(
   (gained, lost) = (gains(rankings, rival, assignment), gains(rankings, assignment, rival))
   prove every item: Item { holder_count(gained, item) <= holder_count(lost, item) } by {
     gains_displace_fans(rankings, assignment, rival, item, rankings.size)
-    counting.all_have_holders(gained)
-    counting.all_have_holders(lost)
+    prove holder_count(lost, item) >= 0
     if gained.find_where(given => given == item) is some(gainer) {
+      prove rival[gainer] == item and prefers(rankings[gainer], rival[gainer], assignment[gainer])
       prove rankings[gainer][place_of(rankings[gainer], rival[gainer])] == item
       prove is_filled_by_fans(rankings, counts, assignment, item)
       prove holder_count(rival, item) <= capacity_of(counts, item)
+    } else {
+      prove holder_count(gained, item) == 0
     }
   }
 
   counting.fewer_of_each(gained, lost)
+  prove every voter, ranking in rankings {
+    (gained[voter] is not none) == prefers(ranking, rival[voter], assignment[voter])
+      and (lost[voter] is not none) == prefers(ranking, assignment[voter], rival[voter])
+  }
+
   prove placed_count(gained) == votes_for(rankings, rival, assignment)
   prove placed_count(lost) == votes_for(rankings, assignment, rival)
 }
@@ -345,6 +352,8 @@ proof fn envied_is_filled_by_fans<Item: Key + Copy + Owned>(
       two_outvote_one(rankings, rival, assignment, envier, holder, loser)
     } else {
       // If the item has a vacancy, the envier votes to take it, and nobody objects.
+      prove range_list(0, rankings.size)[envier] == envier
+        and prefers(rankings[envier], moved[envier], assignment[envier])
       prove votes_for(rankings, moved, assignment) > 0
       prove votes_for(rankings, assignment, moved) == 0
     }

@@ -112,7 +112,10 @@ pub fn assign<Item: Key + Copy + Owned>(rankings: [List<Item>]) -> Outcome<Item>
     theorems.best_choices_start_with_firsts(rankings, fallback.assignment)
   }
 
-  if not outcome.passes_checks(rankings) { answer_is_wrong() }
+  if not outcome.passes_checks(rankings) {
+    panic("the search gave an answer that breaks the rules")
+  }
+
   outcome
 }
 
@@ -200,11 +203,12 @@ pub fn assign_places<Item: Key + Copy + Owned>(
     )
   }
 
-  if not outcome.passes_checks(rankings, counts) { answer_is_wrong() }
+  if not outcome.passes_checks(rankings, counts) {
+    panic("the search gave an answer that breaks the rules")
+  }
+
   outcome
 }
-
-fn answer_is_wrong() -> never { panic("the search gave an answer that breaks the rules") }
 
 fn refuse_repeats<Item: Key + Copy + Owned>(rankings: [List<Item>]) fails RepeatedItem {
   for applicant, ranking in rankings {

@@ -107,6 +107,9 @@ fn Items.shift_along_chains(edit self, edit applicants: Applicants, depths: [Int
   var tried = List.filled(@vacancies.size, 0), chain = List<Size>(), has_grown = false
   starts = starts_in(depths)
   for at, start in starts {
+    invariant agree(self, applicants) and @extends(old self) and applicants.extends(old applicants)
+    invariant applicants.keeps_aside(old applicants, depths)
+    invariant @are_link_counts(tried) and chain.is_empty()
     invariant if has_grown {
       applicants.unmatched_count() < (old applicants).unmatched_count()
     } else {
@@ -117,6 +120,20 @@ fn Items.shift_along_chains(edit self, edit applicants: Applicants, depths: [Int
     }
 
     while @vacancies[start] > 0 {
+      invariant agree(self, applicants)
+        and @extends(old self)
+        and applicants.extends(old applicants)
+      invariant applicants.keeps_aside(old applicants, depths)
+      invariant @are_link_counts(tried) and chain.is_empty()
+      invariant if has_grown {
+        applicants.unmatched_count() < (old applicants).unmatched_count()
+      } else {
+        self == old self
+          and applicants == old applicants
+          and @led_nowhere(applicants, depths, tried, [])
+          and every earlier in 0..at { @is_spent(tried, starts[earlier]) }
+      }
+
       decreases @vacancies[start]
 
       @find_chain(applicants, depths, start, edit tried, edit chain, proof_only(not has_grown))

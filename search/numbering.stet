@@ -26,12 +26,14 @@ pub spec fn are_below(rankings: [List<Size>], item_count: Int) -> Bool {
 pub spec fn counts_by_number(capacities: [Int]) -> SpecMap<Size, Int> {
   opaque
 
-  claim are_capacities(capacities, result)
+  claim if every capacity in capacities { 0 <= capacity <= Int.max_value() } {
+    are_capacities(capacities, result)
+  }
 
   last = capacities.last() else return SpecMap<Size, Int>()
   earlier = counts_by_number(capacities[..capacities.size - 1])
   item = Size.of(capacities.size - 1) else return earlier
-  earlier.with_entry(item, last)
+  if 0 <= last <= Int.max_value() { earlier.with_entry(item, last) } else { earlier }
 }
 
 pub spec fn are_capacities(capacities: [Int], counts: SpecMap<Size, Int>) -> Bool {

@@ -51,6 +51,23 @@ fn Demand.new(rankings: [List<Size>], capacities: [Int]) -> Demand {
     ranking.first_where(item => fan_counts[item] < capacities[item])
   })
 
+  proof {
+    counts = counts_by_number(capacities)
+    prove numbering.are_capacities(capacities, counts)
+    prove every item: Size {
+      if item < capacities.size { fan_counts[item] == capacity_rules.fan_count(rankings, item) }
+    }
+
+    prove every applicant, ranking in rankings {
+      backups[applicant]
+        == if is_contender(rankings, counts, ranking) {
+          backup_of(rankings, counts, ranking)
+        } else {
+          none
+        }
+    }
+  }
+
   Demand { is_oversubscribed, rooms, backups }
 }
 
@@ -76,9 +93,11 @@ pub fn search(rankings: [List<Size>], capacities: [Int]) -> Finding {
     capacity_rules.is_largest_popular(rankings, counts, assignment)
   }
 
+  claim if result is :crowded(shortage) { shortage.is_first_in(rankings, counts) }
+
+  // This is kept apart, since a caller's release only uses short claims to prove an index.
   claim if result is :crowded(shortage) {
-    shortage.is_first_in(rankings, counts)
-      and every item in shortage.items { item < capacities.size }
+    every item in shortage.items { item < capacities.size }
   }
 
   // The two searches settle ties differently, and one place each has to give `assign`'s answer.

@@ -61,12 +61,8 @@ proof fn blockers_are_the_first_crowd(
   (applicants, items) = (shortage.applicants, shortage.items)
   prove every member in applicants { member <= refused }
   prove applicants.last() == refused
-  blockers_are_spare(seats, zones, refused, applicants)
-  prove every item in items {
-    holder_count(seats.given(), item) == room_of(rankings, counts, item)
-      and seats.is_held_within(applicants, item)
-  }
-
+  blockers_hold_all_the_room(rankings, demand, seats, zones, refused, applicants, items)
+  prove every item in items { demand.rooms[item] == room_of(rankings, counts, item) }
   full_blockade_outnumbers_room(rankings, counts, seats, refused, applicants, items)
   prove is_crowded(rankings, counts, applicants, items)
   crowd_is_a_blockade(rankings, counts, demand, seats, refused, applicants, items)
@@ -84,6 +80,36 @@ proof fn blockers_are_the_first_crowd(
   prove capacity_rules.are_options_in_order(rankings, counts, applicants, items)
 }
 
+proof fn blockers_hold_all_the_room(
+  rankings: [List<Size>],
+  demand: Demand,
+  seats: Matching,
+  zones: Zones,
+  refused: Size,
+  applicants: [Size],
+  items: [Size],
+) {
+  require theorems.fits_a_list(rankings.size),
+    demand.fits(rankings),
+    demand.is_refused(seats, rankings, refused)
+  require seats.is_shown_maximum_by(zones), seats.are_with_blockers(refused, applicants)
+  require demand.lists_options(rankings, applicants, items),
+    every member in applicants { member <= refused }
+  claim every item in items {
+    holder_count(seats.given(), item) == demand.rooms[item]
+      and seats.is_held_within(applicants, item)
+  }
+
+  blockers_are_spare(seats, zones, refused, applicants)
+
+  // Each item is linked to a member, so it's in their zone, where every item is full.
+  prove every item in items {
+    any member in applicants { seats.links()[member].has(item) }
+  }
+
+  prove every item in items { zones.items[item] is :spare_applicants }
+}
+
 // The spare applicants are a blockade, so they include the smallest one.
 proof fn blockers_are_spare(seats: Matching, zones: Zones, refused: Size, applicants: [Size]) {
   require seats.is_shown_maximum_by(zones), theorems.fits_a_list(seats.given().size)
@@ -95,6 +121,16 @@ proof fn blockers_are_spare(seats: Matching, zones: Zones, refused: Size, applic
   spare =
     applicants.filter(member => zones.applicants.get(member) == matching.Zone.spare_applicants)
   pigeonhole_in_range(applicants, member => Int(member), 0, seats.given().size)
+  prove every member: Size {
+    spare.has(member) == (applicants.has(member) and zones.applicants[member] is :spare_applicants)
+  }
+
+  prove every member in spare {
+    every item in seats.links()[member] {
+      zones.items[item] is :spare_applicants and seats.is_held_within(applicants, item)
+    }
+  }
+
   prove spare.has(refused) and seats.is_blockade(spare)
 }
 

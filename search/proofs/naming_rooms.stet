@@ -175,6 +175,11 @@ pub proof fn named_crowd_is_kept<Item: Key + Copy + Owned>(
     options_are_kept(numbered, rankings, counts, by_number, member)
   }
 
+  prove every number in numbers { named.has(numbered.items[number]) }
+  prove every member in applicants {
+    capacity_rules.is_confined(rankings, counts, rankings[member], named)
+  }
+
   prove capacity_rules.is_crowded(rankings, counts, applicants, named)
   prove capacity_rules.are_options_in_order(rankings, counts, applicants, named)
   prove every group: List<Size> {

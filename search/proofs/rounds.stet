@@ -306,6 +306,15 @@ proof fn later_limits_keep_earlier(rankings: [List<Size>], round: Round, assignm
   (top, longer) =
     (top_of(rankings, assignment, round.place), top_of(rankings, assignment, round.place + 1))
   prove follows(longer, round.offered)
+
+  // An item that wasn't open took no bids, so it has the holders that it had.
+  prove every item: Size {
+    if item < round.capacities().size and not round.before.is_open_item[item] {
+      holder_count(top, item) == holder_count(longer, item)
+    }
+  } by {
+    prove every person, given in top { (given == item) == (longer[person] == item) }
+  }
 }
 
 proof fn zones_decide_later_limits(rankings: [List<Size>], round: Round, rival: [Size?]) {
@@ -315,6 +324,18 @@ proof fn zones_decide_later_limits(rankings: [List<Size>], round: Round, rival: 
   top = top_of(rankings, rival, round.place + 1)
   claim follows(top, round.offered) and fits(top, round.capacities())
   claim round.after.are_kept_by(top) == round.zones.are_kept_by(top, round.capacities())
+
+  // Taking in one more place only adds holders, and they're all the rival's.
+  shorter = top_of(rankings, rival, round.place)
+  next_choices_are_bids(rankings, round.before, rival, round.place)
+  prove follows(top, round.offered)
+  prove every item: Size {
+    holder_count(shorter, item) <= holder_count(top, item) <= holder_count(rival, item)
+  } by {
+    prove every person, given in top {
+      (given != item or rival[person] == item) and (shorter[person] != item or given == item)
+    }
+  }
 }
 
 proof fn top_grows_by_place(rankings: [List<Size>], assignment: [Size?], place: Int) {
