@@ -60,8 +60,6 @@ pub proof fn valid_overfills_nothing<Item: Key + Copy + Owned>(
 ) {
   require are_positive(counts), is_valid(rankings, counts, assignment)
   claim every item: Item { holder_count(assignment, item) <= capacity_of(counts, item) }
-
-  counting.all_have_holders(assignment)
 }
 
 // Each voter for a rival takes their new place from a different person, who then votes against it.
@@ -117,14 +115,10 @@ proof fn settled_survives<Item: Key + Copy + Owned>(
   (gained, lost) = (gains(rankings, rival, assignment), gains(rankings, assignment, rival))
   prove every item: Item { holder_count(gained, item) <= holder_count(lost, item) } by {
     gains_displace_fans(rankings, assignment, rival, item, rankings.size)
-    prove holder_count(lost, item) >= 0
     if gained.find_where(given => given == item) is some(gainer) {
       prove rival[gainer] == item and prefers(rankings[gainer], rival[gainer], assignment[gainer])
       prove rankings[gainer][place_of(rankings[gainer], rival[gainer])] == item
       prove is_filled_by_fans(rankings, counts, assignment, item)
-      prove holder_count(rival, item) <= capacity_of(counts, item)
-    } else {
-      prove holder_count(gained, item) == 0
     }
   }
 
@@ -215,14 +209,6 @@ pub proof fn served_fans_are_counted<Item: Key + Copy + Owned>(
   require serves_fans(rankings, counts, assignment)
   claim fan_holder_count(rankings, assignment, item)
     >= min(fan_count(rankings, item), capacity_of(counts, item))
-
-  if not is_filled_by_fans(rankings, counts, assignment, item) {
-    prove every person, ranking in rankings {
-      if is_first_choice(ranking, item) { assignment[person] == item }
-    }
-
-    prove fan_holder_count(rankings, assignment, item) == fan_count(rankings, item)
-  }
 }
 
 // No rival can give an item to more of its fans.
@@ -242,10 +228,10 @@ pub proof fn served_fans_are_the_most<Item: Key + Copy + Owned>(
       first_choice_count(rankings, rival) <= first_choice_count(rankings, assignment)
     }
   } by {
-    valid_overfills_nothing(rankings, counts, rival)
     prove every item: Item {
       fan_holder_count(rankings, rival, item) <= fan_holder_count(rankings, assignment, item)
     } by {
+      // The rival is limited by the item's fans and its places, and this one reaches that limit.
       fan_holders_are_both(rankings, rival, item)
       served_fans_are_counted(rankings, counts, assignment, item)
     }
@@ -276,7 +262,6 @@ pub proof fn the_most_first_choices_serve_fans<Item: Key + Copy + Owned>(
       loser = gives_way(rankings, counts, assignment, ranking[0])
       rival = handed_over(assignment, loser, taker, ranking[0])
       handing_over_is_valid(rankings, counts, assignment, loser, taker, ranking[0])
-      non_fan_gives_way(rankings, counts, assignment, ranking[0])
       count_differs_at(
         range_list(0, rankings.size),
         taker,
@@ -345,16 +330,11 @@ proof fn envied_is_filled_by_fans<Item: Key + Copy + Owned>(
       loser = gives_way(rankings, counts, moved, first)
       rival = handed_over(moved, loser, holder, first)
       handing_over_is_valid(rankings, counts, moved, loser, holder, first)
-      prove holder != envier
-        and loser != envier
-        and rival[envier] == item
-        and rival[holder] == first
       two_outvote_one(rankings, rival, assignment, envier, holder, loser)
     } else {
       // If the item has a vacancy, the envier votes to take it, and nobody objects.
       prove range_list(0, rankings.size)[envier] == envier
         and prefers(rankings[envier], moved[envier], assignment[envier])
-      prove votes_for(rankings, moved, assignment) > 0
       prove votes_for(rankings, assignment, moved) == 0
     }
   }
@@ -379,10 +359,10 @@ proof fn two_outvote_one<Item: Key + Copy + Owned>(
   claim votes_for(rankings, rival, assignment) > votes_for(rankings, assignment, rival)
 
   voters = range_list(0, rankings.size)
-  gainers = voters.filter(voter => prefers(rankings[voter], rival[voter], assignment[voter]))
   losers = voters.filter(voter => prefers(rankings[voter], assignment[voter], rival[voter]))
+
+  // The rival gets at least two votes, and loses at most one.
   prove voters[one] == one and voters[other] == other
-  pigeonhole([one, other], voter => voter, gainers)
   pigeonhole(losers, voter => voter, [loser])
 }
 
@@ -418,12 +398,6 @@ proof fn non_fan_gives_way<Item: Key + Copy + Owned>(
     or (0 <= loser < rankings.size
       and assignment[loser] == item
       and not is_first_choice(rankings[loser], item))
-
-  prove if every person, given in assignment {
-    given != item or is_first_choice(rankings[person], item)
-  } {
-    fan_holder_count(rankings, assignment, item) == holder_count(assignment, item)
-  }
 }
 
 // The assignment after `taker` is given the item, and `loser` is left with nothing.

@@ -50,18 +50,12 @@ pub proof fn fewer_of_each<Item: Key + Copy + Owned>(this: [Item?], that: [Item?
 
   if this.find_where(given => given is not none) is some(person) and this[person] is some(held) {
     all_have_holders(this)
-    all_have_holders(that)
     prove holder_count(this, held) > 0 and holder_count(that, held) > 0
     other = that.find_where(given => given == held) else -1
     (this_less, that_less) = (this.with_item_at(person, none), that.with_item_at(other, none))
     one_moves(this, this_less, person)
     one_moves(that, that_less, other)
     fewer_of_each(this_less, that_less)
-  } else {
-    prove placed_count(this) == 0
-    prove if placed_count(that) == 0 {
-      every item: Item { holder_count(this, item) == holder_count(that, item) }
-    }
   }
 }
 

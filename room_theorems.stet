@@ -34,7 +34,6 @@ pub proof fn settled_gives_options<Item: Key + Copy + Owned>(
     is_settled(rankings, counts, assignment)
   claim gives_options(rankings, counts, assignment)
 
-  prove serves_fans(rankings, counts, assignment)
   prove every applicant, ranking in rankings {
     is_first_choice(ranking, assignment[applicant])
       or (assignment[applicant] == backup_of(rankings, counts, ranking)
@@ -111,7 +110,6 @@ pub proof fn options_settle<Item: Key + Copy + Owned>(
     }
   } by {
     prove fan_count(rankings, ranking[place]) >= capacity_of(counts, ranking[place])
-    capacity_theorems.served_fans_are_counted(rankings, counts, assignment, ranking[place])
   }
 }
 
@@ -158,13 +156,10 @@ pub proof fn contested_part_takes_the_room<Item: Key + Copy + Owned>(
   part = contested_part(rankings, counts, assignment)
   if is_oversubscribed(rankings, counts, item) {
     prove every person, given in assignment { (given == item) == (part[person] == item) }
-    prove holder_count(part, item) == holder_count(assignment, item)
   } else {
     prove every person, given in assignment {
       Int(given == item) == Int(part[person] == item) + Int(is_first_choice(rankings[person], item))
     }
-
-    prove holder_count(assignment, item) == holder_count(part, item) + fan_count(rankings, item)
   }
 }
 
@@ -180,7 +175,6 @@ pub proof fn valid_keeps_to_the_room<Item: Key + Copy + Owned>(
   part = contested_part(rankings, counts, assignment)
   claim every item: Item { holder_count(part, item) <= room_of(rankings, counts, item) }
 
-  capacity_theorems.valid_overfills_nothing(rankings, counts, assignment)
   prove every item: Item { holder_count(part, item) <= room_of(rankings, counts, item) } by {
     contested_part_takes_the_room(rankings, counts, assignment, item)
   }
@@ -213,8 +207,6 @@ pub proof fn crowd_fills_its_room<Item: Key + Copy + Owned>(
   sum_le(items, item => holder_count(seats, item), item => room_of(rankings, counts, item))
   people = holders + [left_out]
   pigeonhole(group, member => Int(member), people)
-  prove people[holders.size] == left_out
-  prove every at, holder in holders { people[at] == holder }
 }
 
 // A popular assignment would have to fit every member of a crowd into its room.
@@ -336,18 +328,11 @@ pub proof fn extra_places_are_right<Item: Key + Copy + Owned>(
     set_aside_are_spare_fans(rankings, counts, seats, item)
   }
 
-  prove capacity_rules.is_shortfall(rankings, counts, set_aside_count(rankings, counts, seats))
   prove every more: Map<Item, Int> {
     if capacity_rules.is_total(counts, extra, SpecMap.of(more)) {
       capacity_rules.has_no_crowd(rankings, SpecMap.of(more))
     }
   } by {
-    prove only_serves_more_fans(rankings, counts, SpecMap.of(more))
-    prove every item: Item {
-      capacity_of(SpecMap.of(more), item)
-        == capacity_of(counts, item) + set_aside_fan_count(rankings, counts, seats, item)
-    }
-
     everyone_fits(rankings, counts, seats, SpecMap.of(more))
   }
 }
@@ -364,8 +349,6 @@ proof fn set_aside_are_spare_fans<Item: Key + Copy + Owned>(
   claim count == 0 or (count > 0 and capacity_of(counts, item) + count <= fan_count(rankings, item))
 
   if count != 0 {
-    prove is_oversubscribed(rankings, counts, item)
-      and holder_count(seats, item) >= capacity_of(counts, item)
     prove every person, given in seats { given != item or is_first_choice(rankings[person], item) }
     prove holder_count(seats, item) + count <= fan_count(rankings, item)
   }
@@ -469,18 +452,12 @@ proof fn reseated_keeps_to_the_room<Item: Key + Copy + Owned>(
   now = reseated(rankings, more, seats)
   claim holder_count(now, item) <= room_of(rankings, more, item)
 
-  backups_stay(rankings, counts, more)
   counting.all_have_holders(seats)
-  prove every ranking in rankings {
-    is_contender(rankings, counts, ranking) or not is_contender(rankings, more, ranking)
-  }
 
   if is_oversubscribed(rankings, counts, item) and not is_oversubscribed(rankings, more, item) {
     // It now just fits its fans, so they aren't contenders any more.
     prove every given in now { given != item }
-    prove holder_count(now, item) == 0
   } else {
-    prove holder_count(seats, item) <= room_of(rankings, counts, item)
     prove every person, given in now {
       given != item
         or seats[person] == item

@@ -107,6 +107,8 @@ fn Items.shift_along_chains(edit self, edit applicants: Applicants, depths: [Int
   var tried = List.filled(@vacancies.size, 0), chain = List<Size>(), has_grown = false
   starts = starts_in(depths)
   for at, start in starts {
+    // Without all of these, here and below, a caller's release only finds the proof by a long
+    // search.
     invariant agree(self, applicants) and @extends(old self) and applicants.extends(old applicants)
     invariant applicants.keeps_aside(old applicants, depths)
     invariant @are_link_counts(tried) and chain.is_empty()

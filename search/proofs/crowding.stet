@@ -59,12 +59,8 @@ proof fn blockers_are_the_first_crowd(
   claim shortage.is_first_in(rankings, counts)
 
   (applicants, items) = (shortage.applicants, shortage.items)
-  prove every member in applicants { member <= refused }
-  prove applicants.last() == refused
   blockers_hold_all_the_room(rankings, demand, seats, zones, refused, applicants, items)
-  prove every item in items { demand.rooms[item] == room_of(rankings, counts, item) }
   full_blockade_outnumbers_room(rankings, counts, seats, refused, applicants, items)
-  prove is_crowded(rankings, counts, applicants, items)
   crowd_is_a_blockade(rankings, counts, demand, seats, refused, applicants, items)
   prove every group: List<Size> {
     every shared: List<Size> {
@@ -106,8 +102,6 @@ proof fn blockers_hold_all_the_room(
   prove every item in items {
     any member in applicants { seats.links()[member].has(item) }
   }
-
-  prove every item in items { zones.items[item] is :spare_applicants }
 }
 
 // The spare applicants are a blockade, so they include the smallest one.
@@ -123,12 +117,6 @@ proof fn blockers_are_spare(seats: Matching, zones: Zones, refused: Size, applic
   pigeonhole_in_range(applicants, member => Int(member), 0, seats.given().size)
   prove every member: Size {
     spare.has(member) == (applicants.has(member) and zones.applicants[member] is :spare_applicants)
-  }
-
-  prove every member in spare {
-    every item in seats.links()[member] {
-      zones.items[item] is :spare_applicants and seats.is_held_within(applicants, item)
-    }
   }
 
   prove spare.has(refused) and seats.is_blockade(spare)
@@ -154,11 +142,6 @@ proof fn full_blockade_outnumbers_room(
 
   holders = counting.holders_of(seats.given(), items)
   counting.holders_add_up(seats.given(), items)
-  sum_same(
-    items,
-    item => holder_count(seats.given(), item),
-    item => room_of(rankings, counts, item),
-  )
   members = applicants.map(member => Int(member))
   prove every member in applicants { members.has(member) }
   pigeonhole(holders + [refused], person => person, members)
@@ -181,27 +164,11 @@ proof fn crowd_is_a_blockade(
   claim group.has(refused) and seats.is_blockade(group)
   claim group.size == capacity_rules.total_room(rankings, counts, items) + 1
 
-  seats_keep_to_the_room(rankings, counts, demand, seats.given())
   prove every member in group {
     every item in seats.links()[member] { items.has(item) }
   }
 
   room_theorems.crowd_fills_its_room(rankings, counts, seats.given(), group, items, refused)
-}
-
-// That includes the numbers that aren't any item's.
-proof fn seats_keep_to_the_room(
-  rankings: [List<Size>],
-  counts: SpecMap<Size, Int>,
-  demand: Demand,
-  seated: [Size?],
-) {
-  require demand.is_for(rankings, counts), fits(seated, demand.rooms)
-  claim every item: Size {
-    holder_count(seated, item) <= room_of(rankings, counts, item)
-  }
-
-  counting.all_have_holders(seated)
 }
 
 proof fn maximum_is_fullest(
@@ -231,9 +198,9 @@ proof fn maximum_is_fullest(
         >= capacity_rules.set_aside_count(rankings, counts, seated)
     }
   } by {
-    counting.all_have_holders(rival)
-    prove follows(rival, seats.links()) and fits(rival, demand.rooms)
     matching.zones_bound_placed(zones, seats.links(), demand.rooms, seated, rival)
+
+    // Both have the same contenders, so the one that seats more sets fewer aside.
     contenders_are_seated_or_set_aside(rankings, counts, rival)
     contenders_are_seated_or_set_aside(rankings, counts, seated)
   }

@@ -107,10 +107,10 @@ proof fn filled_seating_is_largest(
   require demand.has_filled(rankings, seats.given(), assignment, rankings.size)
   claim capacity_rules.is_largest_popular(rankings, counts, assignment)
 
-  prove gives_options(rankings, counts, assignment)
-
   filled_seating_is_valid(rankings, counts, demand, seats.given(), assignment)
   filled_seating_serves_fans(rankings, counts, demand, seats.given(), assignment)
+
+  // Whatever anyone would rather have comes before their backup, so it has fans enough to fill it.
   room_theorems.options_settle(rankings, counts, assignment)
   capacity_theorems.settled_is_popular(rankings, counts, assignment)
   prove every rival: List<Size?> {
@@ -150,7 +150,6 @@ proof fn filled_seating_is_valid(
     }
   } by {
     if not demand.is_oversubscribed[item] {
-      room_theorems.contested_part_takes_the_room(rankings, counts, assignment, item)
       prove every person, given in part { given != item or seated[person] == item }
       prove holder_count(part, item) <= holder_count(seated, item)
     }
@@ -198,7 +197,6 @@ proof fn no_more_fit(
   claim placed_count(part) <= placed_count(seats.given())
 
   room_theorems.valid_keeps_to_the_room(rankings, counts, rival)
-  prove follows(part, seats.links())
   matching.zones_bound_placed(zones, seats.links(), demand.rooms, seats.given(), part)
 }
 

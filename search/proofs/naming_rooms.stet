@@ -92,7 +92,6 @@ proof fn numbers_have_no_more_room<Item: Key + Copy + Owned>(
   if items.last() is some(last) {
     numbers_have_no_more_room(numbered, rankings, counts, by_number, items[..items.size - 1])
     fans_are_kept(numbered, rankings, counts, by_number)
-    prove room_of(rankings, counts, last) >= 0
   }
 }
 
@@ -113,8 +112,6 @@ proof fn crowded_room_has_numbers<Item: Key + Copy + Owned>(
   numbers_have_no_more_room(numbered, rankings, counts, by_number, items)
   prove every number: Size {
     if number < numbered.items.size and items.has(numbered.items[number]) { numbers.has(number) }
-  } by {
-    prove numbered.number_of(numbered.items[number]) == number
   }
 
   prove every member in group {
@@ -180,7 +177,6 @@ pub proof fn named_crowd_is_kept<Item: Key + Copy + Owned>(
     capacity_rules.is_confined(rankings, counts, rankings[member], named)
   }
 
-  prove capacity_rules.is_crowded(rankings, counts, applicants, named)
   prove capacity_rules.are_options_in_order(rankings, counts, applicants, named)
   prove every group: List<Size> {
     every items: List<Item> {
@@ -325,7 +321,6 @@ pub proof fn extra_places_are_kept<Item: Key + Copy + Owned>(
     }
   } by {
     named = numbered.to_named(seats)
-    prove numbered.names(seats, named)
     seating_is_kept(numbered, rankings, counts, by_number, seats, named)
     fullest_seating_is_kept(numbered, rankings, counts, by_number, seats, named)
     prove every item: Item {
