@@ -50,9 +50,14 @@ pub data PlacesFallback<Item: Key + Owned> {
   extra_places: Map<Item, Int>,  // Adding all of these to the counts gives a popular assignment.
 }
 
-// This item's count of places is below one. It prints as its fields, since a message of its own
-// would only be there for items that are Shown.
+// This item's count of places is below one.
 pub data BadCount<Item: Owned> { item: Item, count: Int }
+
+BadCount<Item: Shown + Owned> is Shown {
+  fn text(self) -> LogLine {
+    "{@item} has a count of {@count}, and needs at least one place"
+  }
+}
 
 // Takes a ranking for each applicant, which lists the items that they would accept, best first.
 // Returns a popular assignment if there is one, and otherwise a fallback.

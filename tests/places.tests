@@ -99,7 +99,8 @@ test "a repeat is reported before a bad count" {
 }
 
 test "a bad count's message names the item" {
-  expect "{BadCount<Text> { item: "z", count: 0 }}" == `BadCount { item: "z", count: 0 }`
+  expect "{BadCount<Text> { item: "z", count: 0 }}"
+    == `"z" has a count of 0, and needs at least one place`
 }
 
 test "crowded rankings are answered as the model's votes say" (seed: u64) {
