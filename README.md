@@ -1,6 +1,6 @@
 # popular
 
-Matches applicants to items, such as desks or project topics, from the applicants' rankings alone. It finds a *popular* assignment: no other would win a head-to-head vote in which each applicant votes for the one that gives them the better item. If there's no such assignment, it names the crowded group that prevents one, and gives a labeled fallback.
+Matches applicants to items, such as desks or project topics, from the applicants' rankings alone. It finds a *popular* assignment: no other would win a head-to-head vote in which each applicant votes for the one that gives them the better item. If there's no such assignment, it names the crowded group that prevents one, and gives a labeled fallback. Items can have several places.
 
 ## Using it
 Add it to your program with `stet add PATH/TO/THIS/FOLDER local/popular`.
@@ -34,6 +34,39 @@ An applicant is a position in the list of rankings. An item is anything that can
 
 An applicant's *backup* is their best item that's nobody's first choice. A popular assignment has to give everyone who has a backup either that or their first choice. A crowd lists `applicants` whose first choices and backups, its `items`, are one too few to go round.
 
+## Items with several places
+`assign_places` also takes a count of places for any items. An item with no count has one place. People rank items and not places, so someone who has the same item in two assignments abstains.
+
+```stet
+import local/popular
+
+fn main() {
+  rankings: List<List<Text>> = List.filled(5, ["robots", "gardens"])
+  var counts = Map<Text, Int>.of_pairs([("robots", 2), ("gardens", 2)])
+  if popular.assign_places(rankings, counts) is :fallback(fallback) {
+    for topic, extra in fallback.extra_places {
+      Console.print("Add {extra} at {topic}")
+      counts[topic] = (counts.get(topic) else 1) + extra
+    }
+  }
+
+  Console.print("Popular: {popular.assign_places(rankings, counts) is :popular(_)}")
+}
+```
+That prints `Add 1 at robots` and `Popular: true`.
+
+| `assign_places` gives | When | What it holds |
+|-|-|-|
+| `:popular(assignment)` | Some assignment is popular | One that places as many applicants as any popular one does |
+| `:fallback(fallback)` | None is | `assignment` and `crowd`, as above. `rooms` has the room of each of `crowd.items`, in their order. `extra_places` maps items to the number of places to add |
+| The failure `RepeatedItem` | A ranking lists an item twice | As above |
+| The failure `BadCount` | Nothing is repeated, and a count is below one | The first such `item` in the counts, ranked or not, and its `count` |
+
+- An item is *oversubscribed* if more applicants rank it first than it has places. Its *room* is then all its places. Any other item's room is what's left after those who rank it first.
+- An applicant's *backup* is their best item that fewer applicants rank first than it has places.
+- A *crowd* is a group of applicants, each with an oversubscribed first choice and a backup, who outnumber the room of those items.
+- The *shortfall* is the fewest of all such applicants who would have to be set aside for the rest to fit. The extra places add up to that, and clear every crowd and not just the one that's named. The fallback's own assignment doesn't use them.
+
 ## What's proved
 These are proved of `assign` for rankings of any size, whose items are Ints or Texts:
 - It always ends, and never panics, short of running out of memory.
@@ -44,21 +77,34 @@ These are proved of `assign` for rankings of any size, whose items are Ints or T
 - A fallback's crowd has one more applicant than items, and those items include all their first choices and backups. No smaller part of it is a crowd, and no other crowd is complete sooner as the applicants are taken in order.
 - A crowd's applicants are in rising order, and its items have the first choices before the backups.
 
-rules.stet defines the terms in these claims. The proofs follow the searches themselves, and their lemmas are in theorems.stet and search/proofs/.
+These are proved of `assign_places`, for the same rankings and any counts:
+- It always ends, and never panics, short of running out of memory.
+- A call is refused exactly when a ranking repeats an item or a count is below one. The earliest repeat is reported, or if there's none, the first bad count.
+- Nobody receives an unranked item, and no item goes to more applicants than it has places.
+- An assignment that's labeled popular loses no vote to any other, and places as many applicants as any popular one.
+- A fallback is only given when every assignment would lose some vote. It has as many first choices as any assignment could, then as many seconds, and so on.
+- A fallback's crowd has one more applicant than its items have room, and each room is as reported. The items are just the crowd's first choices and then its backups, once each, and the applicants are in rising order. No smaller part of it is a crowd, and no other crowd is complete sooner.
+- Extra places are only at oversubscribed items, are at least one each, and add up to the shortfall.
+- Adding the extra places and asking again gives a popular assignment.
 
-**Other kinds of item** go through the same searches, which only see numbers. Refusing repeats, and the steps to and from those numbers, are only tested for them. Whatever the item, each answer is also checked before it's returned: that it's valid, and that it's popular or else has the most first choices and a real crowd. `assign` would panic if that failed.
+rules.stet and capacity_rules.stet define the terms in these claims, and proved.stet has the last one. The proofs follow the searches themselves. Their lemmas are in search/proofs/, counting.stet and the three files of theorems.
 
-`stet add` reports that one `panic`, and six loops that may not terminate, because it doesn't read the claims that rule them out. Your program's release proves the package's guards again for your own items, which can take half a minute the first time. A program that says `must not panic` can't be released if its items are optionals, as the prover can't rule that `panic` out for them.
+**Other kinds of item** go through the same searches, which only see numbers. Refusals, and the steps to and from those numbers, are only tested for them. Whatever the item, each answer is also checked before it's returned: that it's valid, and that it's popular or else has the most first choices and a real crowd. The call would panic if that failed. The reported rooms and the extra places aren't part of that check.
+
+`stet add` reports those two calls of `panic`, one guard on a counter and seven loops that may not terminate, because it doesn't read the claims that rule them out. Your program's release proves the package's guards again for your own items, which can take a minute the first time. A program that says `must not panic` can't be released if its items are optionals, as the prover can't rule a `panic` out for them.
 
 **Only tested:**
-- Renaming the items only renames the answer, so ties don't depend on the names.
+- Renaming the items only renames the answer, so ties don't depend on the names. Nor do they depend on the order of the counts.
+- With one place for every item, `assign_places` gives the label, assignment and crowd that `assign` does. A count of one or more for an item that nobody ranks changes nothing.
 - How long a call takes.
 
-The tests also hold every possible vote in small cases. With up to 60 applicants, they compare sizes and crowds with a textbook matching, and fallbacks with a weighted assignment. Scripts run 200,000 applicants, time rankings that agree against shuffled ones, and release a program that adds the package.
+The tests also hold every possible vote in small cases. With up to 60 applicants, they compare sizes, crowds and shortfalls with a textbook matching, and fallbacks with a weighted assignment. Scripts run 200,000 applicants, and 100,000 with places. They also time rankings that agree against shuffled ones, and release programs that add the package.
 
 ## Speed
-A popular assignment or a crowd takes close to linear time. A fallback takes a round of matching for each place in the rankings that it has to use. A million applicants who each rank ten random items take a few seconds, and so do 5,000 who all rank the same 5,000 items in the same order.
+`assign` finds a popular assignment or a crowd in close to linear time. A fallback takes a round of matching for each place in the rankings that it has to use. A million applicants who each rank ten random items take a few seconds, and so do 5,000 who all rank the same 5,000 items in the same order.
 
-Two slow cases are known:
+With places, 100,000 students who each rank 8 of 500 courses of 200 places take a fraction of a second. Places are counted and never listed, so a huge count costs nothing extra. Finding the crowd takes a matching for each halving of the applicants, so a fallback for a million can take a quarter of a minute.
+
+Two slow cases are known, for either call:
 - Thousands of people share one order, and each stops at a different place in it. 4,000 people and items take about four seconds, and 8,000 take half a minute.
 - A huge input has some long rankings that agree, since each round looks at every applicant and item. Adding 300 people with the same 300 items to that million doubles its time, and 1,000 with the same 1,000 take it to about half a minute.

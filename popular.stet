@@ -3,7 +3,7 @@
 
 pub module
 
-// `must not panic` would have each caller's release rule out the one `panic` for its own item type,
+// `must not panic` would have each caller's release rule out a `panic` for its own item type,
 // and the prover can't do that for an optional.
 must only panic explicitly
 
@@ -26,7 +26,7 @@ pub type Outcome<Item: Owned> = popular(List<Item?>) | fallback(Fallback<Item>)
 pub data Fallback<Item: Owned> { assignment: List<Item?>, crowd: Crowd<Item> }
 
 // Why no assignment is popular: it would have to give each of these applicants one of these items,
-// and there are too few.
+// and there is too little room.
 pub data Crowd<Item: Owned> { applicants: List<Size>, items: List<Item> }
 
 // The item at `rankings[applicant][place]` also comes earlier in that ranking. It's refused because
