@@ -91,14 +91,14 @@ rules.stet and capacity_rules.stet define the terms in these claims, and proved.
 
 **Other kinds of item** go through the same searches, which only see numbers. Refusals, and the steps to and from those numbers, are only tested for them. Whatever the item, each answer is also checked before it's returned: that it's valid, and that it's popular or else has the most first choices and a real crowd. The call would panic if that failed. The reported rooms and the extra places aren't part of that check.
 
-`stet add` reports those two calls of `panic`, one guard on a counter and seven loops that may not terminate, because it doesn't read the claims that rule them out. Your program's release proves the package's guards again for your own items, which can take a minute the first time. A program that says `must not panic` can't be released if its items are optionals, as the prover can't rule a `panic` out for them.
+`stet add` reports those two calls of `panic`, one guard on a counter and seven loops that may not terminate, because it doesn't read the claims that rule them out. Your program's release proves the package's guards again for your own items, which can take a minute or so the first time. A program that says `must not panic` can't be released if its items are optionals, as the prover can't rule a `panic` out for them.
 
 **Only tested:**
 - Renaming the items only renames the answer, so ties don't depend on the names. Nor do they depend on the order of the counts.
 - With one place for every item, `assign_places` gives the label, assignment and crowd that `assign` does. A count of one or more for an item that nobody ranks changes nothing.
 - How long a call takes.
 
-The tests also hold every possible vote in small cases. With up to 60 applicants, they compare sizes, crowds and shortfalls with a textbook matching, and fallbacks with a weighted assignment. Scripts run 200,000 applicants, and 100,000 with places. They also time rankings that agree against shuffled ones, and release programs that add the package.
+The tests also hold every possible vote in small cases. With up to 60 applicants, they compare sizes, crowds and shortfalls with a textbook matching, and fallbacks with a weighted assignment. Scripts run 200,000 applicants, and 100,000 with places. They also time rankings that agree against shuffled ones, and release a program that adds the package. Two more releases, with places and with `must not panic`, can take over a minute each, so they're in slow/ and are run by hand.
 
 ## Speed
 `assign` finds a popular assignment or a crowd in close to linear time. A fallback takes a round of matching for each place in the rankings that it has to use. A million applicants who each rank ten random items take a few seconds, and so do 5,000 who all rank the same 5,000 items in the same order.

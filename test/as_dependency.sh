@@ -20,17 +20,9 @@ fn main() {
   desk = Desk { floor: 1, name: "window" }
   Console.print("{popular.assign<Desk>([[desk], [desk]]) == :popular([desk, none])}")
   Console.print("{popular.assign<Int?>([[none, 1], [none, 1], [none, 1]]) is :fallback(_)}")
-  Console.print("{are_placed(desk, 2)} {are_placed<Int?>(none, 2)} {are_placed(desk, 0)}")
-}
-
-fn are_placed<Item: Key + Copy + Owned>(item: Item, count: Int) -> Bool {
-  rankings = List.filled(2, List.filled(1, item))
-  outcome = popular.assign_places(rankings, Map.of_pairs([(item, count)])) catch _ { return false }
-  outcome == :popular(List.filled(2, some(item)))
 }
 END
 
 stet release
 test "$(out/main)" = "true
-true
-true true false"
+true"

@@ -1,6 +1,7 @@
 #!/bin/sh
 # A caller that says `must not panic` has to rule out this package's `panic` calls for its own item
 # types. Moving them into a helper is enough to stop that, though the package itself still proves.
+# Run it from the top folder.
 set -eu
 
 package=$PWD
