@@ -1,7 +1,7 @@
 # Notes
 
 ## Open questions
-- **In what order are extra places listed?** The ticket only says that ties go by the order of the rankings. We list the items in the order that they first appear in the rankings, which is how its case 6 has them.
+- **Does closing an item move up the choices below it in a fallback?** The ticket has the best open item stand in only for the crowd, its rooms and the extra places. So we count a fallback's choices in the rankings as they were given: with z closed, a is still the second choice of "z a", and goes first to someone who ranks "a z".
 
 ## Rules that must always hold
 1. Nobody receives an item that they didn't rank.
@@ -11,12 +11,16 @@
 5. The group that's blamed for a fallback really is crowded: it has more people than its items have room for.
 6. A fallback gives as many first choices as possible, then as many seconds, then thirds, and so on.
 7. Adding the extra places and asking again always gives a popular assignment.
+8. Nobody receives a closed item, which is one whose count is zero.
+9. A closed item is never named in a crowd, or given extra places.
 
 ## Other rules
 - Ties between equally good assignments, or between lists of extra places, are settled by the order of the rankings. They never go by chance, the items' names or the order of the counts, and never to a ranking for being shorter.
-- A "second" is the second item of a ranking, whether or not it's somebody else's first.
+- A "second" is the second item of a ranking, whether or not it's somebody else's first, and even if the first is closed.
+- For the crowd, its rooms and the extra places, an applicant's best open item stands in for a closed first choice.
+- Extra places are listed in the order that their items first appear in the rankings.
 - Only the first crowd to form is named, so clearing it may reveal another. Its applicants are in rising order, and its items have the first choices before the backups.
-- If several rankings repeat an item, the earliest repeat is the one that's reported. A repeat is reported before any bad count.
-- A count below one is refused, even for an item that nobody ranks. Of several, the first given is named.
-- A good count for an item that nobody ranks changes nothing.
+- If several rankings repeat an item, the earliest repeat is the one that's reported. A repeat is reported before any bad count, even if its item is closed, and its place is counted in the ranking as it was given.
+- A count below zero is refused, even for an item that nobody ranks. Of several, the first given is named.
+- A count of zero or more for an item that nobody ranks changes nothing.
 - With one place for every item, the call that takes counts gives the same label, assignment and crowd as the one that doesn't.
