@@ -50,13 +50,11 @@ pub data PlacesFallback<Item: Key + Owned> {
   extra_places: Map<Item, Int>,  // Adding all of these to the counts gives a popular assignment.
 }
 
-// This item's count of places is below one.
+// This item's count of places is below zero.
 pub data BadCount<Item: Owned> { item: Item, count: Int }
 
 BadCount<Item: Shown + Owned> is Shown {
-  fn text(self) -> LogLine {
-    "{@item} has a count of {@count}, and needs at least one place"
-  }
+  fn text(self) -> LogLine { "{@item} has a count of {@count}, which is below zero" }
 }
 
 // Takes a ranking for each applicant, which lists the items that they would accept, best first.
@@ -125,7 +123,8 @@ pub fn assign<Item: Key + Copy + Owned>(rankings: [List<Item>]) -> Outcome<Item>
 }
 
 // Does what `assign` does, for items that have the given counts of places. An item with no count
-// has one place. A fallback also says what to add so that some assignment is popular.
+// has one place, and a count of zero closes an item. A fallback also says what to add so that some
+// assignment is popular.
 pub fn assign_places<Item: Key + Copy + Owned>(
   rankings: [List<Item>],
   counts: Map<Item, Int>,
@@ -137,8 +136,8 @@ pub fn assign_places<Item: Key + Copy + Owned>(
   claim never panics
   claim terminates
 
-  // Only a repeated item or a count below one is refused.
-  claim succeeds == (are_strict and every _, count in counts { count >= 1 })
+  // Only a repeated item or a count below zero is refused.
+  claim succeeds == (are_strict and every _, count in counts { count >= 0 })
 
   // The refusal of a repeat names the earliest, in the earliest ranking that has one.
   claim if fails RepeatedItem { applicant, place } {
@@ -150,7 +149,7 @@ pub fn assign_places<Item: Key + Copy + Owned>(
   // A count is only refused if nothing is repeated, and it's the first bad one that was given.
   claim if fails BadCount { item, count } {
     are_strict
-      and counts.entry_list().find_where(entry => entry.value < 1) is some(at)
+      and counts.entry_list().find_where(entry => entry.value < 0) is some(at)
       and counts.entry_list()[at].key == item
       and counts.entry_list()[at].value == count
   }
@@ -197,10 +196,17 @@ pub fn assign_places<Item: Key + Copy + Owned>(
 
   refuse_repeats(rankings)
   for item, count in counts {
-    if count < 1 { fail BadCount { item, count } }
+    if count < 0 { fail BadCount { item, count } }
   }
 
-  outcome = search_places(rankings, counts)
+  // A closed item sways no vote, so it's left out of the search for a popular assignment.
+  open_rankings: [List<Item>] = if closes_any(counts) {
+    without_closed(rankings, counts)
+  } else {
+    rankings
+  }
+
+  outcome = search_places(rankings, open_rankings, counts)
   proof if outcome is :fallback(fallback) {
     capacity_theorems.best_choices_start_with_firsts(rankings, places, fallback.assignment)
     room_theorems.crowd_leaves_nothing_popular(
@@ -208,7 +214,7 @@ pub fn assign_places<Item: Key + Copy + Owned>(
     )
   }
 
-  if not outcome.passes_checks(rankings, counts) {
+  if not outcome.passes_checks(rankings, open_rankings, counts) {
     panic("the search gave an answer that breaks the rules")
   }
 
@@ -279,8 +285,20 @@ fn search<Item: Key + Copy + Owned>(rankings: [List<Item>]) -> Outcome<Item> {
   }
 }
 
+fn closes_any<Item: Key + Copy + Owned>(counts: Map<Item, Int>) -> Bool {
+  counts.any((_, count) => count == 0)
+}
+
+fn without_closed<Item: Key + Copy + Owned>(
+  rankings: [List<Item>],
+  counts: Map<Item, Int>,
+) -> List<List<Item>> {
+  rankings.map(ranking => ranking.filter(item => counts.get(item) != 0))
+}
+
 fn search_places<Item: Key + Copy + Owned>(
   rankings: [List<Item>],
+  open_rankings: [List<Item>],
   counts: Map<Item, Int>,
 ) -> PlacesOutcome<Item> {
   spec places = SpecMap.of(counts)
@@ -299,8 +317,8 @@ fn search_places<Item: Key + Copy + Owned>(
       and capacity_rules.clear_every_crowd(rankings, places, fallback.extra_places)
   }
 
-  numbered = Numbering<Item>.new(rankings)
-  capacities = numbered.items.map(item => counts.get(item) else 1)
+  numbered = Numbering<Item>.new(open_rankings)
+  capacities = numbered.capacities(counts)
   spec by_number = numbering.counts_by_number(capacities)
   prove numbered.translates(rankings, places, by_number)
   match rooms.search(numbered.rankings, capacities) {
@@ -310,18 +328,24 @@ fn search_places<Item: Key + Copy + Owned>(
       :popular(assignment)
     }
     :crowded(shortage) => {
-      numbers = rank_maximal.search(numbered.rankings, capacities)
-      assignment = numbered.to_items(numbers)
       items = shortage.items.map(number => numbered.items[number])
       tally = rooms.extra_places(numbered.rankings, capacities)
       extra_places = numbered.to_counts(tally)
       proof {
-        numbering.best_choices_are_kept(numbered, rankings, places, by_number, numbers, assignment)
         numbering.named_crowd_is_kept(
           numbered, rankings, places, by_number, shortage.applicants, shortage.items, items,
           shortage.rooms,
         )
         numbering.extra_places_are_kept(numbered, rankings, places, by_number, tally, extra_places)
+      }
+
+      // A second choice is still a second when the first is closed, so this needs whole rankings.
+      whole = if closes_any(counts) { Numbering<Item>.new(rankings) } else { numbered }
+      numbers = rank_maximal.search(whole.rankings, whole.capacities(counts))
+      assignment = whole.to_items(numbers)
+      proof {
+        whole_counts = numbering.counts_by_number(whole.capacities(counts))
+        numbering.best_choices_are_kept(whole, rankings, places, whole_counts, numbers, assignment)
       }
 
       crowd = Crowd { applicants: shortage.applicants, items }
@@ -359,15 +383,18 @@ spec fn PlacesOutcome.assignment(self) -> [Item?] {
 fn PlacesOutcome.passes_checks<Item: Key + Copy + Owned>(
   self,
   rankings: [List<Item>],
+  open_rankings: [List<Item>],
   counts: Map<Item, Int>,
 ) -> Bool {
   proved require capacity_rules.are_positive(SpecMap.of(counts))
 
   match self {
-    :popular(assignment) => checks.is_popular(rankings, assignment, counts)
+    :popular(assignment) => checks.is_popular(open_rankings, assignment, counts)
     :fallback(fallback) => {
       checks.has_most_first_choices(rankings, fallback.assignment, counts)
-        and checks.outnumber_room(rankings, fallback.crowd.applicants, fallback.crowd.items, counts)
+        and checks.outnumber_room(
+          open_rankings, fallback.crowd.applicants, fallback.crowd.items, counts,
+        )
     }
   }
 }

@@ -32,7 +32,7 @@ fn places_fallback_passes(take assignment: List<Int?>, take applicants: List<Siz
     extra_places: Map.of_pairs([(0, 1)]),
   }
 
-  PlacesOutcome<Int>.fallback(fallback).passes_checks(five_alike, two_each())
+  PlacesOutcome<Int>.fallback(fallback).passes_checks(five_alike, five_alike, two_each())
 }
 
 test places_fallback_passes {
@@ -43,6 +43,8 @@ test places_fallback_passes {
 }
 
 test "an assignment to several places that would lose a vote doesn't pass as popular" {
-  expect PlacesOutcome<Int>.popular([0, 0, 1, 1]).passes_checks(five_alike[..4], two_each())
-  expect not PlacesOutcome<Int>.popular([0, 0, 1, 1, none]).passes_checks(five_alike, two_each())
+  four_alike = five_alike[..4]
+  expect PlacesOutcome<Int>.popular([0, 0, 1, 1]).passes_checks(four_alike, four_alike, two_each())
+  outvoted = PlacesOutcome<Int>.popular([0, 0, 1, 1, none])
+  expect not outvoted.passes_checks(five_alike, five_alike, two_each())
 }

@@ -92,6 +92,10 @@ fn number_items<Item: Key + Copy + Owned>(
   numbered
 }
 
+pub fn Numbering.capacities(self, counts: Map<Item, Int>) -> List<Int> {
+  @items.map(item => counts.get(item) else 1)
+}
+
 // These are the same assignment, in numbers and in items.
 pub spec fn Numbering.names(self, numbers: [Size?], named: [Item?]) -> Bool {
   numbers.size == named.size and every applicant, given in numbers {

@@ -85,22 +85,69 @@ test "counts with nobody at all, and with someone who accepts nothing" {
   expect popular_for(["", "a", "a"], [("a", 2)]) == ["-", "a", "a"]
 }
 
-test "the first count below one is refused, even if nobody ranks its item" {
-  low = each(0, -1, Int.min_value())
-  expect ask(["a b"], [("a", 2), ("z", low), ("b", 0)]) fails BadCount { item: "z", .. }
+test "the first count below zero is refused, even if nobody ranks its item" {
+  low = each(-1, Int.min_value())
+  expect ask(["a b"], [("a", 2), ("z", low), ("b", -1)]) fails BadCount { item: "z", .. }
   expect ask([], [("z", low)]) fails BadCount { item: "z", .. }
 }
 
 test "a repeat is reported before a bad count" {
-  expect ask(["a b a"], [("a", 2), ("z", 0), ("b", 0)]) fails RepeatedItem {
+  expect ask(["a b a"], [("a", 2), ("z", each(0, -1)), ("b", 0)]) fails RepeatedItem {
     applicant: 0,
     place: 2,
   }
 }
 
 test "a bad count's message names the item" {
-  expect "{BadCount<Text> { item: "z", count: 0 }}"
-    == `"z" has a count of 0, and needs at least one place`
+  expect "{BadCount<Text> { item: "z", count: -1 }}" == `"z" has a count of -1, which is below zero`
+}
+
+test "nobody receives a closed item, even if they ranked nothing else" {
+  expect popular_for(["a b", "b c", "b"], [("b", 0)]) == ["a", "c", "-"]
+}
+
+test "a count of zero is accepted, whether or not its item is ranked" {
+  expect popular_for(["a b"], [("a", 2), ("z", 0), ("b", 0)]) == ["a"]
+}
+
+test "closing a crowd's backup, or every item, leaves a popular assignment" {
+  expect popular_for(["a b"; 3], [("b", 0)]).sorted() == ["-", "-", "a"]
+  expect popular_for(["a b"; 3], [("b", 0), ("a", 0)]) == ["-", "-", "-"]
+}
+
+test "a closed item is nobody's backup" {
+  fallback = fallback_for(["a z b"; 3], [("z", 0)])
+  expect spelled(fallback.assignment).sorted() == ["-", "a", "b"]
+  expect fallback.crowd == Crowd<Text> { applicants: [0, 1, 2], items: ["a", "b"] }
+  expect fallback.rooms == [1, 1] and extras(fallback) == ["1 at a"]
+}
+
+test "in a crowd, the best open item stands in for a closed first choice" {
+  fallback = fallback_for(["z a b"; 5], [("z", 0), ("a", 2), ("b", 2)])
+  expect spelled(fallback.assignment).sorted() == ["-", "a", "a", "b", "b"]
+  expect fallback.crowd == Crowd<Text> { applicants: [0, 1, 2, 3, 4], items: ["a", "b"] }
+  expect fallback.rooms == [2, 2] and extras(fallback) == ["1 at a"]
+  expect popular_for(["z a b"; 5], [("z", 0), ("a", 3), ("b", 2)]).sorted()
+    == ["a", "a", "a", "b", "b"]
+}
+
+test "a fallback counts choices in the rankings as they were given" {
+  fallback = fallback_for(["y z a b", "z a b", "a b"], [("y", 0), ("z", 0)])
+  expect spelled(fallback.assignment) == ["-", "b", "a"]
+  expect fallback.crowd == Crowd<Text> { applicants: [0, 1, 2], items: ["a", "b"] }
+}
+
+test "extra places are listed as their items first appear, at any place in a ranking" {
+  rankings = ["z e c", "a b", "a b", "a b", "z c d", "c d", "c d"]
+  expect extras(fallback_for(rankings, [("a", 1), ("z", 0)])) == ["1 at c", "1 at a"]
+}
+
+test "a closed item doesn't hide a bad count that comes after it" {
+  expect ask(["a b"], [("a", 0), ("z", -1), ("b", -2)]) fails BadCount { item: "z", count: -1 }
+}
+
+test "a repeat of a closed item is refused, at its place in the ranking as it was given" {
+  expect ask(["a", "z a z"], [("z", 0)]) fails RepeatedItem { applicant: 1, place: 2 }
 }
 
 test "crowded rankings are answered as the model's votes say" (seed: u64) {
