@@ -42,6 +42,7 @@ test "an item may be given as often as it has places, and no more" {
   counts = Map<Int, Int>.of_pairs([(0, 2)])
   expect is_valid<Int>(two_rivals, [0, 0], counts)
   expect not is_valid<Int>([[0], [0], [0]], [0, 0, 0], counts)
+  expect not is_valid<Int>(two_rivals, [1, 0], Map.of_pairs([(1, 0)]))
 }
 
 test "with several places, exactly the right assignments pass each check" (

@@ -73,7 +73,8 @@ test "no assignment to items with several places has better counts" (
 test "larger cases with several places agree with a weighted assignment" (seed: u64) {
   item_count = each(4, 8, 25)
   rankings = samples.skewed_rankings(seed, item_count, 6)
-  capacities = samples.capacities(seed, item_count, each(2, 6))
+  var capacities = samples.capacities(seed, item_count, each(2, 6))
+  if each(false, true) { capacities = samples.with_some_closed(seed, capacities) }
   assignment = search(rankings, capacities)
   expect model.is_allowed(rankings, assignment, capacities)
   expect model.choice_counts(rankings, assignment)

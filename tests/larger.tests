@@ -122,7 +122,8 @@ fn first_crowd_with_places(rankings: [List<Size>], capacities: [Int]) -> List<Si
 
 fn most_placed_with_places(rankings: [List<Size>], capacities: [Int]) -> Int {
   sure_count = rankings.count(ranking => {
-    ranking is [first, ..] and not model.is_oversubscribed(rankings, capacities, first)
+    model.best_open(ranking, capacities) is some(first)
+      and not model.is_oversubscribed(rankings, capacities, first)
   })
 
   everyone = List.filled_by(rankings.size, applicant => Size(applicant))
@@ -132,8 +133,11 @@ fn most_placed_with_places(rankings: [List<Size>], capacities: [Int]) -> Int {
 test "with places too, the textbook matching agrees with the model's votes" (
   world: SmallWorld,
   counts: SmallCounts,
+  seed: u64,
 ) {
-  (rankings, capacities) = (model.strict_rankings(world), model.capacities(counts))
+  rankings = model.strict_rankings(world)
+  var capacities = model.capacities(counts)
+  if each(false, true) { capacities = samples.with_some_closed(seed, capacities) }
   most = model.popular_assignments(rankings, capacities).map(model.placed_count).max()
   is_crowded = first_crowd_with_places(rankings, capacities) is not none
   expect most == if is_crowded { none } else { some(most_placed_with_places(rankings, capacities)) }
@@ -144,7 +148,8 @@ test "larger rankings with places get the most placed, or the first crowd and th
 ) {
   (item_count, most) = each((6, 12), (12, 6), (25, 3), (40, 2))
   rankings = samples.skewed_rankings(seed, item_count, each(3, 6))
-  capacities = samples.capacities(seed, item_count, most)
+  var capacities = samples.capacities(seed, item_count, most)
+  if each(false, true) { capacities = samples.with_some_closed(seed, capacities) }
   crowd = first_crowd_with_places(rankings, capacities)
   match assign_places(rankings, model.by_item(capacities)) {
     :popular(assignment) => {
@@ -161,6 +166,10 @@ test "larger rankings with places get the most placed, or the first crowd and th
       contenders = model.contenders(rankings, capacities)
       shortfall = contenders.size - most_seated(seat_options(rankings, capacities), contenders)
       expect fallback.extra_places.values().sum() == shortfall
+
+      in_order = Set.of(rankings.flat_map(ranking => ranking)).keys()
+      expect fallback.extra_places.keys()
+        == in_order.filter(item => fallback.extra_places.has(item))
 
       var more = model.by_item(capacities)
       for item, count in fallback.extra_places {

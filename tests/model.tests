@@ -94,26 +94,32 @@ pub fn best_choice_counts(rankings: [List<Size>], capacities: [Int] = []) -> Lis
     else panic("giving out nothing is always allowed")
 }
 
-fn fan_count(rankings: [List<Size>], item: Size) -> Int {
-  rankings.count(ranking => ranking.first() == item)
+// In a crowd, an applicant's best open item stands in for a closed first choice.
+pub fn best_open(ranking: [Size], capacities: [Int]) -> Size? {
+  ranking.first_where(item => capacity(capacities, item) > 0)
+}
+
+fn fan_count(rankings: [List<Size>], capacities: [Int], item: Size) -> Int {
+  rankings.count(ranking => best_open(ranking, capacities) == item)
 }
 
 pub fn is_oversubscribed(rankings: [List<Size>], capacities: [Int], item: Size) -> Bool {
-  fan_count(rankings, item) > capacity(capacities, item)
+  fan_count(rankings, capacities, item) > capacity(capacities, item)
 }
 
 pub fn room(rankings: [List<Size>], capacities: [Int], item: Size) -> Int {
   if is_oversubscribed(rankings, capacities, item) { return capacity(capacities, item) }
-  capacity(capacities, item) - fan_count(rankings, item)
+  capacity(capacities, item) - fan_count(rankings, capacities, item)
 }
 
 // Each applicant's first choice if it's oversubscribed, and then their backup if they have one too.
 pub fn options(rankings: [List<Size>], capacities: [Int]) -> List<List<Size>> {
   rankings.map(ranking => {
-    first = ranking.first() else return []
+    first = best_open(ranking, capacities) else return []
     if not is_oversubscribed(rankings, capacities, first) { return [] }
-    spare = ranking.filter(item => fan_count(rankings, item) < capacity(capacities, item))
-    ranking[..1] + spare.first_items(1)
+    spare =
+      ranking.filter(item => fan_count(rankings, capacities, item) < capacity(capacities, item))
+    [first] + spare.first_items(1)
   })
 }
 

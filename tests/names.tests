@@ -71,8 +71,10 @@ fn expect_same_places_with_names<Name: Key + Copy + Owned>(
   rankings: [List<Size>],
   names: [Name],
   seed: u64,
+  has_closed: Bool,
 ) {
-  capacities = samples.capacities(seed, names.size, 3)
+  var capacities = samples.capacities(seed, names.size, 3)
+  if has_closed { capacities = samples.with_some_closed(seed, capacities) }
   var rng = random.new(seed)
   var counts = List.filled_by(names.size, item => (names[item], capacities[item]))
   rng.shuffle(edit counts)
@@ -99,19 +101,32 @@ test "neither the items' names nor the order of the counts settles a tie" (seed:
   rankings = samples.skewed_rankings(seed, item_count, 6)
   var rng = random.new(seed), numbers = List.filled_by(item_count, item => item * 1000 - 2000)
   rng.shuffle(edit numbers)
-  expect_same_places_with_names(rankings, numbers, seed)
-  expect_same_places_with_names<Text>(rankings, numbers.map(number => "topic {number}"), seed)
+  has_closed = each(false, true)
+  expect_same_places_with_names(rankings, numbers, seed, has_closed)
+  expect_same_places_with_names<Text>(
+    rankings,
+    numbers.map(number => "topic {number}"),
+    seed,
+    has_closed,
+  )
 }
 
 test "other kinds of item get the same places as numbers" (seed: u64) {
   rankings = samples.crowded_rankings(seed, 9, 5)
-  expect_same_places_with_names<Int?>(rankings, [none, 0, 1, -1, Int.min_value()], seed)
-  expect_same_places_with_names<List<Int>>(rankings, [[], [0], [0, 0], [1], [0, 1]], seed)
+  has_closed = each(false, true)
+  expect_same_places_with_names<Int?>(rankings, [none, 0, 1, -1, Int.min_value()], seed, has_closed)
+  expect_same_places_with_names<List<Int>>(
+    rankings,
+    [[], [0], [0, 0], [1], [0, 1]],
+    seed,
+    has_closed,
+  )
   expect_same_places_with_names<Spot>(
     rankings,
     [:lobby, :room(0), :shed(""), :room(1), :shed("a")],
     seed,
+    has_closed,
   )
   desks = List.filled_by(5, at => Desk { floor: if at > 1 { at } else { none }, name: "{at % 2}" })
-  expect_same_places_with_names(rankings, desks, seed)
+  expect_same_places_with_names(rankings, desks, seed, has_closed)
 }

@@ -150,9 +150,7 @@ test "a repeat of a closed item is refused, at its place in the ranking as it wa
   expect ask(["a", "z a z"], [("z", 0)]) fails RepeatedItem { applicant: 1, place: 2 }
 }
 
-test "crowded rankings are answered as the model's votes say" (seed: u64) {
-  rankings = samples.crowded_rankings(seed, each(5, 6), 3)
-  capacities = samples.capacities(seed, 3, 2)
+fn expect_as_model(rankings: [List<Size>], capacities: [Int]) {
   winners = model.popular_assignments(rankings, capacities)
   match assign_places(rankings, model.by_item(capacities)) {
     :popular(assignment) => {
@@ -167,6 +165,24 @@ test "crowded rankings are answered as the model's votes say" (seed: u64) {
       expect fallback.extra_places.values().sum() == model.shortfall(rankings, capacities)
     }
   }
+}
+
+test "crowded rankings are answered as the model's votes say" (seed: u64) {
+  expect_as_model(samples.crowded_rankings(seed, each(5, 6), 3), samples.capacities(seed, 3, 2))
+}
+
+test "rankings with two closed items are answered as the model's votes say" (seed: u64) {
+  var rankings = samples.crowded_rankings(seed, each(4, 6), 3)
+  for closed in 3..5 { rankings = samples.also_ranking(seed, rankings, closed) }
+  expect_as_model(rankings, samples.capacities(seed, 3, each(1, 2)) + [0, 0])
+}
+
+test "closing an item that nobody ranks changes nothing" (seed: u64) {
+  item_count = each(8, 25, 60)
+  rankings = samples.skewed_rankings(seed, item_count, each(2, 6))
+  capacities = samples.capacities(seed, item_count, each(1, 3))
+  expect assign_places(rankings, model.by_item(capacities + [0]))
+    == assign_places(rankings, model.by_item(capacities))
 }
 
 test "one place for every item gives the label, assignment and crowd that `assign` does" (

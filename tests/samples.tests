@@ -33,3 +33,19 @@ pub fn capacities(seed: u64, item_count: Size, most: Size) -> List<Int> {
   var rng = random.new(~seed)
   List.filled_by(item_count, _ => rng.below(most) + 1)
 }
+
+// About a third of the items are closed.
+pub fn with_some_closed(seed: u64, open_capacities: [Int]) -> List<Int> {
+  var rng = random.new(seed +% 1)
+  open_capacities.map(capacity => if rng.below(3) == 0 { 0 } else { capacity })
+}
+
+// About half of the applicants also rank this item, at any place.
+pub fn also_ranking(seed: u64, take rankings: List<List<Size>>, item: Size) -> List<List<Size>> {
+  var rng = random.new(seed +% u64(item))
+  for edit ranking in rankings {
+    if rng.below(2) == 0 { ranking.insert(rng.below(ranking.size + 1), item) }
+  }
+
+  rankings
+}
