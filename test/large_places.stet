@@ -13,6 +13,14 @@ fn main() {
   check("half the places", skewed, counts_of(courses, 100), is_popular: false)
   check("so few places that few have a backup", skewed, counts_of(courses, 20), is_popular: true)
   check("the largest counts", skewed, counts_of(courses, Int.max_value()), is_popular: true)
+  check("50 courses are closed", even, with_closures(counts_of(courses, 250)), is_popular: true)
+  check(
+    "closures among favorites",
+    skewed,
+    with_closures(counts_of(courses, 200)),
+    is_popular: false,
+  )
+  check("every course is closed", skewed, counts_of(courses, 0), is_popular: true)
 
   agreeing: List<List<Int>> = List.filled(students, [0, 1, 2, 3, 4, 5, 6, 7])
   check("everyone agrees", agreeing, counts_of(courses, 200), is_popular: false)
@@ -45,6 +53,12 @@ fn check(shape: Str, rankings: [List<Int>], counts: Map<Int, Int>, is_popular: B
 
 fn counts_of(item_count: Size, count: Int) -> Map<Int, Int> {
   Map.of_pairs(List.filled_by(item_count, item => (Int(item), count)))
+}
+
+// Closes every tenth course.
+fn with_closures(take counts: Map<Int, Int>) -> Map<Int, Int> {
+  for course in 0..courses by 10 { counts[course] = 0 }
+  counts
 }
 
 fn course_rankings(is_skewed: Bool) -> List<List<Int>> {
