@@ -16,6 +16,46 @@ pub spec fn are_positive<Item: Key + Copy + Owned>(counts: SpecMap<Item, Int>) -
   every item: Item { capacity_of(counts, item) >= 1 }
 }
 
+pub spec fn are_nonnegative<Item: Key + Copy + Owned>(counts: SpecMap<Item, Int>) -> Bool {
+  every item: Item { capacity_of(counts, item) >= 0 }
+}
+
+pub spec fn is_closed<Item: Key + Copy + Owned>(counts: SpecMap<Item, Int>, item: Item) -> Bool {
+  capacity_of(counts, item) == 0
+}
+
+pub spec fn are_all_open<Item: Key + Copy + Owned>(
+  rankings: [List<Item>],
+  counts: SpecMap<Item, Int>,
+) -> Bool {
+  every ranking in rankings {
+    every item in ranking { not is_closed(counts, item) }
+  }
+}
+
+pub spec fn open_items<Item: Key + Copy + Owned>(
+  ranking: [Item],
+  counts: SpecMap<Item, Int>,
+) -> List<Item> {
+  ranking.filter(item => not is_closed(counts, item))
+}
+
+// A crowd, its rooms and the extra places go by these rankings, in which each applicant's best open
+// item is first.
+pub spec fn without_closed<Item: Key + Copy + Owned>(
+  rankings: [List<Item>],
+  counts: SpecMap<Item, Int>,
+) -> [List<Item>] {
+  opaque
+
+  claim result.size == rankings.size
+  claim every applicant, ranking in rankings { result[applicant] == open_items(ranking, counts) }
+
+  // The prover refuses a `map` that makes lists in a spec, since it can't limit their sizes.
+  last = rankings.last() else return []
+  without_closed(rankings[..rankings.size - 1], counts) + [open_items(last, counts)]
+}
+
 pub spec fn holder_count<Item: Key + Copy + Owned>(assignment: [Item?], item: Item) -> Int {
   range_list(0, assignment.size).count(person => assignment[person] == item)
 }

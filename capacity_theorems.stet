@@ -1,6 +1,8 @@
 // Why the quick tests in checks.stet settle questions about every possible assignment.
 
-import ./capacity_rules { are_positive, capacity_of, fan_count, holder_count, is_popular, is_valid }
+import ./capacity_rules {
+  are_all_open, are_nonnegative, capacity_of, fan_count, holder_count, is_popular, is_valid,
+}
 import ./counting
 import ./rules { first_choice_count, is_first_choice, place_of, placed_count, prefers, votes_for }
 import ./theorems { fits_a_list }
@@ -58,7 +60,7 @@ pub proof fn valid_overfills_nothing<Item: Key + Copy + Owned>(
   counts: SpecMap<Item, Int>,
   assignment: [Item?],
 ) {
-  require are_positive(counts), is_valid(rankings, counts, assignment)
+  require are_nonnegative(counts), is_valid(rankings, counts, assignment)
   claim every item: Item { holder_count(assignment, item) <= capacity_of(counts, item) }
 }
 
@@ -68,7 +70,7 @@ pub proof fn settled_is_popular<Item: Key + Copy + Owned>(
   counts: SpecMap<Item, Int>,
   assignment: [Item?],
 ) {
-  require are_positive(counts),
+  require are_nonnegative(counts),
     is_valid(rankings, counts, assignment),
     is_settled(rankings, counts, assignment)
   claim is_popular(rankings, counts, assignment)
@@ -107,7 +109,7 @@ proof fn settled_survives<Item: Key + Copy + Owned>(
   assignment: [Item?],
   rival: [Item?],
 ) {
-  require are_positive(counts),
+  require are_nonnegative(counts),
     is_settled(rankings, counts, assignment),
     is_valid(rankings, counts, rival)
   claim votes_for(rankings, rival, assignment) <= votes_for(rankings, assignment, rival)
@@ -217,7 +219,7 @@ pub proof fn served_fans_are_the_most<Item: Key + Copy + Owned>(
   counts: SpecMap<Item, Int>,
   assignment: [Item?],
 ) {
-  require are_positive(counts),
+  require are_nonnegative(counts),
     is_valid(rankings, counts, assignment),
     serves_fans(rankings, counts, assignment)
   claim capacity_rules.has_most_first_choices(rankings, counts, assignment)
@@ -247,7 +249,7 @@ pub proof fn the_most_first_choices_serve_fans<Item: Key + Copy + Owned>(
   counts: SpecMap<Item, Int>,
   assignment: [Item?],
 ) {
-  require fits_a_list(rankings.size), are_positive(counts)
+  require fits_a_list(rankings.size), are_nonnegative(counts)
   require capacity_rules.has_most_first_choices(rankings, counts, assignment)
   claim serves_fans(rankings, counts, assignment)
 
@@ -292,7 +294,10 @@ pub proof fn popular_is_settled<Item: Key + Copy + Owned>(
   counts: SpecMap<Item, Int>,
   assignment: [Item?],
 ) {
-  require fits_a_list(rankings.size), are_positive(counts), is_popular(rankings, counts, assignment)
+  require fits_a_list(rankings.size),
+    are_nonnegative(counts),
+    is_popular(rankings, counts, assignment)
+  require are_all_open(rankings, counts)
   claim is_settled(rankings, counts, assignment)
 
   prove every applicant, ranking in rankings {
@@ -315,7 +320,7 @@ proof fn envied_is_filled_by_fans<Item: Key + Copy + Owned>(
   envier: Int,
   item: Item,
 ) {
-  require fits_a_list(rankings.size), are_positive(counts)
+  require fits_a_list(rankings.size), are_nonnegative(counts), are_all_open(rankings, counts)
   require is_popular(rankings, counts, assignment), 0 <= envier < rankings.size
   require prefers(rankings[envier], item, assignment[envier])
   claim is_filled_by_fans(rankings, counts, assignment, item)
@@ -426,10 +431,11 @@ proof fn handing_over_is_valid<Item: Key + Copy + Owned>(
   taker: Int,
   item: Item,
 ) {
-  require are_positive(counts),
+  require are_nonnegative(counts),
     is_valid(rankings, counts, assignment),
     0 <= taker < rankings.size,
-    rankings[taker].has(item)
+    rankings[taker].has(item),
+    not capacity_rules.is_closed(counts, item)
   require loser == gives_way(rankings, counts, assignment, item)
   claim loser == -1 or (0 <= loser < rankings.size and assignment[loser] == item)
   claim is_valid(rankings, counts, handed_over(assignment, loser, taker, item))

@@ -2,7 +2,7 @@
 // never to fail for Ints and Texts, and stays for the sake of other items, which the proofs don't
 // cover.
 
-import ./capacity_rules { are_positive, capacity_of, fan_count, holder_count }
+import ./capacity_rules { are_nonnegative, capacity_of, fan_count, holder_count }
 import ./capacity_theorems
 import ./counting
 import ./rules
@@ -52,7 +52,8 @@ pub fn is_popular<Item: Key + Copy + Owned>(
   assignment: [Item?],
   counts: Map<Item, Int> = Map(),
 ) -> Bool {
-  proved require are_positive(SpecMap.of(counts))
+  proved require are_nonnegative(SpecMap.of(counts))
+  proved require capacity_rules.are_all_open(rankings, SpecMap.of(counts))
   claim result == capacity_rules.is_popular(rankings, SpecMap.of(counts), assignment)
 
   proof if capacity_rules.is_popular(rankings, SpecMap.of(counts), assignment) {
@@ -75,7 +76,7 @@ pub fn has_most_first_choices<Item: Key + Copy + Owned>(
   assignment: [Item?],
   counts: Map<Item, Int> = Map(),
 ) -> Bool {
-  proved require are_positive(SpecMap.of(counts))
+  proved require are_nonnegative(SpecMap.of(counts))
   claim result == capacity_rules.has_most_first_choices(rankings, SpecMap.of(counts), assignment)
 
   proof if capacity_rules.has_most_first_choices(rankings, SpecMap.of(counts), assignment) {
@@ -184,7 +185,7 @@ pub fn outnumber_room<Item: Key + Copy + Owned>(
   items: [Item],
   counts: Map<Item, Int>,
 ) -> Bool {
-  proved require are_positive(SpecMap.of(counts))
+  proved require are_nonnegative(SpecMap.of(counts))
   spec given = SpecMap.of(counts)
   claim result
     == (capacity_rules.is_crowded(rankings, given, applicants, items)

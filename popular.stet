@@ -10,6 +10,7 @@ must only panic explicitly
 import ./capacity_rules
 import ./capacity_theorems
 import ./checks
+import ./closing_theorems
 import ./room_theorems
 import ./rules
 import ./search/majority
@@ -130,6 +131,7 @@ pub fn assign_places<Item: Key + Copy + Owned>(
   counts: Map<Item, Int>,
 ) -> PlacesOutcome<Item> fails RepeatedItem | BadCount<Item> {
   spec places = SpecMap.of(counts)
+  spec open = capacity_rules.without_closed(rankings, places)
   spec are_strict = every ranking in rankings { rules.is_strict(ranking) }
 
   // Every call ends, with an answer or a refusal.
@@ -159,6 +161,19 @@ pub fn assign_places<Item: Key + Copy + Owned>(
     capacity_rules.is_valid(rankings, places, result.assignment())
   }
 
+  // Nobody receives a closed item.
+  claim if succeeds {
+    every given in result.assignment() {
+      if given is some(item) { counts.get(item) != 0 }
+    }
+  }
+
+  // A closed item is never named in a crowd, or given extra places.
+  claim if succeeds and result is :fallback(fallback) {
+    (every item in fallback.crowd.items { counts.get(item) != 0 })
+      and every item, _ in fallback.extra_places { counts.get(item) != 0 }
+  }
+
   // An assignment that's labeled popular never loses a vote.
   claim if succeeds and result is :popular(assignment) {
     capacity_rules.is_popular(rankings, places, assignment)
@@ -181,17 +196,18 @@ pub fn assign_places<Item: Key + Copy + Owned>(
   }
 
   // Its crowd is real, is the first to form, has no needless member, is in order and has its rooms.
+  // Here and in the next claim, a best open item stands in for a closed first choice.
   claim if succeeds and result is :fallback(fallback) {
     capacity_rules.is_named_crowd(
-      rankings, places, fallback.crowd.applicants, fallback.crowd.items, fallback.rooms,
+      open, places, fallback.crowd.applicants, fallback.crowd.items, fallback.rooms,
     )
   }
 
   // Its extra places are at oversubscribed items, add up to the shortfall and would leave no crowd.
   // proved.stet goes on to add them, and shows that the answer is then popular.
   claim if succeeds and result is :fallback(fallback) {
-    capacity_rules.make_up_shortfall(rankings, places, fallback.extra_places)
-      and capacity_rules.clear_every_crowd(rankings, places, fallback.extra_places)
+    capacity_rules.make_up_shortfall(open, places, fallback.extra_places)
+      and capacity_rules.clear_every_crowd(open, places, fallback.extra_places)
   }
 
   refuse_repeats(rankings)
@@ -206,11 +222,21 @@ pub fn assign_places<Item: Key + Copy + Owned>(
     rankings
   }
 
+  proof {
+    if capacity_rules.are_all_open(rankings, places) {
+      closing_theorems.open_rankings_stay_whole(rankings, places)
+    }
+
+    prove open_rankings == open
+    closing_theorems.only_open_items_are_left(rankings, places)
+    closing_theorems.the_same_are_popular(rankings, places)
+  }
+
   outcome = search_places(rankings, open_rankings, counts)
   proof if outcome is :fallback(fallback) {
     capacity_theorems.best_choices_start_with_firsts(rankings, places, fallback.assignment)
     room_theorems.crowd_leaves_nothing_popular(
-      rankings, places, fallback.crowd.applicants, fallback.crowd.items,
+      open_rankings, places, fallback.crowd.applicants, fallback.crowd.items,
     )
   }
 
@@ -293,6 +319,8 @@ fn without_closed<Item: Key + Copy + Owned>(
   rankings: [List<Item>],
   counts: Map<Item, Int>,
 ) -> List<List<Item>> {
+  claim result == capacity_rules.without_closed(rankings, SpecMap.of(counts))
+
   rankings.map(ranking => ranking.filter(item => counts.get(item) != 0))
 }
 
@@ -303,28 +331,34 @@ fn search_places<Item: Key + Copy + Owned>(
 ) -> PlacesOutcome<Item> {
   spec places = SpecMap.of(counts)
   proved require every ranking in rankings { rules.is_strict(ranking) }
-  proved require capacity_rules.are_positive(places)
+  proved require capacity_rules.are_nonnegative(places)
+  proved require capacity_rules.are_all_open(open_rankings, places)
+
+  // Calling `closes_any` here would stop a caller's release from using these claims for guards.
+  proved require if every _, count in counts { count != 0 } { open_rankings == rankings }
   claim if result is :popular(assignment) {
-    capacity_rules.is_largest_popular(rankings, places, assignment)
+    capacity_rules.is_largest_popular(open_rankings, places, assignment)
   }
 
   claim if result is :fallback(fallback) {
     capacity_rules.has_best_choices(rankings, places, fallback.assignment)
       and capacity_rules.is_named_crowd(
-        rankings, places, fallback.crowd.applicants, fallback.crowd.items, fallback.rooms,
+        open_rankings, places, fallback.crowd.applicants, fallback.crowd.items, fallback.rooms,
       )
-      and capacity_rules.make_up_shortfall(rankings, places, fallback.extra_places)
-      and capacity_rules.clear_every_crowd(rankings, places, fallback.extra_places)
+      and capacity_rules.make_up_shortfall(open_rankings, places, fallback.extra_places)
+      and capacity_rules.clear_every_crowd(open_rankings, places, fallback.extra_places)
   }
 
   numbered = Numbering<Item>.new(open_rankings)
   capacities = numbered.capacities(counts)
   spec by_number = numbering.counts_by_number(capacities)
-  prove numbered.translates(rankings, places, by_number)
+  prove numbered.translates(open_rankings, places, by_number)
   match rooms.search(numbered.rankings, capacities) {
     :found(numbers) => {
       assignment = numbered.to_items(numbers)
-      proof numbering.largest_is_kept(numbered, rankings, places, by_number, numbers, assignment)
+      proof numbering.largest_is_kept(
+        numbered, open_rankings, places, by_number, numbers, assignment,
+      )
       :popular(assignment)
     }
     :crowded(shortage) => {
@@ -333,10 +367,12 @@ fn search_places<Item: Key + Copy + Owned>(
       extra_places = numbered.to_counts(tally)
       proof {
         numbering.named_crowd_is_kept(
-          numbered, rankings, places, by_number, shortage.applicants, shortage.items, items,
+          numbered, open_rankings, places, by_number, shortage.applicants, shortage.items, items,
           shortage.rooms,
         )
-        numbering.extra_places_are_kept(numbered, rankings, places, by_number, tally, extra_places)
+        numbering.extra_places_are_kept(
+          numbered, open_rankings, places, by_number, tally, extra_places,
+        )
       }
 
       // A second choice is still a second when the first is closed, so this needs whole rankings.
@@ -386,7 +422,8 @@ fn PlacesOutcome.passes_checks<Item: Key + Copy + Owned>(
   open_rankings: [List<Item>],
   counts: Map<Item, Int>,
 ) -> Bool {
-  proved require capacity_rules.are_positive(SpecMap.of(counts))
+  proved require capacity_rules.are_nonnegative(SpecMap.of(counts))
+  proved require capacity_rules.are_all_open(open_rankings, SpecMap.of(counts))
 
   match self {
     :popular(assignment) => checks.is_popular(open_rankings, assignment, counts)

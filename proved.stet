@@ -1,6 +1,7 @@
 // Generic code is only proved for the types that it's used with, so this uses the usual two.
 
 import ./capacity_rules
+import ./closing_theorems
 import ./popular { Outcome }
 
 pub fn assign_numbers(rankings: [List<Int>]) -> Outcome<Int> { popular.assign(rankings) }
@@ -35,6 +36,11 @@ fn is_popular_with_extra_places<Item: Key + Copy + Owned>(
   }
 
   prove capacity_rules.is_total(SpecMap.of(counts), fallback.extra_places, SpecMap.of(more))
+  proof closing_theorems.same_closures_leave_the_same(
+    rankings,
+    SpecMap.of(counts),
+    SpecMap.of(more),
+  )
   outcome = popular.assign_places(rankings, more) catch _ { return false }
   outcome is :popular(_)
 }

@@ -2,7 +2,7 @@
 // backups.
 
 import ./capacity_rules {
-  are_positive, backup_of, capacity_of, fan_count, has_oversubscribed_first, holder_count,
+  are_nonnegative, backup_of, capacity_of, fan_count, has_oversubscribed_first, holder_count,
   is_oversubscribed, is_valid, is_contender, is_seating, set_aside_count, is_crowded, total_room,
   room_of,
 }
@@ -29,7 +29,7 @@ pub proof fn settled_gives_options<Item: Key + Copy + Owned>(
   counts: SpecMap<Item, Int>,
   assignment: [Item?],
 ) {
-  require are_positive(counts),
+  require are_nonnegative(counts),
     is_valid(rankings, counts, assignment),
     is_settled(rankings, counts, assignment)
   claim gives_options(rankings, counts, assignment)
@@ -168,7 +168,7 @@ pub proof fn valid_keeps_to_the_room<Item: Key + Copy + Owned>(
   counts: SpecMap<Item, Int>,
   assignment: [Item?],
 ) {
-  require are_positive(counts),
+  require are_nonnegative(counts),
     is_valid(rankings, counts, assignment),
     gives_options(rankings, counts, assignment)
 
@@ -217,7 +217,8 @@ pub proof fn crowd_leaves_nothing_popular<Item: Key + Copy + Owned>(
   items: [Item],
 ) {
   require theorems.fits_a_list(rankings.size),
-    are_positive(counts),
+    are_nonnegative(counts),
+    capacity_rules.are_all_open(rankings, counts),
     is_crowded(rankings, counts, group, items)
   claim every assignment: List<Item?> {
     not capacity_rules.is_popular(rankings, counts, assignment)
@@ -315,7 +316,7 @@ pub proof fn extra_places_are_right<Item: Key + Copy + Owned>(
   extra: Map<Item, Int>,
 ) {
   require theorems.fits_a_list(rankings.size),
-    are_positive(counts),
+    are_nonnegative(counts),
     are_for_set_aside(rankings, counts, seats, extra)
   claim capacity_rules.make_up_shortfall(rankings, counts, extra)
   claim capacity_rules.clear_every_crowd(rankings, counts, extra)
@@ -411,7 +412,7 @@ proof fn everyone_fits<Item: Key + Copy + Owned>(
   seats: [Item?],
   more: SpecMap<Item, Int>,
 ) {
-  require are_positive(counts),
+  require are_nonnegative(counts),
     is_seating(rankings, counts, seats),
     only_serves_more_fans(rankings, counts, more)
   require every item: Item {
@@ -443,7 +444,7 @@ proof fn reseated_keeps_to_the_room<Item: Key + Copy + Owned>(
   more: SpecMap<Item, Int>,
   item: Item,
 ) {
-  require are_positive(counts),
+  require are_nonnegative(counts),
     is_seating(rankings, counts, seats),
     only_serves_more_fans(rankings, counts, more)
   require capacity_of(more, item)

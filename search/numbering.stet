@@ -3,7 +3,7 @@
 part proofs/naming, proofs/naming_rooms
 
 import ../capacity_rules {
-  are_positive, backup_of, capacity_of, fan_count, holder_count, is_contender, is_popular,
+  are_nonnegative, backup_of, capacity_of, fan_count, holder_count, is_contender, is_popular,
   is_seating, is_valid, room_of, set_aside_count, total_room,
 }
 import ../capacity_theorems { fan_holder_count, is_settled }
@@ -61,11 +61,17 @@ pub spec fn spells<Item: Key + Copy + Owned>(
 pub fn Numbering.new(rankings: [List<Item>]) -> Numbering<Item> {
   claim never panics
   claim result.stands_for(rankings) and result.items.size <= 1 << 32
+  claim every item in result.items {
+    any ranking in rankings { ranking.has(item) }
+  }
 
   var numbers = Map<Item, Size>(), numbered = List<List<Size>>()
   numbered.reserve(rankings.size)
   for applicant, ranking in rankings {
     invariant counts_up(numbers) and numbered.size == applicant
+    invariant every item, _ in numbers {
+      any ranking in rankings { ranking.has(item) }
+    }
 
     numbered.push(number_items(edit numbers, ranking))
   }
@@ -84,6 +90,7 @@ fn number_items<Item: Key + Copy + Owned>(
   proved require counts_up(numbers)
   claim counts_up(numbers) and (old numbers).keys().is_prefix_of(numbers.keys())
   claim spells(numbers.keys(), result, ranking)
+  claim every item, _ in numbers { (old numbers).has(item) or ranking.has(item) }
 
   var numbered = List<Size>()
   numbered.reserve(ranking.size)

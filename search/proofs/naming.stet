@@ -36,8 +36,8 @@ pub spec fn Numbering.translates(
 ) -> Bool {
   @stands_for(rankings)
     and theorems.fits_a_list(rankings.size)
-    and are_positive(counts)
-    and are_positive(by_number)
+    and are_nonnegative(counts)
+    and are_nonnegative(by_number)
     and every number: Size {
       if number < @items.size {
         capacity_of(by_number, number) == capacity_of(counts, @items[number])
@@ -172,6 +172,7 @@ proof fn popularity_is_kept<Item: Key + Copy + Owned>(
   require numbered.translates(rankings, counts, by_number),
     numbered.names(numbers, named),
     numbers.size == rankings.size
+  require capacity_rules.are_all_open(rankings, counts)
   claim is_popular(rankings, counts, named) == is_popular(numbered.rankings, by_number, numbers)
   claim rules.placed_count(named) == rules.placed_count(numbers)
 
@@ -195,6 +196,7 @@ pub proof fn largest_is_kept<Item: Key + Copy + Owned>(
   named: [Item?],
 ) {
   require numbered.translates(rankings, counts, by_number), numbered.names(numbers, named)
+  require capacity_rules.are_all_open(rankings, counts)
   require capacity_rules.is_largest_popular(numbered.rankings, by_number, numbers)
   claim capacity_rules.is_largest_popular(rankings, counts, named)
 
