@@ -17,7 +17,10 @@ data Desk { floor: Int, name: Text }
 
 fn main() {
   desk = Desk { floor: 1, name: "window" }
-  Console.print("{are_placed(desk, 2)} {are_placed<Int?>(none, 2)} {are_placed(desk, 0)}")
+  Console.print("{are_placed(desk, 2)} {are_placed<Int?>(none, 2)} {are_placed(desk, -1)}")
+
+  closed = popular.assign_places<Desk>([[desk]], Map.of_pairs([(desk, 0)])) catch _ { return }
+  Console.print("{closed == :popular([none])}")
 }
 
 fn are_placed<Item: Key + Copy + Owned>(item: Item, count: Int) -> Bool {
@@ -28,4 +31,5 @@ fn are_placed<Item: Key + Copy + Owned>(item: Item, count: Int) -> Bool {
 END
 
 stet release
-test "$(out/main)" = "true true false"
+test "$(out/main)" = "true true false
+true"
