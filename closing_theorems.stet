@@ -1,10 +1,9 @@
 // Why closed items can be left out of the rankings without changing any vote.
 
 import ./capacity_rules {
-  are_all_open, is_closed, is_largest_popular, is_popular, is_valid, open_items, without_closed,
+  are_all_open, is_closed, is_popular, is_valid, open_items, without_closed,
 }
-import ./counting
-import ./rules { place_of, prefers, votes_for }
+import ./rules { prefers, votes_for }
 
 pub proof fn only_open_items_are_left<Item: Key + Copy + Owned>(
   rankings: [List<Item>],
@@ -19,8 +18,6 @@ pub proof fn open_rankings_stay_whole<Item: Key + Copy + Owned>(
 ) {
   require are_all_open(rankings, counts)
   claim without_closed(rankings, counts) == rankings
-
-  prove every ranking in rankings { open_items(ranking, counts) == ranking }
 }
 
 pub proof fn same_closures_leave_the_same<Item: Key + Copy + Owned>(
@@ -34,19 +31,6 @@ pub proof fn same_closures_leave_the_same<Item: Key + Copy + Owned>(
   prove every ranking in rankings { open_items(ranking, more) == open_items(ranking, counts) }
 }
 
-pub proof fn valid_gives_nothing_closed<Item: Key + Copy + Owned>(
-  rankings: [List<Item>],
-  counts: SpecMap<Item, Int>,
-  assignment: [Item?],
-) {
-  require is_valid(rankings, counts, assignment)
-  claim every given in assignment {
-    if given is some(item) { not is_closed(counts, item) }
-  }
-
-  counting.all_have_holders(assignment)
-}
-
 proof fn validity_is_kept<Item: Key + Copy + Owned>(
   rankings: [List<Item>],
   counts: SpecMap<Item, Int>,
@@ -54,8 +38,6 @@ proof fn validity_is_kept<Item: Key + Copy + Owned>(
 ) {
   claim is_valid(without_closed(rankings, counts), counts, assignment)
     == is_valid(rankings, counts, assignment)
-
-  counting.all_have_holders(assignment)
 }
 
 proof fn preference_is_kept<Item: Key + Copy + Owned>(
@@ -84,8 +66,6 @@ proof fn votes_are_kept<Item: Key + Copy + Owned>(
   open = without_closed(rankings, counts)
   claim votes_for(open, this, that) == votes_for(rankings, this, that)
 
-  valid_gives_nothing_closed(rankings, counts, this)
-  valid_gives_nothing_closed(rankings, counts, that)
   prove every voter, ranking in rankings {
     prefers(open[voter], this[voter], that[voter]) == prefers(ranking, this[voter], that[voter])
   } by {
@@ -110,6 +90,7 @@ proof fn popularity_is_kept<Item: Key + Copy + Owned>(
             and votes_for(open, assignment, rival) == votes_for(rankings, assignment, rival)
         }
     } by {
+      // Both have the same rivals, and each side of a vote gets the same count in both.
       validity_is_kept(rankings, counts, rival)
       if is_valid(rankings, counts, rival) {
         votes_are_kept(rankings, counts, rival, assignment)

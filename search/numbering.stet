@@ -69,9 +69,6 @@ pub fn Numbering.new(rankings: [List<Item>]) -> Numbering<Item> {
   numbered.reserve(rankings.size)
   for applicant, ranking in rankings {
     invariant counts_up(numbers) and numbered.size == applicant
-    invariant every item, _ in numbers {
-      any ranking in rankings { ranking.has(item) }
-    }
 
     numbered.push(number_items(edit numbers, ranking))
   }
