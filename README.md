@@ -1,6 +1,6 @@
 # popular
 
-Matches applicants to items, such as desks or project topics, from the applicants' rankings alone. It finds a *popular* assignment: no other would win a head-to-head vote in which each applicant votes for the one that gives them the better item. If there's no such assignment, it names the crowded group that prevents one, and gives a labeled fallback. Items can have several places.
+Matches applicants to items, such as desks or project topics, from the applicants' rankings alone. It finds a *popular* assignment: no other would win a head-to-head vote in which each applicant votes for the one that gives them the better item. If there's no such assignment, it names the crowded group that prevents one, and gives a labeled fallback. Items can have several places, or be closed.
 
 ## Using it
 Add it to your program with `stet add PATH/TO/THIS/FOLDER local/popular`.
@@ -58,14 +58,33 @@ That prints `Add 1 at robots` and `Popular: true`.
 | `assign_places` gives | When | What it holds |
 |-|-|-|
 | `:popular(assignment)` | Some assignment is popular | One that places as many applicants as any popular one does |
-| `:fallback(fallback)` | None is | `assignment` and `crowd`, as above. `rooms` has the room of each of `crowd.items`, in their order. `extra_places` maps items to the number of places to add |
+| `:fallback(fallback)` | None is | `assignment` and `crowd`, as above. `rooms` has the room of each of `crowd.items`, in their order. `extra_places` maps items to the number of places to add, in the order that the items first appear in the rankings |
 | The failure `RepeatedItem` | A ranking lists an item twice | As above |
-| The failure `BadCount` | Nothing is repeated, and a count is below one | The first such `item` in the counts, ranked or not, and its `count` |
+| The failure `BadCount` | Nothing is repeated, and a count is below zero | The first such `item` in the counts, ranked or not, and its `count` |
 
 - An item is *oversubscribed* if more applicants rank it first than it has places. Its *room* is then all its places. Any other item's room is what's left after those who rank it first.
 - An applicant's *backup* is their best item that fewer applicants rank first than it has places.
 - A *crowd* is a group of applicants, each with an oversubscribed first choice and a backup, who outnumber the room of those items.
 - The *shortfall* is the fewest of all such applicants who would have to be set aside for the rest to fit. The extra places add up to that, and clear every crowd and not just the one that's named. The fallback's own assignment doesn't use them.
+
+## Closing an item
+To close an item, set its count to zero and call `assign_places` again with the same rankings. Nobody receives it, and someone who ranked only closed items gets nothing. Don't remove its count, as that would leave it one place.
+
+```stet
+import local/popular
+
+fn main() {
+  rankings: List<List<Text>> = [["robots", "gardens"], ["gardens", "maps"], ["gardens"]]
+  counts = Map<Text, Int>.of_pairs([("gardens", 0)])
+  if popular.assign_places(rankings, counts) is :popular(topics) {
+    for applicant, topic in topics { Console.print("{applicant}: {topic else "no topic"}") }
+  }
+}
+```
+That prints `0: robots`, `1: maps` and `2: no topic`.
+
+- A closed item is never in a crowd or among the extra places. For the crowd, its rooms and the extra places, an applicant's best open item stands in for a closed first choice.
+- A fallback's assignment still counts choices in the rankings as they were given, so the item after a closed first choice is a second choice.
 
 ## What's proved
 These are proved of `assign` for rankings of any size, whose items are Ints or Texts:
@@ -79,31 +98,33 @@ These are proved of `assign` for rankings of any size, whose items are Ints or T
 
 These are proved of `assign_places`, for the same rankings and any counts:
 - It always ends, and never panics, short of running out of memory.
-- A call is refused exactly when a ranking repeats an item or a count is below one. The earliest repeat is reported, or if there's none, the first bad count.
+- A call is refused exactly when a ranking repeats an item or a count is below zero. The earliest repeat is reported, or if there's none, the first bad count.
 - Nobody receives an unranked item, and no item goes to more applicants than it has places.
+- Nobody receives a closed item, and one is never named in a crowd or given extra places.
 - An assignment that's labeled popular loses no vote to any other, and places as many applicants as any popular one.
 - A fallback is only given when every assignment would lose some vote. It has as many first choices as any assignment could, then as many seconds, and so on.
 - A fallback's crowd has one more applicant than its items have room, and each room is as reported. The items are just the crowd's first choices and then its backups, once each, and the applicants are in rising order. No smaller part of it is a crowd, and no other crowd is complete sooner.
 - Extra places are only at oversubscribed items, are at least one each, and add up to the shortfall.
 - Adding the extra places and asking again gives a popular assignment.
 
-rules.stet and capacity_rules.stet define the terms in these claims, and proved.stet has the last one. The proofs follow the searches themselves. Their lemmas are in search/proofs/, counting.stet and the three files of theorems.
+Votes and a fallback's choices go by the rankings as given. Crowds, rooms and extra places go by the rankings without their closed items. rules.stet and capacity_rules.stet define the terms in these claims, and proved.stet has the last one. The proofs follow the searches themselves. Their lemmas are in search/proofs/, counting.stet and the four files of theorems.
 
-**Other kinds of item** go through the same searches, which only see numbers. Refusals, and the steps to and from those numbers, are only tested for them. Whatever the item, each answer is also checked before it's returned: that it's valid, and that it's popular or else has the most first choices and a real crowd. The call would panic if that failed. The reported rooms and the extra places aren't part of that check.
+**Other kinds of item** go through the same searches, which only see numbers. Refusals, leaving out closed items, and the steps to and from those numbers, are only tested for them. Whatever the item, each answer is also checked before it's returned: that it's valid, and that it's popular or else has the most first choices and a real crowd. The call would panic if that failed. The reported rooms and the extra places aren't part of that check, and it takes the rankings without their closed items on trust.
 
 `stet add` reports those two calls of `panic`, one guard on a counter and seven loops that may not terminate, because it doesn't read the claims that rule them out. Your program's release proves the package's guards again for your own items, which can take a minute or so the first time. A program that says `must not panic` can't be released if its items are optionals, as the prover can't rule a `panic` out for them.
 
 **Only tested:**
 - Renaming the items only renames the answer, so ties don't depend on the names. Nor do they depend on the order of the counts.
-- With one place for every item, `assign_places` gives the label, assignment and crowd that `assign` does. A count of one or more for an item that nobody ranks changes nothing.
+- With one place for every item, `assign_places` gives the label, assignment and crowd that `assign` does. A count of zero or more for an item that nobody ranks changes nothing.
+- The order of the extra places.
 - How long a call takes.
 
-The tests also hold every possible vote in small cases. With up to 60 applicants, they compare sizes, crowds and shortfalls with a textbook matching, and fallbacks with a weighted assignment. Scripts run 200,000 applicants, and 100,000 with places. They also time rankings that agree against shuffled ones, and release a program that adds the package. Two more releases, with places and with `must not panic`, can take over a minute each, so they're in slow/ and are run by hand.
+The tests also hold every possible vote in small cases. With up to 60 applicants, they compare sizes, crowds and shortfalls with a textbook matching, and fallbacks with a weighted assignment. Scripts run 200,000 applicants, and 100,000 with places and with closed items. They also time rankings that agree against shuffled ones, and release a program that adds the package. Two more releases, with places and with `must not panic`, can take over a minute each, so they're in slow/ and are run by hand.
 
 ## Speed
 `assign` finds a popular assignment or a crowd in close to linear time. A fallback takes a round of matching for each place in the rankings that it has to use. A million applicants who each rank ten random items take a few seconds, and so do 5,000 who all rank the same 5,000 items in the same order.
 
-With places, 100,000 students who each rank 8 of 500 courses of 200 places take a fraction of a second. Places are counted and never listed, so a huge count costs nothing extra. Finding the crowd takes a matching for each halving of the applicants, so a fallback for a million can take a quarter of a minute.
+With places, 100,000 students who each rank 8 of 500 courses of 200 places take a fraction of a second, with or without 50 of the courses closed. Places are counted and never listed, so a huge count costs nothing extra. Finding the crowd takes a matching for each halving of the applicants, so a fallback for a million can take a quarter of a minute.
 
 Two slow cases are known, for either call:
 - Thousands of people share one order, and each stops at a different place in it. 4,000 people and items take about four seconds, and 8,000 take half a minute.
