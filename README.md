@@ -87,29 +87,32 @@ That prints `0: robots`, `1: maps` and `2: no topic`.
 - A fallback's assignment still counts choices in the rankings as they were given, so the item after a closed first choice is a second choice.
 
 ## What's proved
-These are proved of `assign` for rankings of any size, whose items are Ints or Texts:
-- It always ends, and never panics, short of running out of memory.
-- Rankings are refused exactly when one repeats an item, and the earliest repeat is the one reported.
-- Nobody receives an unranked item, and no item is given twice.
-- An assignment that's labeled popular loses no vote to any other, and places as many applicants as any popular one.
-- A fallback is only given when every assignment would lose some vote. It has as many first choices as any assignment could, then as many seconds, and so on.
-- A fallback's crowd has one more applicant than items, and those items include all their first choices and backups. No smaller part of it is a crowd, and no other crowd is complete sooner as the applicants are taken in order.
-- A crowd's applicants are in rising order, and its items have the first choices before the backups.
+The proofs cover rankings of any size and any counts, when the items are Ints or Texts.
 
-These are proved of `assign_places`, for the same rankings and any counts:
-- It always ends, and never panics, short of running out of memory.
-- A call is refused exactly when a ranking repeats an item or a count is below zero. The earliest repeat is reported, or if there's none, the first bad count.
-- Nobody receives an unranked item, and no item goes to more applicants than it has places.
-- Nobody receives a closed item, and one is never named in a crowd or given extra places.
+Of both `assign` and `assign_places`:
+- A call always ends, and never panics, short of running out of memory.
+- It's refused exactly when a ranking repeats an item or a count is below zero. The earliest repeat is reported, or if there's none, the first bad count.
+- Nobody receives an unranked item, and no item goes to more applicants than it has places. In `assign`, each item has one.
 - An assignment that's labeled popular loses no vote to any other, and places as many applicants as any popular one.
 - A fallback is only given when every assignment would lose some vote. It has as many first choices as any assignment could, then as many seconds, and so on.
-- A fallback's crowd has one more applicant than its items have room, and each room is as reported. The items are just the crowd's first choices and then its backups, once each, and the applicants are in rising order. No smaller part of it is a crowd, and no other crowd is complete sooner.
+- A fallback's crowd has one more applicant than its items have room for. Its applicants are in rising order. Its items are their first choices and then their backups, once each.
+- No smaller part of that crowd is a crowd, and no other crowd forms sooner as the applicants are taken in order.
+
+Of `assign_places` as well:
+- Nobody receives a closed item, and no closed item is named in a crowd or given extra places.
+- `rooms` has the true room of each of the crowd's items.
 - Extra places are only at oversubscribed items, are at least one each, and add up to the shortfall.
 - Adding the extra places and asking again gives a popular assignment.
 
-Votes and a fallback's choices go by the rankings as given. Crowds, rooms and extra places go by the rankings without their closed items. rules.stet and capacity_rules.stet define the terms in these claims, and proved.stet has the last one. The proofs follow the searches themselves. Their lemmas are in search/proofs/, counting.stet and the four files of theorems.
+Votes and a fallback's choices go by the rankings as given. Crowds, rooms and extra places go by the rankings without their closed items.
 
-**Other kinds of item** go through the same searches, which only see numbers. Refusals, leaving out closed items, and the steps to and from those numbers, are only tested for them. Whatever the item, each answer is also checked before it's returned: that it's valid, and that it's popular or else has the most first choices and a real crowd. The call would panic if that failed. The reported rooms and the extra places aren't part of that check, and it takes the rankings without their closed items on trust.
+Nothing is proved about who wins a tie between equally good assignments. It isn't always the earlier applicant, and it can change when someone drops an item that they weren't getting.
+
+The claims are in popular.stet and proved.stet, and their terms are defined in rules.stet and capacity_rules.stet. They're proved of the searches themselves, by the lemmas in search/proofs/, counting.stet and the four files of theorems.
+
+**Other kinds of item,** such as your own records, are turned into numbers and go through the same proved searches. The rest is only tested for them: refusals, leaving out closed items, and turning items into numbers and back.
+
+**Checked on every call,** whatever the item: nobody has an unranked item, no item is overfull, and the assignment is popular or else has the most first choices and a real crowd. Either call would `panic` if that failed. The check doesn't cover the reported rooms, the extra places, or whether the right items were left out as closed.
 
 `stet add` reports those two calls of `panic`, one guard on a counter and seven loops that may not terminate, because it doesn't read the claims that rule them out. Your program's release proves the package's guards again for your own items, which can take a minute or so the first time. A program that says `must not panic` can't be released if its items are optionals, as the prover can't rule a `panic` out for them.
 
