@@ -11,19 +11,19 @@ fn ask(rankings: [Str], take counts: List<(Text, Int)>) -> PlacesOutcome<Text> {
   assign_places(rankings.map(line => line.words().map(word => Text(word))), Map.of_pairs(counts))
 }
 
-fn popular_for(rankings: [Str], take counts: List<(Text, Int)>) -> List<Text> {
+pub fn popular_for(rankings: [Str], take counts: List<(Text, Int)>) -> List<Text> {
   :popular(assignment) = ask(rankings, counts) else panic("it should be popular")
   spelled(assignment)
 }
 
-fn fallback_for(rankings: [Str], take counts: List<(Text, Int)>) -> PlacesFallback<Text> {
+pub fn fallback_for(rankings: [Str], take counts: List<(Text, Int)>) -> PlacesFallback<Text> {
   :fallback(fallback) = ask(rankings, counts) else panic("it should be a fallback")
   fallback
 }
 
-fn spelled(assignment: [Text?]) -> List<Text> { assignment.map(given => given else "-") }
+pub fn spelled(assignment: [Text?]) -> List<Text> { assignment.map(given => given else "-") }
 
-fn extras(fallback: PlacesFallback<Text>) -> List<Text> {
+pub fn extras(fallback: PlacesFallback<Text>) -> List<Text> {
   fallback.extra_places.map((item, count) => "{count} at {item}")
 }
 

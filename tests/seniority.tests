@@ -1,0 +1,38 @@
+// Of two applicants with the same ranking, the earlier never does worse.
+
+import popular { Crowd, assign }
+import ./places { extras, fallback_for, popular_for, spelled }
+
+test "three who agree are served in turn, by either call" {
+  crowd = Crowd<Text> { applicants: [0, 1, 2], items: ["a", "b"] }
+  :fallback(plain) = assign<Text>(List.filled(3, ["a", "b", "c"])) else panic("it's not popular")
+  expect spelled(plain.assignment) == ["a", "b", "c"] and plain.crowd == crowd
+  counted = fallback_for(["a b c"; 3], [])
+  expect spelled(counted.assignment) == ["a", "b", "c"] and counted.crowd == crowd
+}
+
+test "those who agree are served in turn with others between them" {
+  fallback = fallback_for(["a b c", "x", "a b c", "x", "a b c"], [])
+  expect spelled(fallback.assignment) == ["a", "x", "b", "-", "c"]
+  expect fallback.crowd == Crowd<Text> { applicants: [0, 2, 4], items: ["a", "b"] }
+}
+
+test "a popular answer serves those who agree in turn" {
+  expect popular_for(["a", "a b", "a b"], [("a", 2)]) == ["a", "a", "b"]
+}
+
+test "a hundred who agree fill each item in turn" {
+  fallback = fallback_for(["a b c d"; 100], [("a", 20), ("b", 20), ("c", 20), ("d", 20)])
+  expect spelled(fallback.assignment)
+    == ["a", "b", "c", "d", "-"].flat_map(item => List.filled(20, Text(item)))
+  expect fallback.crowd
+    == Crowd<Text> { applicants: List.filled_by(41, at => Size(at)), items: ["a", "b"] }
+  expect fallback.rooms == [20, 20] and extras(fallback) == ["60 at a"]
+}
+
+test "those who agree on a closed first choice are served in turn" {
+  fallback = fallback_for(["z a b"; 5], [("z", 0), ("a", 2), ("b", 2)])
+  expect spelled(fallback.assignment) == ["a", "a", "b", "b", "-"]
+  expect fallback.crowd == Crowd<Text> { applicants: [0, 1, 2, 3, 4], items: ["a", "b"] }
+  expect fallback.rooms == [2, 2] and extras(fallback) == ["1 at a"]
+}
