@@ -13,6 +13,7 @@
 7. Adding the extra places and asking again always gives a popular assignment.
 8. Nobody receives a closed item, which is one whose count is zero.
 9. A closed item is never named in a crowd, or given extra places.
+10. Of two applicants whose rankings are the same as given, closed items included, the earlier never does worse. Getting nothing is worst.
 
 ## Other rules
 - Ties between equally good assignments, or between lists of extra places, are settled by the order of the rankings. They never go by chance, the items' names or the order of the counts, and never to a ranking for being shorter.

@@ -79,6 +79,9 @@ pub fn assign<Item: Key + Copy + Owned>(rankings: [List<Item>]) -> Outcome<Item>
   // Nobody receives an unranked item, and no item is given twice.
   claim if succeeds { rules.is_valid(rankings, result.assignment()) }
 
+  // Of two applicants with the same ranking, the earlier never does worse.
+  claim if succeeds { rules.respects_seniority(rankings, result.assignment()) }
+
   // An assignment that's labeled popular never loses a vote.
   claim if succeeds and result is :popular(assignment) { rules.is_popular(rankings, assignment) }
 
@@ -160,6 +163,9 @@ pub fn assign_places<Item: Key + Copy + Owned>(
   claim if succeeds {
     capacity_rules.is_valid(rankings, places, result.assignment())
   }
+
+  // Of two applicants with the same ranking, the earlier never does worse.
+  claim if succeeds { rules.respects_seniority(rankings, result.assignment()) }
 
   // Nobody receives a closed item.
   claim if succeeds {

@@ -33,6 +33,20 @@ pub spec fn prefers<Item: Key + Copy + Owned>(ranking: [Item], this: Item?, that
   place_of(ranking, this) < place_of(ranking, that)
 }
 
+// Of two applicants with the same ranking, the earlier does at least as well.
+pub spec fn respects_seniority<Item: Key + Copy + Owned>(
+  rankings: [List<Item>],
+  assignment: [Item?],
+) -> Bool {
+  assignment.size == rankings.size and every later, ranking in rankings {
+    every earlier in 0..later {
+      if rankings[earlier] == ranking {
+        not prefers(ranking, assignment[later], assignment[earlier])
+      }
+    }
+  }
+}
+
 // The number of applicants who would vote for this assignment over that one.
 pub spec fn votes_for<Item: Key + Copy + Owned>(
   rankings: [List<Item>],

@@ -63,6 +63,20 @@ fn place(ranking: [Size], given: Size?) -> Int {
   ranking.find(item) else panic("the item isn't ranked")
 }
 
+// The first two people who gave the same ranking, and of whom the earlier did worse.
+pub fn passed_over(rankings: [List<Size>], assignment: [Size?]) -> (Int, Int)? {
+  for later, ranking in rankings {
+    for earlier in 0..later {
+      if rankings[earlier] == ranking
+          and place(ranking, assignment[earlier]) > place(ranking, assignment[later]) {
+        return (earlier, later)
+      }
+    }
+  }
+
+  none
+}
+
 pub fn outvotes(rankings: [List<Size>], rival: [Size?], assignment: [Size?]) -> Bool {
   var margin = 0
   for applicant, ranking in rankings {

@@ -28,6 +28,12 @@ pub fn crowded_rankings(seed: u64, applicant_count: Size, item_count: Size) -> L
   })
 }
 
+// Each applicant copies one of the first few rankings.
+pub fn copying(seed: u64, rankings: [List<Size>], few: Size) -> List<List<Size>> {
+  var rng = random.new(seed +% 2)
+  rankings.map(_ => rankings[rng.below(min(few, rankings.size))])
+}
+
 // Each item has from one to `most` places.
 pub fn capacities(seed: u64, item_count: Size, most: Size) -> List<Int> {
   var rng = random.new(~seed)

@@ -1,7 +1,9 @@
 // Of two applicants with the same ranking, the earlier never does worse.
 
-import popular { Crowd, assign }
+import popular { Crowd, assign, assign_places }
+import ./model
 import ./places { extras, fallback_for, popular_for, spelled }
+import ./samples
 
 test "three who agree are served in turn, by either call" {
   crowd = Crowd<Text> { applicants: [0, 1, 2], items: ["a", "b"] }
@@ -35,4 +37,29 @@ test "those who agree on a closed first choice are served in turn" {
   expect spelled(fallback.assignment) == ["a", "a", "b", "b", "-"]
   expect fallback.crowd == Crowd<Text> { applicants: [0, 1, 2, 3, 4], items: ["a", "b"] }
   expect fallback.rooms == [2, 2] and extras(fallback) == ["1 at a"]
+}
+
+test "nobody is passed over for a later applicant with the same ranking" (seed: u64) {
+  drawn = samples.skewed_rankings(seed, each(4, 12, 100), each(3, 6))
+  rankings = samples.copying(seed, drawn, each(3, 60))
+  assignment = match assign(rankings) {
+    :popular(given) => given
+    :fallback(fallback) => fallback.assignment
+  }
+
+  expect model.passed_over(rankings, assignment) == none
+}
+
+test "nobody is passed over when items have places or are closed" (seed: u64) {
+  item_count = each(4, 12)
+  drawn = samples.skewed_rankings(seed, item_count, each(3, 6))
+  rankings = samples.copying(seed, drawn, each(3, 60))
+  var capacities = samples.capacities(seed, item_count, each(3, 12))
+  if each(false, true) { capacities = samples.with_some_closed(seed, capacities) }
+  assignment = match assign_places(rankings, model.by_item(capacities)) {
+    :popular(given) => given
+    :fallback(fallback) => fallback.assignment
+  }
+
+  expect model.passed_over(rankings, assignment) == none
 }
