@@ -17,6 +17,7 @@ import ./search/majority
 import ./search/numbering { Numbering }
 import ./search/rank_maximal
 import ./search/rooms
+import ./search/seniority
 import ./theorems
 
 // An assignment has each applicant's item at that applicant's position, or none if they go without.
@@ -273,6 +274,7 @@ fn first_repeat<Item: Key + Copy + Owned>(ranking: [Item]) -> Size? {
 
 fn search<Item: Key + Copy + Owned>(rankings: [List<Item>]) -> Outcome<Item> {
   proved require every ranking in rankings { rules.is_strict(ranking) }
+  claim rules.respects_seniority(rankings, result.assignment())
   claim if result is :popular(assignment) { rules.is_largest_popular(rankings, assignment) }
   claim if result is :fallback(fallback) {
     rules.has_best_choices(rankings, fallback.assignment)
@@ -286,11 +288,13 @@ fn search<Item: Key + Copy + Owned>(rankings: [List<Item>]) -> Outcome<Item> {
   spec no_counts = SpecMap<Item, Int>()
   match majority.search(numbered.rankings, numbered.items.size) {
     :found(numbers) => {
-      assignment = numbered.to_items(numbers)
+      found = numbered.to_items(numbers)
+      assignment = seniority.trade(rankings, found)
       proof {
         by_number = SpecMap<Size, Int>()
         theorems.one_place_keeps_largest(numbered.rankings, by_number, numbers)
-        numbering.largest_is_kept(numbered, rankings, no_counts, by_number, numbers, assignment)
+        numbering.largest_is_kept(numbered, rankings, no_counts, by_number, numbers, found)
+        seniority.largest_is_kept(rankings, rankings, no_counts, found, assignment)
         theorems.one_place_keeps_largest(rankings, no_counts, assignment)
       }
 
@@ -299,13 +303,13 @@ fn search<Item: Key + Copy + Owned>(rankings: [List<Item>]) -> Outcome<Item> {
     :crowded(shortage) => {
       capacities = List.filled(numbered.items.size, 1)
       numbers = rank_maximal.search(numbered.rankings, capacities)
-      assignment = numbered.to_items(numbers)
+      found = numbered.to_items(numbers)
+      assignment = seniority.trade(rankings, found)
       items = shortage.items.map(number => numbered.items[number])
       proof {
         by_number = numbering.counts_by_number(capacities)
-        numbering.best_choices_are_kept(
-          numbered, rankings, no_counts, by_number, numbers, assignment,
-        )
+        numbering.best_choices_are_kept(numbered, rankings, no_counts, by_number, numbers, found)
+        seniority.best_choices_are_kept(rankings, no_counts, found, assignment)
         theorems.one_place_keeps_rules(rankings, no_counts, assignment)
         numbering.first_crowd_is_kept(
           numbered, rankings, shortage.applicants, shortage.items, items,
@@ -339,9 +343,11 @@ fn search_places<Item: Key + Copy + Owned>(
   proved require every ranking in rankings { rules.is_strict(ranking) }
   proved require capacity_rules.are_nonnegative(places)
   proved require capacity_rules.are_all_open(open_rankings, places)
+  proved require seniority.keep_alike(rankings, open_rankings)
 
   // Calling `closes_any` here would stop a caller's release from using these claims for guards.
   proved require if every _, count in counts { count != 0 } { open_rankings == rankings }
+  claim rules.respects_seniority(rankings, result.assignment())
   claim if result is :popular(assignment) {
     capacity_rules.is_largest_popular(open_rankings, places, assignment)
   }
@@ -361,10 +367,13 @@ fn search_places<Item: Key + Copy + Owned>(
   prove numbered.translates(open_rankings, places, by_number)
   match rooms.search(numbered.rankings, capacities) {
     :found(numbers) => {
-      assignment = numbered.to_items(numbers)
-      proof numbering.largest_is_kept(
-        numbered, open_rankings, places, by_number, numbers, assignment,
-      )
+      found = numbered.to_items(numbers)
+      assignment = seniority.trade(rankings, found)
+      proof {
+        numbering.largest_is_kept(numbered, open_rankings, places, by_number, numbers, found)
+        seniority.largest_is_kept(rankings, open_rankings, places, found, assignment)
+      }
+
       :popular(assignment)
     }
     :crowded(shortage) => {
@@ -384,10 +393,12 @@ fn search_places<Item: Key + Copy + Owned>(
       // A second choice is still a second when the first is closed, so this needs whole rankings.
       whole = if closes_any(counts) { Numbering<Item>.new(rankings) } else { numbered }
       numbers = rank_maximal.search(whole.rankings, whole.capacities(counts))
-      assignment = whole.to_items(numbers)
+      found = whole.to_items(numbers)
+      assignment = seniority.trade(rankings, found)
       proof {
         whole_counts = numbering.counts_by_number(whole.capacities(counts))
-        numbering.best_choices_are_kept(whole, rankings, places, whole_counts, numbers, assignment)
+        numbering.best_choices_are_kept(whole, rankings, places, whole_counts, numbers, found)
+        seniority.best_choices_are_kept(rankings, places, found, assignment)
       }
 
       crowd = Crowd { applicants: shortage.applicants, items }

@@ -1,0 +1,157 @@
+// Has applicants with the same ranking trade items, so that the earlier ones get the better ones.
+// That changes no vote and no count of choices, so the searches needn't care who is earlier.
+
+part proofs/trades
+
+import ../capacity_rules { holder_count, is_rising, is_valid }
+import ../capacity_theorems { fan_holder_count }
+import ../rules { choice_count, is_first_choice, place_of, placed_count }
+import ../theorems
+
+// Each applicant takes the item of a different donor, who has the same ranking and may be
+// themselves.
+pub spec fn are_donors<Item: Key + Copy + Owned>(rankings: [List<Item>], donors: [Size]) -> Bool {
+  donors.size == rankings.size
+    and donors.all_distinct(donor => donor)
+    and every applicant, donor in donors {
+      donor < rankings.size and rankings[donor] == rankings[applicant]
+    }
+}
+
+pub spec fn is_trade_with<Item: Key + Copy + Owned>(
+  rankings: [List<Item>],
+  was: [Item?],
+  now: [Item?],
+  donors: [Size],
+) -> Bool {
+  are_donors(rankings, donors)
+    and was.size == rankings.size
+    and now.size == rankings.size
+    and every applicant, donor in donors { now[applicant] == was[donor] }
+}
+
+// Items have only changed hands between applicants with the same ranking.
+pub spec fn is_trade<Item: Key + Copy + Owned>(
+  rankings: [List<Item>],
+  was: [Item?],
+  now: [Item?],
+) -> Bool {
+  opaque
+  any donors: List<Size> { is_trade_with(rankings, was, now, donors) }
+}
+
+pub fn trade<Item: Key + Copy + Owned>(rankings: [List<Item>], assignment: [Item?]) -> List<Item?> {
+  proved require assignment.size == rankings.size
+  claim never panics
+  claim is_trade(rankings, assignment, result)
+  claim rules.respects_seniority(rankings, result)
+
+  places = List.filled_by(rankings.size, at => held_place(rankings[at], assignment[at]))
+  donors = find_donors(rankings, places)
+  traded = donors.map(donor => assignment[donor])
+  prove is_trade_with(rankings, assignment, traded, donors)
+  traded
+}
+
+fn held_place<Item: Key + Copy + Owned>(ranking: [Item], given: Item?) -> Int {
+  claim result == place_of(ranking, given)
+
+  item = given else return ranking.size
+  ranking.find(item) else ranking.size
+}
+
+fn find_donors<Item: Key + Copy + Owned>(rankings: [List<Item>], places: [Int]) -> List<Size> {
+  proved require places.size == rankings.size
+  claim are_donors(rankings, result)
+  claim every later, ranking in rankings {
+    every earlier in 0..later {
+      if rankings[earlier] == ranking { places[result[earlier]] <= places[result[later]] }
+    }
+  }
+
+  var donors = List.filled_by(rankings.size, applicant => Size(applicant))
+  groups = find_groups(rankings)
+  for at, group in groups {
+    invariant are_donors(rankings, donors)
+    invariant every done in groups[..at] { are_in_turn(donors, done, places) }
+
+    sort_among(edit donors, group, places)
+  }
+
+  donors
+}
+
+spec fn is_group<Item: Key + Copy + Owned>(rankings: [List<Item>], group: [Size]) -> Bool {
+  is_rising(group) and every member in group {
+    member < rankings.size and every other: Size {
+      if other < rankings.size { group.has(other) == (rankings[other] == rankings[member]) }
+    }
+  }
+}
+
+fn find_groups<Item: Key + Copy + Owned>(rankings: [List<Item>]) -> List<List<Size>> {
+  claim every group in result { is_group(rankings, group) }
+  claim every later, ranking in rankings {
+    every earlier in 0..later {
+      if rankings[earlier] == ranking {
+        any group in result { group.has(later) }
+      }
+    }
+  }
+
+  everyone = List.filled_by(rankings.size, applicant => Size(applicant))
+  everyone.group_by(applicant => rankings[applicant][..]).values()
+}
+
+spec fn are_in_turn(donors: [Size], group: [Size], places: [Int]) -> Bool {
+  require every member in group { member < donors.size and donors[member] < places.size }
+
+  every earlier in group {
+    every later in group {
+      if earlier < later { places[donors[earlier]] <= places[donors[later]] }
+    }
+  }
+}
+
+fn sort_among(edit donors: [Size], group: [Size], places: [Int]) {
+  proved require is_rising(group) and every member in group { member < donors.size }
+  proved require donors.all_distinct(donor => donor)
+  proved require every donor in donors { donor < places.size }
+  claim donors.all_distinct(donor => donor)
+  claim every applicant, donor in donors {
+    if group.has(applicant) {
+      any member in group { donor == (old donors)[member] }
+    } else {
+      donor == (old donors)[applicant]
+    }
+  }
+
+  claim are_in_turn(donors, group, places)
+
+  var best_first = group.map(member => donors[member])
+  best_first.sort_by_int(donor => places[donor])
+  prove best_first.all_distinct(donor => donor)
+  prove every donor in best_first {
+    any member in group { donor == donors[member] }
+  }
+
+  for at, member in group {
+    invariant every done in 0..at { donors[group[done]] == best_first[done] }
+    invariant every other, donor in donors { group.has(other) or donor == (old donors)[other] }
+
+    donors[member] = best_first[at]
+  }
+}
+
+// Applicants who have the same ranking have the same one in `others` too.
+pub spec fn keep_alike<Item: Key + Copy + Owned, Other: Key + Copy + Owned>(
+  rankings: [List<Item>],
+  others: [List<Other>],
+) -> Bool {
+  opaque
+  others.size == rankings.size and every one, ranking in rankings {
+    every another in 0..rankings.size {
+      if rankings[another] == ranking { others[another] == others[one] }
+    }
+  }
+}
