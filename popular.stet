@@ -13,6 +13,7 @@ import ./checks
 import ./closing_theorems
 import ./room_theorems
 import ./rules
+import ./search/grouping
 import ./search/majority
 import ./search/numbering { Numbering }
 import ./search/rank_maximal
@@ -289,7 +290,7 @@ fn search<Item: Key + Copy + Owned>(rankings: [List<Item>]) -> Outcome<Item> {
   match majority.search(numbered.rankings, numbered.items.size) {
     :found(numbers) => {
       found = numbered.to_items(numbers)
-      assignment = seniority.trade(rankings, found)
+      assignment = seniority.trade(rankings, numbered.rankings, found)
       proof {
         by_number = SpecMap<Size, Int>()
         theorems.one_place_keeps_largest(numbered.rankings, by_number, numbers)
@@ -304,7 +305,7 @@ fn search<Item: Key + Copy + Owned>(rankings: [List<Item>]) -> Outcome<Item> {
       capacities = List.filled(numbered.items.size, 1)
       numbers = rank_maximal.search(numbered.rankings, capacities)
       found = numbered.to_items(numbers)
-      assignment = seniority.trade(rankings, found)
+      assignment = seniority.trade(rankings, numbered.rankings, found)
       items = shortage.items.map(number => numbered.items[number])
       proof {
         by_number = numbering.counts_by_number(capacities)
@@ -343,7 +344,7 @@ fn search_places<Item: Key + Copy + Owned>(
   proved require every ranking in rankings { rules.is_strict(ranking) }
   proved require capacity_rules.are_nonnegative(places)
   proved require capacity_rules.are_all_open(open_rankings, places)
-  proved require seniority.keep_alike(rankings, open_rankings)
+  proved require grouping.stay_alike(rankings, open_rankings)
 
   // Calling `closes_any` here would stop a caller's release from using these claims for guards.
   proved require if every _, count in counts { count != 0 } { open_rankings == rankings }
@@ -368,7 +369,7 @@ fn search_places<Item: Key + Copy + Owned>(
   match rooms.search(numbered.rankings, capacities) {
     :found(numbers) => {
       found = numbered.to_items(numbers)
-      assignment = seniority.trade(rankings, found)
+      assignment = seniority.trade(rankings, numbered.rankings, found)
       proof {
         numbering.largest_is_kept(numbered, open_rankings, places, by_number, numbers, found)
         seniority.largest_is_kept(rankings, open_rankings, places, found, assignment)
@@ -394,7 +395,7 @@ fn search_places<Item: Key + Copy + Owned>(
       whole = if closes_any(counts) { Numbering<Item>.new(rankings) } else { numbered }
       numbers = rank_maximal.search(whole.rankings, whole.capacities(counts))
       found = whole.to_items(numbers)
-      assignment = seniority.trade(rankings, found)
+      assignment = seniority.trade(rankings, whole.rankings, found)
       proof {
         whole_counts = numbering.counts_by_number(whole.capacities(counts))
         numbering.best_choices_are_kept(whole, rankings, places, whole_counts, numbers, found)

@@ -7,6 +7,7 @@ import ../capacity_rules { holder_count, is_rising, is_valid }
 import ../capacity_theorems { fan_holder_count }
 import ../rules { choice_count, is_first_choice, place_of, placed_count }
 import ../theorems
+import ./grouping
 
 // Each applicant takes the item of a different donor, who has the same ranking and may be
 // themselves.
@@ -40,14 +41,19 @@ pub spec fn is_trade<Item: Key + Copy + Owned>(
   any donors: List<Size> { is_trade_with(rankings, was, now, donors) }
 }
 
-pub fn trade<Item: Key + Copy + Owned>(rankings: [List<Item>], assignment: [Item?]) -> List<Item?> {
-  proved require assignment.size == rankings.size
+// `numbered` has the rankings in numbers, and may leave out closed items. It only saves time.
+pub fn trade<Item: Key + Copy + Owned>(
+  rankings: [List<Item>],
+  numbered: [List<Size>],
+  assignment: [Item?],
+) -> List<Item?> {
+  proved require assignment.size == rankings.size and grouping.stay_alike(rankings, numbered)
   claim never panics
   claim is_trade(rankings, assignment, result)
   claim rules.respects_seniority(rankings, result)
 
   places = List.filled_by(rankings.size, at => held_place(rankings[at], assignment[at]))
-  donors = find_donors(rankings, places)
+  donors = find_donors(rankings, grouping.find_groups(rankings, numbered, places), places)
   traded = donors.map(donor => assignment[donor])
   prove is_trade_with(rankings, assignment, traded, donors)
   traded
@@ -60,8 +66,12 @@ fn held_place<Item: Key + Copy + Owned>(ranking: [Item], given: Item?) -> Int {
   ranking.find(item) else ranking.size
 }
 
-fn find_donors<Item: Key + Copy + Owned>(rankings: [List<Item>], places: [Int]) -> List<Size> {
-  proved require places.size == rankings.size
+fn find_donors<Item: Key + Copy + Owned>(
+  rankings: [List<Item>],
+  groups: [List<Size>],
+  places: [Int],
+) -> List<Size> {
+  proved require places.size == rankings.size and grouping.are_groups(rankings, groups, places)
   claim are_donors(rankings, result)
   claim every later, ranking in rankings {
     every earlier in 0..later {
@@ -70,37 +80,17 @@ fn find_donors<Item: Key + Copy + Owned>(rankings: [List<Item>], places: [Int]) 
   }
 
   var donors = List.filled_by(rankings.size, applicant => Size(applicant))
-  groups = find_groups(rankings)
   for at, group in groups {
     invariant are_donors(rankings, donors)
     invariant every done in groups[..at] { are_in_turn(donors, done, places) }
+    invariant every applicant, donor in donors {
+      donor == applicant or any done in groups[..at] { done.has(applicant) }
+    }
 
     sort_among(edit donors, group, places)
   }
 
   donors
-}
-
-spec fn is_group<Item: Key + Copy + Owned>(rankings: [List<Item>], group: [Size]) -> Bool {
-  is_rising(group) and every member in group {
-    member < rankings.size and every other: Size {
-      if other < rankings.size { group.has(other) == (rankings[other] == rankings[member]) }
-    }
-  }
-}
-
-fn find_groups<Item: Key + Copy + Owned>(rankings: [List<Item>]) -> List<List<Size>> {
-  claim every group in result { is_group(rankings, group) }
-  claim every later, ranking in rankings {
-    every earlier in 0..later {
-      if rankings[earlier] == ranking {
-        any group in result { group.has(later) }
-      }
-    }
-  }
-
-  everyone = List.filled_by(rankings.size, applicant => Size(applicant))
-  everyone.group_by(applicant => rankings[applicant][..]).values()
 }
 
 spec fn are_in_turn(donors: [Size], group: [Size], places: [Int]) -> Bool {
@@ -140,18 +130,5 @@ fn sort_among(edit donors: [Size], group: [Size], places: [Int]) {
     invariant every other, donor in donors { group.has(other) or donor == (old donors)[other] }
 
     donors[member] = best_first[at]
-  }
-}
-
-// Applicants who have the same ranking have the same one in `others` too.
-pub spec fn keep_alike<Item: Key + Copy + Owned, Other: Key + Copy + Owned>(
-  rankings: [List<Item>],
-  others: [List<Other>],
-) -> Bool {
-  opaque
-  others.size == rankings.size and every one, ranking in rankings {
-    every another in 0..rankings.size {
-      if rankings[another] == ranking { others[another] == others[one] }
-    }
   }
 }

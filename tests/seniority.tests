@@ -39,6 +39,11 @@ test "those who agree on a closed first choice are served in turn" {
   expect fallback.rooms == [2, 2] and extras(fallback) == ["1 at a"]
 }
 
+test "people whose rankings differ only in a closed item don't trade" {
+  expect popular_for(["a", "z a b", "a b"], [("a", 2), ("z", 0)]) == ["a", "b", "a"]
+  expect popular_for(["a", "z a b", "z a b"], [("a", 2), ("z", 0)]) == ["a", "a", "b"]
+}
+
 test "nobody is passed over for a later applicant with the same ranking" (seed: u64) {
   drawn = samples.skewed_rankings(seed, each(4, 12, 100), each(3, 6))
   rankings = samples.copying(seed, drawn, each(3, 60))

@@ -93,7 +93,9 @@ pub proof fn largest_is_kept<Item: Key + Copy + Owned>(
   was: [Item?],
   now: [Item?],
 ) {
-  require is_trade(rankings, was, now), keep_alike(rankings, open), theorems.fits_a_list(open.size)
+  require is_trade(rankings, was, now),
+    grouping.stay_alike(rankings, open),
+    theorems.fits_a_list(open.size)
   require capacity_rules.are_nonnegative(counts), capacity_rules.are_all_open(open, counts)
   require capacity_rules.is_largest_popular(open, counts, was)
   claim capacity_rules.is_largest_popular(open, counts, now)
