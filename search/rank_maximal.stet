@@ -20,11 +20,12 @@ pub fn search(rankings: [List<Size>], capacities: [Int]) -> List<Size?> {
   claim terminates
   claim capacity_rules.has_best_choices(rankings, counts_by_number(capacities), result)
 
-  item_count = capacities.size
   var pairs = Matching.new(rankings.size, capacities)
-  var zones = Zones.new(rankings.size, item_count)
+  var zones = Zones.new(rankings.size, capacities.size)
   var open_applicants = List.filled_by(rankings.size, applicant => Size(applicant))
-  var is_open_item = List.filled(item_count, true)
+
+  // A bid for an item with no places could change nothing, and would still cost a whole round.
+  var is_open_item = capacities.map(capacity => capacity > 0)
   spec var limits = Limits {
     capacities,
     links: pairs.links(),
