@@ -1,7 +1,7 @@
 # Notes
 
 ## Open questions
-- **Does closing an item move up the choices below it in a fallback?** The ticket has the best open item stand in only for the crowd, its rooms and the extra places. So we count a fallback's choices in the rankings as they were given: with z closed, a is still the second choice of "z a", and goes first to someone who ranks "a z".
+None.
 
 ## Rules that must always hold
 1. Nobody receives an item that they didn't rank.
@@ -16,7 +16,7 @@
 10. Of two applicants whose rankings are the same as given, closed items included, the earlier never does worse. Getting nothing is worst.
 
 ## Other rules
-- Ties between equally good assignments, or between lists of extra places, are settled by the order of the rankings. They never go by chance, the items' names or the order of the counts, and never to a ranking for being shorter.
+- Between different rankings, nothing is promised about who wins a tie. Ties between equally good assignments, or between lists of extra places, never go by chance, the items' names or the order of the counts.
 - A "second" is the second item of a ranking, whether or not it's somebody else's first, and even if the first is closed.
 - For the crowd, its rooms and the extra places, an applicant's best open item stands in for a closed first choice.
 - Extra places are listed in the order that their items first appear in the rankings.

@@ -84,7 +84,15 @@ fn main() {
 That prints `0: robots`, `1: maps` and `2: no topic`.
 
 - A closed item is never in a crowd or among the extra places. For the crowd, its rooms and the extra places, an applicant's best open item stands in for a closed first choice.
-- A fallback's assignment still counts choices in the rankings as they were given, so the item after a closed first choice is a second choice.
+- A fallback's assignment still counts choices in the rankings as they were given, so closing an item doesn't move up the choices below it. Someone whose first choice is closed queues for their next behind those who rank it first.
+- A misspelled item in the counts is ignored, so it closes nothing.
+
+## Ties, and asking again
+- **Of two applicants with the same ranking, the earlier does at least as well,** under either label, so list people by seniority or by lottery. Getting nothing is worst. The rankings have to be the same as given, closed items included.
+- **Between different rankings, nothing is promised about who wins a tie.** It may be the later applicant, and dropping an item can win one. It never depends on chance, the items' names or the order of the counts.
+- **Extra places are exact, and not a minimum.** Adding more can bring a fallback back. "a b", "a b c", "b c", "a b c" and "b c" need 1 extra place at b. With 2 places there the answer is popular, but with 3 it's a fallback.
+- **Adding the extra places can place fewer people.** "a", "a b c d", "a b c" and "a b" are all placed, but with the extra place at a, the first gets nothing.
+- **Asking again after any change can move people** whose items were already announced, even if the change seems unrelated.
 
 ## What's proved
 The proofs cover rankings of any size and any counts, when the items are Ints or Texts.
@@ -93,6 +101,7 @@ Of both `assign` and `assign_places`:
 - A call always ends, and never panics, short of running out of memory.
 - It's refused exactly when a ranking repeats an item or a count is below zero. The earliest repeat is reported, or if there's none, the first bad count.
 - Nobody receives an unranked item, and no item goes to more applicants than it has places. In `assign`, each item has one.
+- Of two applicants with the same ranking, the earlier never does worse.
 - An assignment that's labeled popular loses no vote to any other, and places as many applicants as any popular one.
 - A fallback is only given when every assignment would lose some vote. It has as many first choices as any assignment could, then as many seconds, and so on.
 - A fallback's crowd has one more applicant than its items have room for. Its applicants are in rising order. Its items are their first choices and then their backups, once each.
@@ -104,15 +113,15 @@ Of `assign_places` as well:
 - Extra places are only at oversubscribed items, are at least one each, and add up to the shortfall.
 - Adding the extra places and asking again gives a popular assignment.
 
-Votes and a fallback's choices go by the rankings as given. Crowds, rooms and extra places go by the rankings without their closed items.
+Votes, a fallback's choices and who has the same ranking go by the rankings as given. Crowds, rooms and extra places go by the rankings without their closed items.
 
-Nothing is proved about who wins a tie between equally good assignments. It isn't always the earlier applicant, and it can change when someone drops an item that they weren't getting.
+Nothing is proved about who wins a tie between different rankings.
 
 The claims are in popular.stet and proved.stet, and their terms are defined in rules.stet and capacity_rules.stet. They're proved of the searches themselves, by the lemmas in search/proofs/, counting.stet and the four files of theorems.
 
-**Other kinds of item,** such as your own records, are turned into numbers and go through the same proved searches. The rest is only tested for them: refusals, leaving out closed items, and turning items into numbers and back.
+**Other kinds of item,** such as your own records, are turned into numbers and go through the same proved searches. The rest is only tested for them: refusals, leaving out closed items, serving people with the same ranking in turn, and turning items into numbers and back.
 
-**Checked on every call,** whatever the item: nobody has an unranked item, no item is overfull, and the assignment is popular or else has the most first choices and a real crowd. Either call would `panic` if that failed. The check doesn't cover the reported rooms, the extra places, or whether the right items were left out as closed.
+**Checked on every call,** whatever the item: nobody has an unranked item, no item is overfull, and the assignment is popular or else has the most first choices and a real crowd. Either call would `panic` if that failed. The check doesn't cover the reported rooms, the extra places, the order among people with the same ranking, or whether the right items were left out as closed.
 
 `stet add` reports those two calls of `panic`, one guard on a counter and seven loops that may not terminate, because it doesn't read the claims that rule them out. Your program's release proves the package's guards again for your own items, which can take a minute or so the first time. A program that says `must not panic` can't be released if its items are optionals, as the prover can't rule a `panic` out for them.
 
@@ -122,7 +131,7 @@ The claims are in popular.stet and proved.stet, and their terms are defined in r
 - The order of the extra places.
 - How long a call takes.
 
-The tests also hold every possible vote in small cases. With up to 60 applicants, they compare sizes, crowds and shortfalls with a textbook matching, and fallbacks with a weighted assignment. Scripts run 200,000 applicants, and 100,000 with places and with closed items. They also time rankings that agree against shuffled ones, and release a program that adds the package. Two more releases, with places and with `must not panic`, can take over a minute each, so they're in slow/ and are run by hand.
+The tests also hold every possible vote in small cases. With up to 60 applicants, they compare sizes, crowds and shortfalls with a textbook matching, and fallbacks with a weighted assignment. Scripts run 200,000 applicants, and 100,000 with places and with closed items. They also time rankings that agree against shuffled ones, time long rankings with many closed items, and release a program that adds the package. Two more releases, with places and with `must not panic`, can take over a minute each, so they're in slow/ and are run by hand.
 
 ## Speed
 `assign` finds a popular assignment or a crowd in close to linear time. A fallback takes a round of matching for each place in the rankings that it has to use. A million applicants who each rank ten random items take a few seconds, and so do 5,000 who all rank the same 5,000 items in the same order.

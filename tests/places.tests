@@ -150,6 +150,36 @@ test "a repeat of a closed item is refused, at its place in the ranking as it wa
   expect ask(["a", "z a z"], [("z", 0)]) fails RepeatedItem { applicant: 1, place: 2 }
 }
 
+test "adding more than the extra places can bring a fallback back" {
+  rankings = ["a b", "a b c", "b c", "a b c", "b c"]
+  expect extras(fallback_for(rankings, [])) == ["1 at b"]
+  expect ask(rankings, [("b", 2)]) is :popular(_)
+  expect ask(rankings, [("b", 3)]) is :fallback(_)
+  expect ask(rankings, [("b", 4)]) is :popular(_)
+}
+
+test "adding the extra places can place fewer people" {
+  rankings = ["a", "a b c d", "a b c", "a b"]
+  fallback = fallback_for(rankings, [])
+  expect spelled(fallback.assignment) == ["a", "d", "c", "b"] and extras(fallback) == ["1 at a"]
+  expect popular_for(rankings, [("a", 2)]) == ["-", "a", "a", "b"]
+}
+
+test "an unrelated count can move people" {
+  rankings = ["c d", "a d", "a b", "z"]
+  expect popular_for(rankings, []) == ["c", "a", "b", "z"]
+  expect popular_for(rankings, [("z", 2)]) == ["c", "d", "a", "z"]
+}
+
+test "a misspelled item closes nothing" {
+  expect popular_for(["gardens"], [("garden", 0)]) == ["gardens"]
+}
+
+test "in a fallback, a closed first choice doesn't move up the next" {
+  fallback = fallback_for(["z a", "a z", "b c", "b c", "b c"], [("z", 0)])
+  expect spelled(fallback.assignment) == ["-", "a", "b", "c", "-"]
+}
+
 fn expect_as_model(rankings: [List<Size>], capacities: [Int]) {
   winners = model.popular_assignments(rankings, capacities)
   match assign_places(rankings, model.by_item(capacities)) {
