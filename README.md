@@ -136,8 +136,12 @@ The tests also hold every possible vote in small cases. With up to 60 applicants
 ## Speed
 `assign` finds a popular assignment or a crowd in close to linear time. A fallback takes a round of matching for each place in the rankings that it has to use. A million applicants who each rank ten random items take a few seconds, and so do 5,000 who all rank the same 5,000 items in the same order.
 
-With places, 100,000 students who each rank 8 of 500 courses of 200 places take a fraction of a second, with or without 50 of the courses closed. Places are counted and never listed, so a huge count costs nothing extra. Finding the crowd takes a matching for each halving of the applicants, so a fallback for a million can take a quarter of a minute.
+With places, 100,000 students who each rank 8 of 500 courses of 200 places take a fraction of a second, with or without 50 of the courses closed. Places are counted and never listed, so a huge count costs nothing extra. Closed items add no rounds: a fallback for 400,000 people, one of whom ranks 40,000 closed items first, takes about a second.
 
-Two slow cases are known, for either call:
-- Thousands of people share one order, and each stops at a different place in it. 4,000 people and items take about four seconds, and 8,000 take half a minute.
-- A huge input has some long rankings that agree, since each round looks at every applicant and item. Adding 300 people with the same 300 items to that million doubles its time, and 1,000 with the same 1,000 take it to about half a minute.
+These are the slow cases that are known. Each time was measured, and varies with the machine.
+- **Many people share one order, and stop at different places in it.** With places, a few hundred items are enough. If student i of 100,000 ranks courses 0 to i mod 500, which have 200 places each, it takes 34 to 43 seconds. With one place each, 4,000 people and items take about four seconds, and 8,000 take half a minute.
+- **Short rankings link nearly full items into a long row,** even if the answer is popular. Say that items 0 to 1,000 have 1,001 places each, and 1,000 people rank each neighboring pair in turn, the even item first. That takes under a second. With 1,000 more who rank "0 1" it takes 10 to 15 seconds, and with 1,900 more, 29 to 47.
+- **A huge fallback has some long rankings, whether or not they agree,** since each round looks at every applicant and item.
+  - A fallback for a million who each rank an item of their own takes about a second. With 3,000 more who each rank 3,000 of those items at random, it takes 2 to 4 seconds. If they draw from 3,000 free items as well, it takes about 40.
+  - Adding 300 people with the same 300 items to the million who rank ten doubles its time, and 1,000 with the same 1,000 take it to about half a minute.
+- **`assign_places` has to find a crowd among very many people,** which takes a matching for each halving of the applicants. A fallback for a million can take a quarter of a minute, or longer in the cases above.
