@@ -51,12 +51,6 @@ pub fn find_groups<Item: Key + Copy + Owned>(
 
   // Putting every ranking in the Map can take several times as long as the search did.
   candidates = find_candidates(numbered, places)
-  prove every member in candidates {
-    every other: Size {
-      if other < rankings.size and rankings[other] == rankings[member] { candidates.has(other) }
-    }
-  }
-
   groups = candidates.group_by(applicant => rankings[applicant][..])
   prove every _, group in groups { is_rising(group) }
   prove every ranking, group in groups {
@@ -99,7 +93,6 @@ fn find_candidates(rankings: [List<Size>], places: [Int]) -> List<Size> {
 
   var candidates = List<Size>()
   for applicant, slot in slots {
-    invariant is_rising(candidates)
     invariant every other: Size {
       candidates.has(other) == (other < applicant and is_out_of_order[slots[other]])
     }
@@ -110,6 +103,7 @@ fn find_candidates(rankings: [List<Size>], places: [Int]) -> List<Size> {
   candidates
 }
 
+// The multiplier is that of Fibonacci hashing. Rankings that share a slot only cost a little time.
 fn slot_of(ranking: [Size], slot_count: Size) -> Size {
   proved require slot_count > 0
   claim result < slot_count

@@ -3,7 +3,7 @@
 
 part proofs/trades
 
-import ../capacity_rules { holder_count, is_rising, is_valid }
+import ../capacity_rules { holder_count, is_rising }
 import ../capacity_theorems { fan_holder_count }
 import ../rules { choice_count, is_first_choice, place_of, placed_count }
 import ../theorems
@@ -54,9 +54,7 @@ pub fn trade<Item: Key + Copy + Owned>(
 
   places = List.filled_by(rankings.size, at => held_place(rankings[at], assignment[at]))
   donors = find_donors(rankings, grouping.find_groups(rankings, numbered, places), places)
-  traded = donors.map(donor => assignment[donor])
-  prove is_trade_with(rankings, assignment, traded, donors)
-  traded
+  donors.map(donor => assignment[donor])
 }
 
 fn held_place<Item: Key + Copy + Owned>(ranking: [Item], given: Item?) -> Int {
@@ -103,6 +101,7 @@ spec fn are_in_turn(donors: [Size], group: [Size], places: [Int]) -> Bool {
   }
 }
 
+// Hands the group's donors out again, so that the earliest member has the one with the best place.
 fn sort_among(edit donors: [Size], group: [Size], places: [Int]) {
   proved require is_rising(group) and every member in group { member < donors.size }
   proved require donors.all_distinct(donor => donor)

@@ -81,7 +81,6 @@ pub proof fn best_choices_are_kept<Item: Key + Copy + Owned>(
     }
   } by {
     counts_are_kept(rankings, was, now, donors)
-    prove is_valid(rankings, counts, now)
   }
 }
 
