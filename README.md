@@ -123,7 +123,7 @@ The claims are in popular.stet and proved.stet, and their terms are defined in r
 
 **Checked on every call,** whatever the item: nobody has an unranked item, no item is overfull, and the assignment is popular or else has the most first choices and a real crowd. Either call would `panic` if that failed. The check doesn't cover the reported rooms, the extra places, the order among people with the same ranking, or whether the right items were left out as closed.
 
-`stet add` reports those two calls of `panic`, one guard on a counter and seven loops that may not terminate, because it doesn't read the claims that rule them out. Your program's release proves the package's guards again for your own items, which can take a minute or so the first time. A program that says `must not panic` can't be released if its items are optionals, as the prover can't rule a `panic` out for them.
+`stet add` reports those two calls of `panic`, one guard on a counter and seven loops that may not terminate, because it doesn't read the claims that rule them out. Your program's release proves the package's guards again for your own items, which can take a minute or two the first time. A program that says `must not panic` can't be released if its items are optionals, as the prover can't rule a `panic` out for them.
 
 **Only tested:**
 - Renaming the items only renames the answer, so ties don't depend on the names. Nor do they depend on the order of the counts.
@@ -131,7 +131,7 @@ The claims are in popular.stet and proved.stet, and their terms are defined in r
 - The order of the extra places.
 - How long a call takes.
 
-The tests also hold every possible vote in small cases. With up to 60 applicants, they compare sizes, crowds and shortfalls with a textbook matching, and fallbacks with a weighted assignment. Scripts run 200,000 applicants, and 100,000 with places and with closed items. They also time rankings that agree against shuffled ones, time long rankings with many closed items, and release a program that adds the package. Two more releases, with places and with `must not panic`, can take over a minute each, so they're in slow/ and are run by hand.
+The tests also hold every possible vote in small cases. With up to 60 applicants, they compare sizes, crowds and shortfalls with a textbook matching, and fallbacks with a weighted assignment. Scripts run 200,000 applicants, and 100,000 with places and with closed items. They also time rankings that agree against shuffled ones, and long rankings with many closed items. Three scripts release a program that adds the package: a plain one, one with places and one with `must not panic`. They can take over a minute each, so they're in slow/ and are run by hand.
 
 ## Speed
 `assign` finds a popular assignment or a crowd in close to linear time. A fallback takes a round of matching for each place in the rankings that it has to use. A million applicants who each rank ten random items take a few seconds, and so do 5,000 who all rank the same 5,000 items in the same order.

@@ -1,5 +1,5 @@
 #!/bin/sh
-# What test/as_dependency.sh does, for a caller of `assign_places`. Run it from the top folder.
+# What slow/as_dependency.sh does, for a caller of `assign_places`. Run it from the top folder.
 set -eu
 
 package=$PWD

@@ -1,6 +1,7 @@
 #!/bin/sh
 # A caller's release proves this package's guards again, for its own item types and without the
 # files in proofs/found/. So a proof that only just passes here could stop a caller from releasing.
+# Run it from the top folder.
 set -eu
 
 package=$PWD
