@@ -1,4 +1,4 @@
-import ./tests/model { SmallCounts, SmallWorld }
+import ./tests/support/model { SmallCounts, SmallWorld }
 
 const two_rivals: List<List<Int>> = [[0, 1], [0]]
 

@@ -1,4 +1,4 @@
-import ../tests/model { SmallWorld }
+import ../tests/support/model { SmallWorld }
 
 test "a backup skips the items that others rank first" {
   expect search([[0, 1, 2], [0, 1, 2], [1, 0, 3]], 4) == :found([0, 2, 1])

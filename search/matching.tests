@@ -1,4 +1,4 @@
-import ../tests/model { SmallCounts, SmallWorld }
+import ../tests/support/model { SmallCounts, SmallWorld }
 
 test "the matching stays as large as possible as applicants are linked" (
   world: SmallWorld,

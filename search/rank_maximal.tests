@@ -1,6 +1,6 @@
 import graph
-import ../tests/model { SmallCounts, SmallWorld }
-import ../tests/samples
+import ../tests/support/model { SmallCounts, SmallWorld }
+import ../tests/support/samples
 
 fn ones(item_count: Size) -> List<Int> { List.filled(item_count, 1) }
 

@@ -1,5 +1,5 @@
-import ../tests/model { SmallCounts, SmallWorld }
-import ../tests/samples
+import ../tests/support/model { SmallCounts, SmallWorld }
+import ../tests/support/samples
 
 test "an item that just fits those who rank it first is nobody's backup" {
   expect search([[0, 1, 2], [0, 1, 2], [1], [1]], [1, 2, 1]) == :found([0, 2, 1, 1])

@@ -1,4 +1,4 @@
-import ../tests/model { SmallItem }
+import ../tests/support/model { SmallItem }
 
 test "a whole row moves over for someone who can only sit at its end" {
   var seating = Seating.new(3)

@@ -2,8 +2,8 @@
 
 import popular { Crowd, Fallback, Outcome, RepeatedItem, assign, assign_places }
 import random
-import ./model { SmallWorld }
-import ./samples
+import ./support/model { SmallWorld }
+import ./support/samples
 
 fn renamed<Name: Key + Copy + Owned>(outcome: Outcome<Size>, names: [Name]) -> Outcome<Name> {
   match outcome {
@@ -47,6 +47,11 @@ test "renaming the items of larger rankings only renames the answer" (seed: u64)
 
 data Desk { floor: Int?, name: Text }
 type Spot = lobby | room(Int) | shed(Text)
+
+test "an item can be a record" {
+  (low, high) = (Desk { floor: 1, name: "A" }, Desk { floor: 2, name: "A" })
+  expect assign<Desk>([[high, low], [high]]) == :popular([low, high])
+}
 
 // The proofs don't cover these. An item that's none or empty mustn't be taken for going without.
 test "other kinds of item get the same answer as numbers" (world: SmallWorld) {

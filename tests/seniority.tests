@@ -1,9 +1,9 @@
 // Of two applicants with the same ranking, the earlier never does worse.
 
 import popular { Crowd, assign, assign_places }
-import ./model
-import ./places { extras, fallback_for, popular_for, spelled }
-import ./samples
+import ./support/model
+import ./support/samples
+import ./support/shorthand { extras, fallback_for, popular_for, spelled }
 
 test "three who agree are served in turn, by either call" {
   crowd = Crowd<Text> { applicants: [0, 1, 2], items: ["a", "b"] }

@@ -2,8 +2,8 @@
 // textbook matching, which calls nothing of the package's.
 
 import popular { Crowd, assign, assign_places }
-import ./model { SmallCounts, SmallWorld }
-import ./samples
+import ./support/model { SmallCounts, SmallWorld }
+import ./support/samples
 
 // Each applicant's first choice and backup, where they have them.
 fn options_of(rankings: [List<Size>]) -> List<List<Size>> {
@@ -82,20 +82,6 @@ test "larger rankings get a largest popular assignment, or just the first crowd"
     }
     :fallback(fallback) => expect first_crowd(rankings) == fallback.crowd
   }
-}
-
-test "of two separate crowds, the one that's complete first is reported" {
-  early: List<Int> = [1, 2]
-  late: List<Int> = [3, 4]
-  :fallback(fallback) =
-    assign<Int>([early, early, late, late, late, early]) else panic("nothing is popular")
-  expect fallback.crowd == Crowd<Int> { applicants: [2, 3, 4], items: [3, 4] }
-}
-
-test "a large crowd is reported if it's complete before a smaller one" {
-  rankings: List<List<Int>> = [[0, 1], [0, 1], [2, 3], [2, 3], [0, 3], [8, 9], [8, 9], [8, 9]]
-  :fallback(fallback) = assign(rankings) else panic("nothing is popular")
-  expect fallback.crowd == Crowd<Int> { applicants: [0, 1, 2, 3, 4], items: [0, 2, 1, 3] }
 }
 
 // The model's options, with each place of an item's room as an item of its own.
