@@ -14,24 +14,23 @@ test "a count of zero is accepted, whether or not its item is ranked" {
 }
 
 test "closing a crowd's backup, or every item, leaves a popular assignment" {
-  expect popular_for(["a b"; 3], [("b", 0)]).sorted() == ["-", "-", "a"]
+  expect popular_for(["a b"; 3], [("b", 0)]) == ["a", "-", "-"]
   expect popular_for(["a b"; 3], [("b", 0), ("a", 0)]) == ["-", "-", "-"]
 }
 
 test "a closed item is nobody's backup" {
   fallback = fallback_for(["a z b"; 3], [("z", 0)])
-  expect spelled(fallback.assignment).sorted() == ["-", "a", "b"]
+  expect spelled(fallback.assignment) == ["a", "b", "-"]
   expect fallback.crowd == Crowd<Text> { applicants: [0, 1, 2], items: ["a", "b"] }
   expect fallback.rooms == [1, 1] and extras(fallback) == ["1 at a"]
 }
 
-test "in a crowd, the best open item stands in for a closed first choice" {
+test "the best open item stands in for a closed first choice, and is served in turn" {
   fallback = fallback_for(["z a b"; 5], [("z", 0), ("a", 2), ("b", 2)])
-  expect spelled(fallback.assignment).sorted() == ["-", "a", "a", "b", "b"]
+  expect spelled(fallback.assignment) == ["a", "a", "b", "b", "-"]
   expect fallback.crowd == Crowd<Text> { applicants: [0, 1, 2, 3, 4], items: ["a", "b"] }
   expect fallback.rooms == [2, 2] and extras(fallback) == ["1 at a"]
-  expect popular_for(["z a b"; 5], [("z", 0), ("a", 3), ("b", 2)]).sorted()
-    == ["a", "a", "a", "b", "b"]
+  expect popular_for(["z a b"; 5], [("z", 0), ("a", 3), ("b", 2)]) == ["a", "a", "a", "b", "b"]
 }
 
 test "a fallback counts choices in the rankings as they were given" {

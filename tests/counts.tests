@@ -8,9 +8,9 @@ import ./support/shorthand { as_outcome, extras, fallback_for, popular_for, spel
 test "a count can be the largest Int" {
   huge = Int.max_value()
   expect popular_for(["a b"; 3], [("a", huge), ("b", huge)]) == ["a", "a", "a"]
-  expect popular_for(["a b"; 3], [("b", huge)]).sorted() == ["a", "b", "b"]
+  expect popular_for(["a b"; 3], [("b", huge)]) == ["a", "b", "b"]
   fallback = fallback_for(["a b c"; 4], [("c", huge)])
-  expect spelled(fallback.assignment).sorted() == ["a", "b", "c", "c"]
+  expect spelled(fallback.assignment) == ["a", "b", "c", "c"]
 }
 
 test "a count for an item that nobody ranks changes nothing" {

@@ -7,22 +7,20 @@ test "three people who agree get a fallback, and are named as the crowd" {
   same: List<Text> = ["window", "corner", "door"]
   :fallback(fallback) = assign<Text>([same, ["attic"], same, same]) else panic("it's not popular")
   expect fallback.crowd == Crowd<Text> { applicants: [0, 2, 3], items: ["window", "corner"] }
-  expect fallback.assignment.filter_map(given => given).sorted()
-    == ["attic", "corner", "door", "window"]
+  expect fallback.assignment == ["window", "attic", "corner", "door"]
 }
 
 test "a fifth makes a crowd, and one more place clears it" {
   fallback = fallback_for(["a b"; 5], [("a", 2), ("b", 2)])
-  expect spelled(fallback.assignment).sorted() == ["-", "a", "a", "b", "b"]
+  expect spelled(fallback.assignment) == ["a", "a", "b", "b", "-"]
   expect fallback.crowd == Crowd<Text> { applicants: [0, 1, 2, 3, 4], items: ["a", "b"] }
   expect fallback.rooms == [2, 2] and extras(fallback) == ["1 at a"]
-  expect popular_for(["a b"; 5], [("a", 3), ("b", 2)]).sorted() == ["a", "a", "a", "b", "b"]
+  expect popular_for(["a b"; 5], [("a", 3), ("b", 2)]) == ["a", "a", "a", "b", "b"]
 }
 
 test "a backup's room is what's left after those who rank it first" {
   fallback = fallback_for(["a b c", "a b c", "a b c", "b"], [("b", 2)])
-  given = spelled(fallback.assignment)
-  expect given[..3].sorted() == ["a", "b", "c"] and given[3] == "b"
+  expect spelled(fallback.assignment) == ["a", "b", "c", "b"]
   expect fallback.crowd == Crowd<Text> { applicants: [0, 1, 2], items: ["a", "b"] }
   expect fallback.rooms == [1, 1] and extras(fallback) == ["1 at a"]
 }
@@ -43,7 +41,7 @@ test "a large crowd is reported if it's complete before a smaller one" {
 
 test "the first crowd is named, but the extra places clear them all" {
   fallback = fallback_for(["a b", "c d", "c d", "c d", "a b", "a b", "a b"], [])
-  expect spelled(fallback.assignment).sorted() == ["-", "-", "-", "a", "b", "c", "d"]
+  expect spelled(fallback.assignment) == ["a", "c", "d", "-", "b", "-", "-"]
   expect fallback.crowd == Crowd<Text> { applicants: [1, 2, 3], items: ["c", "d"] }
   expect fallback.rooms == [1, 1] and extras(fallback) == ["2 at a", "1 at c"]
 }

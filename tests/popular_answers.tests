@@ -17,14 +17,12 @@ test "too many people for one item are no crowd if they accept nothing else" {
 }
 
 test "four who agree fill two items of two places" {
-  expect popular_for(["a b"; 4], [("a", 2), ("b", 2)]).sorted() == ["a", "a", "b", "b"]
+  expect popular_for(["a b"; 4], [("a", 2), ("b", 2)]) == ["a", "a", "b", "b"]
 }
 
 test "someone's first choice is a backup only while it has a place to spare" {
-  three = popular_for(["a b c", "a b c", "b"], [("b", 2)])
-  expect three[..2].sorted() == ["a", "b"] and three[2] == "b"
-  four = popular_for(["a b c", "a b c", "b", "b"], [("b", 2)])
-  expect four[..2].sorted() == ["a", "c"] and four[2..] == ["b", "b"]
+  expect popular_for(["a b c", "a b c", "b"], [("b", 2)]) == ["a", "b", "b"]
+  expect popular_for(["a b c", "a b c", "b", "b"], [("b", 2)]) == ["a", "c", "b", "b"]
 }
 
 test "of two popular assignments, the one that places more is given" {

@@ -32,13 +32,6 @@ test "a hundred who agree fill each item in turn" {
   expect fallback.rooms == [20, 20] and extras(fallback) == ["60 at a"]
 }
 
-test "those who agree on a closed first choice are served in turn" {
-  fallback = fallback_for(["z a b"; 5], [("z", 0), ("a", 2), ("b", 2)])
-  expect spelled(fallback.assignment) == ["a", "a", "b", "b", "-"]
-  expect fallback.crowd == Crowd<Text> { applicants: [0, 1, 2, 3, 4], items: ["a", "b"] }
-  expect fallback.rooms == [2, 2] and extras(fallback) == ["1 at a"]
-}
-
 test "people whose rankings differ only in a closed item don't trade" {
   expect popular_for(["a", "z a b", "a b"], [("a", 2), ("z", 0)]) == ["a", "b", "a"]
   expect popular_for(["a", "z a b", "z a b"], [("a", 2), ("z", 0)]) == ["a", "a", "b"]
