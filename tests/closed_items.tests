@@ -39,6 +39,10 @@ test "a fallback counts choices in the rankings as they were given" {
   expect fallback.crowd == Crowd<Text> { applicants: [0, 1, 2], items: ["a", "b"] }
 }
 
+test "in a popular answer, someone whose first choice is closed can win another's first" {
+  expect popular_for(["z a", "a z"], [("z", 0)]) == ["a", "-"]
+}
+
 test "in a fallback, a closed first choice doesn't move up the next" {
   fallback = fallback_for(["z a", "a z", "b c", "b c", "b c"], [("z", 0)])
   expect spelled(fallback.assignment) == ["-", "a", "b", "c", "-"]

@@ -1,7 +1,7 @@
 // Examples of fallbacks, and of the crowds, rooms and extra places that they name.
 
 import popular { Crowd, assign }
-import ./support/shorthand { extras, fallback_for, popular_for, spelled }
+import ./support/shorthand { as_outcome, extras, fallback_for, parsed, popular_for, spelled }
 
 test "three people who agree get a fallback, and are named as the crowd" {
   same: List<Text> = ["window", "corner", "door"]
@@ -44,4 +44,20 @@ test "the first crowd is named, but the extra places clear them all" {
   expect spelled(fallback.assignment) == ["a", "c", "d", "-", "b", "-", "-"]
   expect fallback.crowd == Crowd<Text> { applicants: [1, 2, 3], items: ["c", "d"] }
   expect fallback.rooms == [1, 1] and extras(fallback) == ["2 at a", "1 at c"]
+}
+
+test "a crowd can span items of unequal room" {
+  fallback = fallback_for(["a b", "a b", "a b", "c d", "c d", "a d"], [("a", 2)])
+  expect spelled(fallback.assignment) == ["a", "a", "b", "c", "d", "-"]
+  expect fallback.crowd
+    == Crowd<Text> { applicants: [0, 1, 2, 3, 4, 5], items: ["a", "c", "b", "d"] }
+  expect fallback.rooms == [2, 1, 1, 1] and extras(fallback) == ["1 at a"]
+}
+
+test "empty rankings keep their positions in a fallback from either call" {
+  rankings = ["", "a b", "a b", "", "a b"]
+  counted = fallback_for(rankings, [])
+  expect spelled(counted.assignment) == ["-", "a", "b", "-", "-"]
+  expect counted.crowd == Crowd<Text> { applicants: [1, 2, 4], items: ["a", "b"] }
+  expect assign(parsed(rankings)) == as_outcome<Text>(:fallback(counted))
 }

@@ -100,6 +100,16 @@ test "an item can be a record" {
   expect assign<Desk>([[high, low], [high]]) == :popular([low, high])
 }
 
+test "people who rank the same records are served in turn" {
+  desks: List<Desk> = [
+    Desk { floor: 1, name: "A" },
+    Desk { floor: 2, name: "A" },
+    Desk { floor: 1, name: "B" },
+  ]
+  :fallback(fallback) = assign(List.filled(4, desks)) else panic("it should be a fallback")
+  expect fallback.assignment == [desks[0], desks[1], desks[2], none]
+}
+
 test "other kinds of item are refused when they're repeated" {
   expect assign<Int?>([[none], [none, 0, none]]) fails RepeatedItem { applicant: 1, place: 2 }
   expect assign<Spot>([[:room(1), :room(2), :room(1)]]) fails RepeatedItem {

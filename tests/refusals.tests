@@ -33,6 +33,7 @@ test "the first count below zero is refused, even if nobody ranks its item" {
 
 test "a closed item doesn't hide a bad count that comes after it" {
   expect ask(["a b"], [("a", 0), ("z", -1), ("b", -2)]) fails BadCount { item: "z", count: -1 }
+  expect ask(["a b"], [("a", 0), ("b", -3)]) fails BadCount { item: "b", count: -3 }
 }
 
 test "a bad count's message names the item" {

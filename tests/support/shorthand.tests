@@ -2,8 +2,12 @@
 
 import popular { Fallback, Outcome, PlacesFallback, PlacesOutcome, assign_places }
 
+pub fn parsed(rankings: [Str]) -> List<List<Text>> {
+  rankings.map(line => line.words().map(word => Text(word)))
+}
+
 pub fn ask(rankings: [Str], take counts: List<(Text, Int)>) -> PlacesOutcome<Text> {
-  assign_places(rankings.map(line => line.words().map(word => Text(word))), Map.of_pairs(counts))
+  assign_places(parsed(rankings), Map.of_pairs(counts))
 }
 
 pub fn popular_for(rankings: [Str], take counts: List<(Text, Int)>) -> List<Text> {
