@@ -1,10 +1,9 @@
 // Rankings that agree take about as long as the same rankings do once each has been shuffled.
-// Comparing the two leaves the machine's speed out of it.
 import popular
 import random
+import ./support/timing { best_time, max_slowdown }
 
 const people = 2000
-const max_slowdown = 25
 
 // How many favorites come before a group's order, how many items someone strikes out of it, and
 // whether they stop partway down.
@@ -76,16 +75,8 @@ fn is_quick(shape: Str, rankings: [List<Int>]) -> Bool {
   var rng = random.new(1), shuffled = copy rankings
   for edit ranking in shuffled { rng.shuffle(edit ranking) }
 
-  (agreeing, disagreeing) = (best_time(rankings), best_time(shuffled))
+  agreeing = best_time(() => { _ = popular.assign(rankings) })
+  disagreeing = best_time(() => { _ = popular.assign(shuffled) })
   Console.print("{shape}: {agreeing}, and {disagreeing} when shuffled")
   agreeing <= disagreeing * max_slowdown
-}
-
-// Other scripts run beside this one, and may hold up a single call.
-fn best_time(rankings: [List<Int>]) -> Duration { min(time_of(rankings), time_of(rankings)) }
-
-fn time_of(rankings: [List<Int>]) -> Duration {
-  started = Clock.monotonic()
-  _ = popular.assign(rankings)
-  Clock.monotonic() - started
 }

@@ -1,12 +1,13 @@
 // A fallback stays quick when long rankings have many closed items.
 import popular
 import random
+import ./support/inputs { up_to }
+import ./support/timing { best_time, max_slowdown }
 
 // Each example takes under a second on an idle machine.
 const time_limit = 5s
 
 const catalog_size = 40_000
-const max_slowdown = 25
 
 fn main() {
   var verdicts = time_examples(), rng = random.new(1)
@@ -49,7 +50,7 @@ fn is_quick(rankings: [List<Int>], closed_count: Size, expected: [Int?], extra_a
 type Layout = first | middle | last | scattered
 
 // A few people rank the whole catalog. Nearly every open item is someone else's only choice, so
-// they have to look a long way down. Comparing two calls leaves the machine's speed out of it.
+// they have to look a long way down.
 fn is_as_quick_as_open(edit rng: random.Rng, layout: Layout) -> Bool {
   counts = closing(draw_closed(edit rng, layout))
   var rankings: List<List<Int>> = List.filled(3, [-1, -2])  // These three force a fallback.
@@ -63,7 +64,8 @@ fn is_as_quick_as_open(edit rng: random.Rng, layout: Layout) -> Bool {
     rankings.push(ranking)
   }
 
-  (closed, open) = (best_time(rankings, counts), best_time(rankings, Map()))
+  closed = best_time(() => find_fallback(rankings, counts))
+  open = best_time(() => find_fallback(rankings, Map()))
   Console.print("{counts.size} closed, {layout.name}: {closed}, and {open} with none closed")
   closed <= open * max_slowdown
 }
@@ -81,17 +83,8 @@ fn draw_closed(edit rng: random.Rng, layout: Layout) -> List<Int> {
   items[start..start + count]
 }
 
-// Other scripts run beside this one, and may hold up a single call.
-fn best_time(rankings: [List<Int>], counts: Map<Int, Int>) -> Duration {
-  min(time_of(rankings, counts), time_of(rankings, counts))
-}
-
-fn time_of(rankings: [List<Int>], counts: Map<Int, Int>) -> Duration {
-  started = Clock.monotonic()
+fn find_fallback(rankings: [List<Int>], counts: Map<Int, Int>) {
   if popular.assign_places(rankings, counts) is :popular(_) { panic("the label is wrong") }
-  Clock.monotonic() - started
 }
-
-fn up_to(count: Size) -> List<Int> { List.filled_by(count, item => item) }
 
 fn closing(items: [Int]) -> Map<Int, Int> { Map.of(items, item => (item, 0)) }

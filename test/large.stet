@@ -1,6 +1,7 @@
 // Runs the package on large rankings, in shapes that a careless search would take hours over.
 import popular
 import random
+import ./support/inputs { up_to }
 
 const many = 200_000
 
@@ -32,8 +33,6 @@ fn check(shape: Str, rankings: [List<Int>], is_popular: Bool) {
 
   if first_count != firsts.size { panic("a first choice was wasted") }
 }
-
-fn up_to(count: Size) -> List<Int> { List.filled_by(count, item => item) }
 
 fn random_rankings(item_count: Size, length: Size) -> List<List<Int>> {
   var rng = random.new(1)
