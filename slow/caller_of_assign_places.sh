@@ -1,16 +1,6 @@
 #!/bin/sh
-# What slow/as_dependency.sh does, for a caller of `assign_places`. Run it from the top folder.
-set -eu
-
-package=$PWD
-program=$(mktemp -d)
-trap 'rm -rf "$program"' EXIT
-cd "$program"
-
-stet new . tool empty
-rm -f src/*.tests
-stet add "$package" local/popular
-cat > src/main.stet <<'END'
+# A caller of `assign_places` can release, with records and optionals as its items.
+exec slow/support/release_caller.sh "true true false" true <<'END'
 import local/popular
 
 data Desk { floor: Int, name: Text }
@@ -29,7 +19,3 @@ fn are_placed<Item: Key + Copy + Owned>(item: Item, count: Int) -> Bool {
   outcome == :popular(List.filled(2, some(item)))
 }
 END
-
-stet release
-test "$(out/main)" = "true true false
-true"
