@@ -3,10 +3,10 @@
 // cover.
 
 import ./capacity_rules { are_nonnegative, capacity_of, fan_count, holder_count }
-import ./capacity_theorems
-import ./counting
+import ./proofs/counting
+import ./proofs/one_place
+import ./proofs/settling
 import ./rules
-import ./theorems
 
 fn capacity<Item: Key + Copy + Owned>(counts: Map<Item, Int>, item: Item) -> Int {
   counts.get(item) else 1
@@ -57,7 +57,7 @@ pub fn is_popular<Item: Key + Copy + Owned>(
   claim result == capacity_rules.is_popular(rankings, SpecMap.of(counts), assignment)
 
   proof if capacity_rules.is_popular(rankings, SpecMap.of(counts), assignment) {
-    capacity_theorems.popular_is_settled(rankings, SpecMap.of(counts), assignment)
+    settling.popular_is_settled(rankings, SpecMap.of(counts), assignment)
   }
 
   if not is_valid(rankings, assignment, counts) { return false }
@@ -67,7 +67,7 @@ pub fn is_popular<Item: Key + Copy + Owned>(
     if not envied.all(item => fills(held, counts, item)) { return false }
   }
 
-  proof capacity_theorems.settled_is_popular(rankings, SpecMap.of(counts), assignment)
+  proof settling.settled_is_popular(rankings, SpecMap.of(counts), assignment)
   true
 }
 
@@ -80,7 +80,7 @@ pub fn has_most_first_choices<Item: Key + Copy + Owned>(
   claim result == capacity_rules.has_most_first_choices(rankings, SpecMap.of(counts), assignment)
 
   proof if capacity_rules.has_most_first_choices(rankings, SpecMap.of(counts), assignment) {
-    capacity_theorems.the_most_first_choices_serve_fans(rankings, SpecMap.of(counts), assignment)
+    settling.the_most_first_choices_serve_fans(rankings, SpecMap.of(counts), assignment)
   }
 
   if not is_valid(rankings, assignment, counts) { return false }
@@ -93,7 +93,7 @@ pub fn has_most_first_choices<Item: Key + Copy + Owned>(
     }
   }
 
-  proof capacity_theorems.served_fans_are_the_most(rankings, SpecMap.of(counts), assignment)
+  proof settling.served_fans_are_the_most(rankings, SpecMap.of(counts), assignment)
   true
 }
 
@@ -104,7 +104,7 @@ fn held_as_first<Item: Key + Copy + Owned>(
 ) -> Map<Item, Int> {
   require assignment.size == rankings.size
   claim every item: Item {
-    (result.get(item) else 0) == capacity_theorems.fan_holder_count(rankings, assignment, item)
+    (result.get(item) else 0) == settling.fan_holder_count(rankings, assignment, item)
   }
 
   var held = Map<Item, Int>()
@@ -163,7 +163,7 @@ pub fn is_crowded<Item: Key + Copy + Owned>(
     if not shared.has(ranking[0]) or not shared.has(ranking[backup]) { return false }
   }
 
-  proof theorems.crowd_leaves_nothing_popular(rankings, applicants, items)
+  proof one_place.crowd_leaves_nothing_popular(rankings, applicants, items)
   true
 }
 

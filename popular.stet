@@ -8,10 +8,11 @@ pub module
 must only panic explicitly
 
 import ./capacity_rules
-import ./capacity_theorems
 import ./checks
-import ./closing_theorems
-import ./room_theorems
+import ./proofs/closures
+import ./proofs/crowding
+import ./proofs/one_place
+import ./proofs/settling
 import ./rules
 import ./search/grouping
 import ./search/majority
@@ -19,7 +20,6 @@ import ./search/numbering { Numbering }
 import ./search/rank_maximal
 import ./search/rooms
 import ./search/seniority
-import ./theorems
 
 // An assignment has each applicant's item at that applicant's position, or none if they go without.
 pub type Outcome<Item: Owned> = popular(List<Item?>) | fallback(Fallback<Item>)
@@ -118,7 +118,7 @@ pub fn assign<Item: Key + Copy + Owned>(rankings: [List<Item>]) -> Outcome<Item>
   refuse_repeats(rankings)
   outcome = search(rankings)
   proof if outcome is :fallback(fallback) {
-    theorems.best_choices_start_with_firsts(rankings, fallback.assignment)
+    one_place.best_choices_start_with_firsts(rankings, fallback.assignment)
   }
 
   if not outcome.passes_checks(rankings) {
@@ -232,18 +232,18 @@ pub fn assign_places<Item: Key + Copy + Owned>(
 
   proof {
     if capacity_rules.are_all_open(rankings, places) {
-      closing_theorems.open_rankings_stay_whole(rankings, places)
+      closures.open_rankings_stay_whole(rankings, places)
     }
 
     prove open_rankings == open
-    closing_theorems.only_open_items_are_left(rankings, places)
-    closing_theorems.the_same_are_popular(rankings, places)
+    closures.only_open_items_are_left(rankings, places)
+    closures.the_same_are_popular(rankings, places)
   }
 
   outcome = search_places(rankings, open_rankings, counts)
   proof if outcome is :fallback(fallback) {
-    capacity_theorems.best_choices_start_with_firsts(rankings, places, fallback.assignment)
-    room_theorems.crowd_leaves_nothing_popular(
+    settling.best_choices_start_with_firsts(rankings, places, fallback.assignment)
+    crowding.crowd_leaves_nothing_popular(
       open_rankings, places, fallback.crowd.applicants, fallback.crowd.items,
     )
   }
@@ -293,10 +293,10 @@ fn search<Item: Key + Copy + Owned>(rankings: [List<Item>]) -> Outcome<Item> {
       assignment = seniority.trade(rankings, numbered.rankings, found)
       proof {
         by_number = SpecMap<Size, Int>()
-        theorems.one_place_keeps_largest(numbered.rankings, by_number, numbers)
+        one_place.one_place_keeps_largest(numbered.rankings, by_number, numbers)
         numbering.largest_is_kept(numbered, rankings, no_counts, by_number, numbers, found)
         seniority.largest_is_kept(rankings, rankings, no_counts, found, assignment)
-        theorems.one_place_keeps_largest(rankings, no_counts, assignment)
+        one_place.one_place_keeps_largest(rankings, no_counts, assignment)
       }
 
       :popular(assignment)
@@ -311,7 +311,7 @@ fn search<Item: Key + Copy + Owned>(rankings: [List<Item>]) -> Outcome<Item> {
         by_number = numbering.counts_by_number(capacities)
         numbering.best_choices_are_kept(numbered, rankings, no_counts, by_number, numbers, found)
         seniority.best_choices_are_kept(rankings, no_counts, found, assignment)
-        theorems.one_place_keeps_rules(rankings, no_counts, assignment)
+        one_place.one_place_keeps_rules(rankings, no_counts, assignment)
         numbering.first_crowd_is_kept(
           numbered, rankings, shortage.applicants, shortage.items, items,
         )
@@ -417,7 +417,7 @@ fn Outcome.assignment(self) -> [Item?] {
 
 fn Outcome.passes_checks<Item: Key + Copy + Owned>(self, rankings: [List<Item>]) -> Bool {
   no_counts = Map<Item, Int>()
-  proof theorems.one_place_keeps_rules(rankings, SpecMap.of(no_counts), @assignment())
+  proof one_place.one_place_keeps_rules(rankings, SpecMap.of(no_counts), @assignment())
   match self {
     :popular(assignment) => checks.is_popular(rankings, assignment, no_counts)
     :fallback(fallback) => {

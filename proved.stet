@@ -1,8 +1,8 @@
 // Generic code is only proved for the types that it's used with, so this uses the usual two.
 
 import ./capacity_rules
-import ./closing_theorems
 import ./popular { Outcome }
+import ./proofs/closures
 
 pub fn assign_numbers(rankings: [List<Int>]) -> Outcome<Int> { popular.assign(rankings) }
 pub fn assign_names(rankings: [List<Text>]) -> Outcome<Text> { popular.assign(rankings) }
@@ -36,11 +36,7 @@ fn is_popular_with_extra_places<Item: Key + Copy + Owned>(
   }
 
   prove capacity_rules.is_total(SpecMap.of(counts), fallback.extra_places, SpecMap.of(more))
-  proof closing_theorems.same_closures_leave_the_same(
-    rankings,
-    SpecMap.of(counts),
-    SpecMap.of(more),
-  )
+  proof closures.same_closures_leave_the_same(rankings, SpecMap.of(counts), SpecMap.of(more))
   outcome = popular.assign_places(rankings, more) catch _ { return false }
   outcome is :popular(_)
 }

@@ -6,8 +6,8 @@
 
 part proofs/largest, proofs/shortage
 
+import ../proofs/one_place
 import ../rules
-import ../theorems
 import ./numbering { are_below }
 import ./seating { Holder, Seating, is_seated }
 

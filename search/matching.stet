@@ -13,7 +13,7 @@
 part proofs/chains
 
 import ../capacity_rules { holder_count }
-import ../counting
+import ../proofs/counting
 import ../rules { placed_count }
 
 // The depths of an item that no chain has reached, and of one that's left out of the search.

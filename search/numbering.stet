@@ -6,10 +6,9 @@ import ../capacity_rules {
   are_nonnegative, backup_of, capacity_of, fan_count, holder_count, is_contender, is_popular,
   is_seating, is_valid, room_of, set_aside_count, total_room,
 }
-import ../capacity_theorems { fan_holder_count, is_settled }
-import ../room_theorems { set_aside_fan_count }
+import ../proofs/crowding { set_aside_fan_count }
+import ../proofs/settling { fan_holder_count, is_settled }
 import ../rules
-import ../theorems
 
 pub type Numbering<Item: Key + Copy + Owned> {
   pub readonly items: List<Item>,  // An item's number is its position here.

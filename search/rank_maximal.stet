@@ -4,9 +4,8 @@
 part proofs/rounds
 
 import ../capacity_rules { holder_count }
-import ../counting
+import ../proofs/counting
 import ../rules { choice_count, place_of, placed_count, ties_before }
-import ../theorems
 import ./matching { Matching, Zones, fits, follows }
 import ./numbering { are_below, counts_by_number }
 

@@ -9,13 +9,13 @@
 part proofs/crowding, proofs/filling
 
 import ../capacity_rules {
-  are_positive, backup_of, fan_count, holder_count, is_contender, is_crowded, room_of,
+  are_positive, backup_of, holder_count, is_contender, is_crowded, room_of,
 }
-import ../capacity_theorems
-import ../counting
-import ../room_theorems { contested_part, gives_options }
+import ../proofs/counting
+import ../proofs/crowding { contested_part, gives_options }
+import ../proofs/one_place
+import ../proofs/settling
 import ../rules { is_first_choice, placed_count }
-import ../theorems
 import ./majority
 import ./matching { Matching, Zones, fits, follows }
 import ./numbering { are_below, counts_by_number }
@@ -103,7 +103,7 @@ pub fn search(rankings: [List<Size>], capacities: [Int]) -> Finding {
   // The two searches settle ties differently, and one place each has to give `assign`'s answer.
   if capacities.all(capacity => capacity == 1)
       and majority.search(rankings, capacities.size) is :found(assignment) {
-    proof theorems.one_place_keeps_largest(rankings, counts, assignment)
+    proof one_place.one_place_keeps_largest(rankings, counts, assignment)
     return :found(assignment)
   }
 
@@ -159,9 +159,7 @@ pub fn extra_places(rankings: [List<Size>], capacities: [Int]) -> List<Int> {
   claim never panics
   claim terminates
   claim result.size == capacities.size
-  claim any seated: List<Size?> {
-    room_theorems.tallies_set_aside(rankings, counts, seated, result)
-  }
+  claim any seated: List<Size?> { crowding.tallies_set_aside(rankings, counts, seated, result) }
 
   demand = Demand.new(rankings, capacities)
   var seats = Matching.new(rankings.size, demand.rooms)
@@ -187,7 +185,7 @@ pub fn extra_places(rankings: [List<Size>], capacities: [Int]) -> List<Int> {
   }
 
   proof maximum_is_fullest(rankings, counts, demand, seats, _zones)
-  prove room_theorems.tallies_set_aside(rankings, counts, seated, extra)
+  prove crowding.tallies_set_aside(rankings, counts, seated, extra)
   extra
 }
 

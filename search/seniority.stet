@@ -4,9 +4,8 @@
 part proofs/trades
 
 import ../capacity_rules { holder_count, is_rising }
-import ../capacity_theorems { fan_holder_count }
+import ../proofs/settling { fan_holder_count }
 import ../rules { choice_count, is_first_choice, place_of, placed_count }
-import ../theorems
 import ./grouping
 
 // Each applicant takes the item of a different donor, who has the same ranking and may be

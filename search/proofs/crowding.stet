@@ -85,7 +85,7 @@ proof fn blockers_hold_all_the_room(
   applicants: [Size],
   items: [Size],
 ) {
-  require theorems.fits_a_list(rankings.size),
+  require counting.fits_a_list(rankings.size),
     demand.fits(rankings),
     demand.is_refused(seats, rankings, refused)
   require seats.is_shown_maximum_by(zones), seats.are_with_blockers(refused, applicants)
@@ -106,7 +106,7 @@ proof fn blockers_hold_all_the_room(
 
 // The spare applicants are a blockade, so they include the smallest one.
 proof fn blockers_are_spare(seats: Matching, zones: Zones, refused: Size, applicants: [Size]) {
-  require seats.is_shown_maximum_by(zones), theorems.fits_a_list(seats.given().size)
+  require seats.is_shown_maximum_by(zones), counting.fits_a_list(seats.given().size)
   require refused < seats.given().size,
     seats.given()[refused] is none,
     seats.are_with_blockers(refused, applicants)
@@ -168,7 +168,7 @@ proof fn crowd_is_a_blockade(
     every item in seats.links()[member] { items.has(item) }
   }
 
-  room_theorems.crowd_fills_its_room(rankings, counts, seats.given(), group, items, refused)
+  crowding.crowd_fills_its_room(rankings, counts, seats.given(), group, items, refused)
 }
 
 proof fn maximum_is_fullest(
@@ -181,7 +181,7 @@ proof fn maximum_is_fullest(
   require demand.is_for(rankings, counts),
     demand.is_linked(seats, rankings, rankings.size, 0),
     seats.is_shown_maximum_by(zones)
-  claim room_theorems.is_fullest_seating(rankings, counts, seats.given())
+  claim crowding.is_fullest_seating(rankings, counts, seats.given())
 
   seated = seats.given()
   prove capacity_rules.is_seating(rankings, counts, seated)

@@ -20,7 +20,7 @@ spec fn Demand.fits(self, rankings: [List<Size>]) -> Bool {
 spec fn Demand.is_for(self, rankings: [List<Size>], counts: SpecMap<Size, Int>) -> Bool {
   @fits(rankings)
     and are_positive(counts)
-    and theorems.fits_a_list(rankings.size)
+    and counting.fits_a_list(rankings.size)
     and (every item: Size {
       if item < @rooms.size {
         @rooms[item] == room_of(rankings, counts, item)
@@ -111,15 +111,15 @@ proof fn filled_seating_is_largest(
   filled_seating_serves_fans(rankings, counts, demand, seats.given(), assignment)
 
   // Whatever anyone would rather have comes before their backup, so it has fans enough to fill it.
-  room_theorems.options_settle(rankings, counts, assignment)
-  capacity_theorems.settled_is_popular(rankings, counts, assignment)
+  crowding.options_settle(rankings, counts, assignment)
+  settling.settled_is_popular(rankings, counts, assignment)
   prove every rival: List<Size?> {
     if capacity_rules.is_popular(rankings, counts, rival) {
       placed_count(rival) <= placed_count(assignment)
     }
   } by {
-    capacity_theorems.popular_is_settled(rankings, counts, rival)
-    room_theorems.settled_gives_options(rankings, counts, rival)
+    settling.popular_is_settled(rankings, counts, rival)
+    crowding.settled_gives_options(rankings, counts, rival)
     no_more_fit(rankings, counts, demand, seats, zones, rival)
     only_contested_parts_differ(rankings, counts, rival, assignment)
     counting.fewer_people(
@@ -165,12 +165,11 @@ proof fn filled_seating_serves_fans(
 ) {
   require demand.is_for(rankings, counts), gives_options(rankings, counts, assignment)
   require demand.has_filled(rankings, seated, assignment, rankings.size)
-  claim capacity_theorems.serves_fans(rankings, counts, assignment)
+  claim settling.serves_fans(rankings, counts, assignment)
 
   prove every item: Size {
     if capacity_rules.is_oversubscribed(rankings, counts, item) {
-      capacity_theorems.fan_holder_count(rankings, assignment, item)
-        == holder_count(assignment, item)
+      settling.fan_holder_count(rankings, assignment, item) == holder_count(assignment, item)
     }
   } by {
     prove every person, given in assignment {
@@ -196,7 +195,7 @@ proof fn no_more_fit(
   part = contested_part(rankings, counts, rival)
   claim placed_count(part) <= placed_count(seats.given())
 
-  room_theorems.valid_keeps_to_the_room(rankings, counts, rival)
+  crowding.valid_keeps_to_the_room(rankings, counts, rival)
   matching.zones_bound_placed(zones, seats.links(), demand.rooms, seats.given(), part)
 }
 

@@ -3,6 +3,8 @@
 
 part of majority
 
+import ../../proofs/counting
+
 // The applicant is only left out if they want nothing, or there's no room at their first choice.
 spec fn had_a_turn(seats: Seating, applicant: Int, ranking: [Size]) -> Bool {
   is_seated(seats.holders, applicant) or ranking.size == 0 or not seats.has_room(ranking[0])
@@ -53,20 +55,20 @@ proof fn filled_seating_is_largest(
   seated: [Size?],
   assignment: [Size?],
 ) {
-  require theorems.fits_a_list(rankings.size)
+  require counting.fits_a_list(rankings.size)
   require are_backups(rankings, backups), is_finished(rankings, backups, seats)
   require mirrors(seated, seats, seats.holders.size), only_promotes(rankings, seated, assignment)
   require rules.is_valid(rankings, assignment)
   require every ranking in rankings { ranking.size == 0 or assignment.has(ranking[0]) }
   claim rules.is_largest_popular(rankings, assignment)
 
-  theorems.settled_is_popular(rankings, assignment)
+  one_place.settled_is_popular(rankings, assignment)
   prove every rival: List<Size?> {
     if rules.is_popular(rankings, rival) {
       rules.placed_count(rival) <= rules.placed_count(assignment)
     }
   } by {
-    theorems.popular_is_settled(rankings, rival)
+    one_place.popular_is_settled(rankings, rival)
     settled_gives_options(rankings, backups, rival)
     no_more_fit(rankings, backups, seats, assignment, rival)
   }
@@ -74,7 +76,7 @@ proof fn filled_seating_is_largest(
 
 proof fn settled_gives_options(rankings: [List<Size>], backups: [Size?], assignment: [Size?]) {
   require are_backups(rankings, backups), rules.is_valid(rankings, assignment)
-  require theorems.is_settled(rankings, assignment)
+  require one_place.is_settled(rankings, assignment)
   claim gives_options(rankings, backups, assignment)
 }
 
@@ -97,7 +99,7 @@ proof fn no_more_fit(
 
   // Nobody stands in twice, as the holder of an item without room has no option that has room.
   seating.full_cluster_is_stuck(seats)
-  theorems.pairing_bounds_placed(
+  counting.pairing_bounds_placed(
     rival,
     assignment,
     person => stand_in(seats, person, rival.get(person) else none),

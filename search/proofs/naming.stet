@@ -2,6 +2,8 @@
 
 part of numbering
 
+import ../../proofs/counting
+
 // The assignment in numbers, less any item that nobody ranks.
 spec fn Numbering.to_numbers(self, assignment: [Item?]) -> [Size?] {
   opaque
@@ -35,7 +37,7 @@ pub spec fn Numbering.translates(
   by_number: SpecMap<Size, Int>,
 ) -> Bool {
   @stands_for(rankings)
-    and theorems.fits_a_list(rankings.size)
+    and counting.fits_a_list(rankings.size)
     and are_nonnegative(counts)
     and are_nonnegative(by_number)
     and every number: Size {
@@ -179,11 +181,11 @@ proof fn popularity_is_kept<Item: Key + Copy + Owned>(
   validity_is_kept(numbered, rankings, counts, by_number, numbers, named)
   settling_is_kept(numbered, rankings, counts, by_number, numbers, named)
   if is_popular(rankings, counts, named) {
-    capacity_theorems.popular_is_settled(rankings, counts, named)
-    capacity_theorems.settled_is_popular(numbered.rankings, by_number, numbers)
+    settling.popular_is_settled(rankings, counts, named)
+    settling.settled_is_popular(numbered.rankings, by_number, numbers)
   } else if is_popular(numbered.rankings, by_number, numbers) {
-    capacity_theorems.popular_is_settled(numbered.rankings, by_number, numbers)
-    capacity_theorems.settled_is_popular(rankings, counts, named)
+    settling.popular_is_settled(numbered.rankings, by_number, numbers)
+    settling.settled_is_popular(rankings, counts, named)
   }
 }
 

@@ -223,8 +223,8 @@ proof fn fullest_seating_is_kept<Item: Key + Copy + Owned>(
   named: [Item?],
 ) {
   require numbered.translates(rankings, counts, by_number), numbered.names(numbers, named)
-  require room_theorems.is_fullest_seating(numbered.rankings, by_number, numbers)
-  claim room_theorems.is_fullest_seating(rankings, counts, named)
+  require crowding.is_fullest_seating(numbered.rankings, by_number, numbers)
+  claim crowding.is_fullest_seating(rankings, counts, named)
 
   seating_is_kept(numbered, rankings, counts, by_number, numbers, named)
   holders_are_kept(numbered, rankings, numbers, named)
@@ -308,14 +308,14 @@ pub proof fn extra_places_are_kept<Item: Key + Copy + Owned>(
 ) {
   require numbered.translates(rankings, counts, by_number), numbered.names_counts(tally, extra)
   require any seats: List<Size?> {
-    room_theorems.tallies_set_aside(numbered.rankings, by_number, seats, tally)
+    crowding.tallies_set_aside(numbered.rankings, by_number, seats, tally)
   }
 
   claim capacity_rules.make_up_shortfall(rankings, counts, extra)
   claim capacity_rules.clear_every_crowd(rankings, counts, extra)
 
   prove every seats: List<Size?> {
-    if room_theorems.tallies_set_aside(numbered.rankings, by_number, seats, tally) {
+    if crowding.tallies_set_aside(numbered.rankings, by_number, seats, tally) {
       capacity_rules.make_up_shortfall(rankings, counts, extra)
         and capacity_rules.clear_every_crowd(rankings, counts, extra)
     }
@@ -329,6 +329,6 @@ pub proof fn extra_places_are_kept<Item: Key + Copy + Owned>(
       set_aside_fans_are_kept(numbered, rankings, counts, by_number, seats, named, item)
     }
 
-    room_theorems.extra_places_are_right(rankings, counts, named, extra)
+    crowding.extra_places_are_right(rankings, counts, named, extra)
   }
 }

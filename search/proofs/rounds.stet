@@ -220,7 +220,7 @@ proof fn empty_round_keeps_best(rankings: [List<Size>], limits: Limits, best: [S
 }
 
 proof fn round_keeps_best(rankings: [List<Size>], round: Round, earlier: [Size?], best: [Size?]) {
-  require theorems.fits_a_list(rankings.size)
+  require counting.fits_a_list(rankings.size)
   require every ranking in rankings { rules.is_strict(ranking) }
   require round.takes_bids(rankings),
     round.closes_zones(),

@@ -2,6 +2,8 @@
 
 part of seniority
 
+import ../../proofs/counting
+
 // Everyone's ranking and item were their donor's, so any test of the two is passed by as many.
 proof fn as_many_pass<Item: Key + Copy + Owned>(
   rankings: [List<Item>],
@@ -94,18 +96,18 @@ pub proof fn largest_is_kept<Item: Key + Copy + Owned>(
 ) {
   require is_trade(rankings, was, now),
     grouping.stay_alike(rankings, open),
-    theorems.fits_a_list(open.size)
+    counting.fits_a_list(open.size)
   require capacity_rules.are_nonnegative(counts), capacity_rules.are_all_open(open, counts)
   require capacity_rules.is_largest_popular(open, counts, was)
   claim capacity_rules.is_largest_popular(open, counts, now)
 
-  capacity_theorems.popular_is_settled(open, counts, was)
+  settling.popular_is_settled(open, counts, was)
   prove every donors: List<Size> {
     if is_trade_with(rankings, was, now, donors) {
       capacity_rules.is_largest_popular(open, counts, now)
     }
   } by {
     counts_are_kept(open, was, now, donors)
-    capacity_theorems.settled_is_popular(open, counts, now)
+    settling.settled_is_popular(open, counts, now)
   }
 }

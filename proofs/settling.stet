@@ -1,11 +1,12 @@
-// Why the quick tests in checks.stet settle questions about every possible assignment.
+// How to judge an assignment without comparing it with every other. It's popular exactly when it's
+// settled, and has the most first choices exactly when it serves fans. An item's fans are those who
+// rank it first. The searches and checks.stet both rest on this.
 
-import ./capacity_rules {
+import ../capacity_rules {
   are_all_open, are_nonnegative, capacity_of, fan_count, holder_count, is_popular, is_valid,
 }
+import ../rules { first_choice_count, is_first_choice, place_of, placed_count, prefers, votes_for }
 import ./counting
-import ./rules { first_choice_count, is_first_choice, place_of, placed_count, prefers, votes_for }
-import ./theorems { fits_a_list }
 
 // The number of the item's holders who rank it first.
 pub spec fn fan_holder_count<Item: Key + Copy + Owned>(
@@ -249,7 +250,7 @@ pub proof fn the_most_first_choices_serve_fans<Item: Key + Copy + Owned>(
   counts: SpecMap<Item, Int>,
   assignment: [Item?],
 ) {
-  require fits_a_list(rankings.size), are_nonnegative(counts)
+  require counting.fits_a_list(rankings.size), are_nonnegative(counts)
   require capacity_rules.has_most_first_choices(rankings, counts, assignment)
   claim serves_fans(rankings, counts, assignment)
 
@@ -294,7 +295,7 @@ pub proof fn popular_is_settled<Item: Key + Copy + Owned>(
   counts: SpecMap<Item, Int>,
   assignment: [Item?],
 ) {
-  require fits_a_list(rankings.size),
+  require counting.fits_a_list(rankings.size),
     are_nonnegative(counts),
     is_popular(rankings, counts, assignment)
   require are_all_open(rankings, counts)
@@ -320,7 +321,9 @@ proof fn envied_is_filled_by_fans<Item: Key + Copy + Owned>(
   envier: Int,
   item: Item,
 ) {
-  require fits_a_list(rankings.size), are_nonnegative(counts), are_all_open(rankings, counts)
+  require counting.fits_a_list(rankings.size),
+    are_nonnegative(counts),
+    are_all_open(rankings, counts)
   require is_popular(rankings, counts, assignment), 0 <= envier < rankings.size
   require prefers(rankings[envier], item, assignment[envier])
   claim is_filled_by_fans(rankings, counts, assignment, item)

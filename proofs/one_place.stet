@@ -1,12 +1,10 @@
-// What capacity_theorems.stet comes to when every item has one place, in the terms of rules.stet.
+// What settling.stet and crowding.stet come to when every item has one place, in the terms of
+// rules.stet.
 
-import ./capacity_rules { capacity_of, holder_count }
-import ./capacity_theorems
+import ../capacity_rules { capacity_of, holder_count }
+import ../rules { is_first_choice, is_popular, is_valid, place_of }
 import ./counting
-import ./rules { is_first_choice, is_popular, is_valid, place_of }
-
-// A proof's lists can be any size, but the rules only speak of rivals that a program could hold.
-pub spec fn fits_a_list(size: Int) -> Bool { size <= 1 << 48 }
+import ./settling
 
 pub spec fn is_held_as_first<Item: Key + Copy + Owned>(
   rankings: [List<Item>],
@@ -96,11 +94,10 @@ proof fn one_place_keeps_settled<Item: Key + Copy + Owned>(
   assignment: [Item?],
 ) {
   require are_all_one(counts), assignment.size == rankings.size
-  claim capacity_theorems.is_settled(rankings, counts, assignment)
-    == is_settled(rankings, assignment)
+  claim settling.is_settled(rankings, counts, assignment) == is_settled(rankings, assignment)
 
   prove every item: Item {
-    capacity_theorems.is_filled_by_fans(rankings, counts, assignment, item)
+    settling.is_filled_by_fans(rankings, counts, assignment, item)
       == is_held_as_first(rankings, assignment, item)
   }
 }
@@ -115,20 +112,20 @@ pub proof fn settled_is_popular<Item: Key + Copy + Owned>(
   counts = SpecMap<Item, Int>()
   one_place_keeps_rules(rankings, counts, assignment)
   one_place_keeps_settled(rankings, counts, assignment)
-  capacity_theorems.settled_is_popular(rankings, counts, assignment)
+  settling.settled_is_popular(rankings, counts, assignment)
 }
 
 pub proof fn popular_is_settled<Item: Key + Copy + Owned>(
   rankings: [List<Item>],
   assignment: [Item?],
 ) {
-  require fits_a_list(rankings.size), is_popular(rankings, assignment)
+  require counting.fits_a_list(rankings.size), is_popular(rankings, assignment)
   claim is_settled(rankings, assignment)
 
   counts = SpecMap<Item, Int>()
   one_place_keeps_rules(rankings, counts, assignment)
   one_place_keeps_settled(rankings, counts, assignment)
-  capacity_theorems.popular_is_settled(rankings, counts, assignment)
+  settling.popular_is_settled(rankings, counts, assignment)
 }
 
 pub proof fn best_choices_start_with_firsts<Item: Key + Copy + Owned>(
@@ -151,7 +148,7 @@ pub proof fn crowd_leaves_nothing_popular<Item: Key + Copy + Owned>(
   applicants: [Size],
   items: [Item],
 ) {
-  require fits_a_list(rankings.size)
+  require counting.fits_a_list(rankings.size)
   require rules.is_crowded(rankings, applicants, items)
   claim every assignment: List<Item?> { not is_popular(rankings, assignment) }
 
@@ -181,29 +178,4 @@ proof fn settled_gives_first_or_backup<Item: Key + Copy + Owned>(
 
   // The applicant has nothing worse than their backup, since nobody holds that as a first choice.
   prove every better in 0..place { rules.is_anyones_first(rankings, ranking[better]) }
-}
-
-// If each applicant whom this assignment places is paired with a different one whom that places,
-// this places no more. If it places as many, nobody is left unpaired.
-pub proof fn pairing_bounds_placed(this: [Size?], that: [Size?], pair: fn(Int) -> Int) {
-  require every person, given in this {
-    given is none or (0 <= pair(person) < that.size and that[pair(person)] is not none)
-  }
-
-  require every person, given in this {
-    given is none or every other in 0..person { this[other] is none or pair(other) != pair(person) }
-  }
-
-  claim rules.placed_count(this) <= rules.placed_count(that)
-  claim if rules.placed_count(this) == rules.placed_count(that) {
-    every other, given in that {
-      given is none
-        or any person in 0..this.size { this[person] is not none and pair(person) == other }
-    }
-  }
-
-  these = range_list(0, this.size).filter(person => this[person] is not none)
-  those = range_list(0, that.size).filter(person => that[person] is not none)
-  prove every other, given in that { given is none or those.has(other) }
-  pigeonhole(these, pair, those)
 }

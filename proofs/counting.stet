@@ -1,7 +1,11 @@
-// Facts about how many applicants hold each item.
+// Facts about how many applicants an assignment places, and how many hold each item.
+//
+// The lemmas in this folder are about the rules alone, and those about a search's code are in
+// search/proofs/. Each file here only rests on ones before it in this order: counting, settling,
+// crowding, closures and one_place.
 
-import ./capacity_rules { holder_count }
-import ./rules { placed_count }
+import ../capacity_rules { holder_count }
+import ../rules { placed_count }
 
 // Only this person's item differs.
 pub proof fn one_moves<Item: Key + Copy + Owned>(was: [Item?], now: [Item?], mover: Int) {
@@ -132,4 +136,32 @@ pub proof fn holders_add_up<Item: Key + Copy + Owned>(assignment: [Item?], items
       == holders_of(assignment, earlier).size
         + if earlier.has(last) { 0 } else { holder_count(assignment, last) }
   }
+}
+
+// A proof's lists can be any size, but the rules only speak of rivals that a program could hold.
+pub spec fn fits_a_list(size: Int) -> Bool { size <= 1 << 48 }
+
+// If each applicant whom this assignment places is paired with a different one whom that places,
+// this places no more. If it places as many, nobody is left unpaired.
+pub proof fn pairing_bounds_placed(this: [Size?], that: [Size?], pair: fn(Int) -> Int) {
+  require every person, given in this {
+    given is none or (0 <= pair(person) < that.size and that[pair(person)] is not none)
+  }
+
+  require every person, given in this {
+    given is none or every other in 0..person { this[other] is none or pair(other) != pair(person) }
+  }
+
+  claim rules.placed_count(this) <= rules.placed_count(that)
+  claim if rules.placed_count(this) == rules.placed_count(that) {
+    every other, given in that {
+      given is none
+        or any person in 0..this.size { this[person] is not none and pair(person) == other }
+    }
+  }
+
+  these = range_list(0, this.size).filter(person => this[person] is not none)
+  those = range_list(0, that.size).filter(person => that[person] is not none)
+  prove every other, given in that { given is none or those.has(other) }
+  pigeonhole(these, pair, those)
 }

@@ -1,9 +1,9 @@
 // Why closed items can be left out of the rankings without changing any vote.
 
-import ./capacity_rules {
+import ../capacity_rules {
   are_all_open, is_closed, is_popular, is_valid, open_items, without_closed,
 }
-import ./rules { prefers, votes_for }
+import ../rules { prefers, votes_for }
 
 pub proof fn only_open_items_are_left<Item: Key + Copy + Owned>(
   rankings: [List<Item>],

@@ -1,15 +1,14 @@
 // Why a popular assignment comes down to fitting people into the room of their first choices and
 // backups.
 
-import ./capacity_rules {
+import ../capacity_rules {
   are_nonnegative, backup_of, capacity_of, fan_count, has_oversubscribed_first, holder_count,
   is_oversubscribed, is_valid, is_contender, is_seating, set_aside_count, is_crowded, total_room,
   room_of,
 }
-import ./capacity_theorems { fan_holder_count, is_filled_by_fans, is_settled, serves_fans }
+import ../rules { is_first_choice, place_of }
 import ./counting { holders_of }
-import ./rules { is_first_choice, place_of }
-import ./theorems
+import ./settling { fan_holder_count, is_filled_by_fans, is_settled, serves_fans }
 
 // Everyone has their first choice, or else it's oversubscribed and they have their backup, if any.
 pub spec fn gives_options<Item: Key + Copy + Owned>(
@@ -67,13 +66,13 @@ proof fn settled_gives_backup<Item: Key + Copy + Owned>(
   prove every better in 0..place {
     fan_count(rankings, ranking[better]) >= capacity_of(counts, ranking[better])
   } by {
-    capacity_theorems.fan_holders_are_both(rankings, assignment, ranking[better])
+    settling.fan_holders_are_both(rankings, assignment, ranking[better])
   }
 
   // The applicant's own item isn't full of fans, so it can't have had enough of them.
   if assignment[applicant] is some(item) {
     some_are_not_both(rankings, assignment, item, applicant)
-    capacity_theorems.served_fans_are_counted(rankings, counts, assignment, item)
+    settling.served_fans_are_counted(rankings, counts, assignment, item)
     prove fan_count(rankings, item) < capacity_of(counts, item) and ranking[place] == item
   }
 }
@@ -216,7 +215,7 @@ pub proof fn crowd_leaves_nothing_popular<Item: Key + Copy + Owned>(
   group: [Size],
   items: [Item],
 ) {
-  require theorems.fits_a_list(rankings.size),
+  require counting.fits_a_list(rankings.size),
     are_nonnegative(counts),
     capacity_rules.are_all_open(rankings, counts),
     is_crowded(rankings, counts, group, items)
@@ -228,7 +227,7 @@ pub proof fn crowd_leaves_nothing_popular<Item: Key + Copy + Owned>(
     not capacity_rules.is_popular(rankings, counts, assignment)
   } by {
     if capacity_rules.is_popular(rankings, counts, assignment) {
-      capacity_theorems.popular_is_settled(rankings, counts, assignment)
+      settling.popular_is_settled(rankings, counts, assignment)
       settled_gives_options(rankings, counts, assignment)
       valid_keeps_to_the_room(rankings, counts, assignment)
       crowd_fills_its_room(
@@ -315,7 +314,7 @@ pub proof fn extra_places_are_right<Item: Key + Copy + Owned>(
   seats: [Item?],
   extra: Map<Item, Int>,
 ) {
-  require theorems.fits_a_list(rankings.size),
+  require counting.fits_a_list(rankings.size),
     are_nonnegative(counts),
     are_for_set_aside(rankings, counts, seats, extra)
   claim capacity_rules.make_up_shortfall(rankings, counts, extra)
