@@ -213,11 +213,8 @@ pub spec fn is_crowded<Item: Key + Copy + Owned>(
     }
 }
 
-pub spec fn is_rising(applicants: [Size]) -> Bool {
-  every at, applicant in applicants {
-    every earlier in 0..at { applicants[earlier] < applicant }
-  }
-}
+// Each is greater than all before it. It's spelled out in rules.stet, which needs it too.
+pub spec fn is_rising(applicants: [Size]) -> Bool { rules.is_rising(applicants) }
 
 // Every crowd that's complete by the time of this one's last member has all of this one in it. So
 // no crowd forms sooner, and no smaller part of this one is a crowd.

@@ -2,7 +2,7 @@
 // never to fail for Ints and Texts, and stays for the sake of other items, which the proofs don't
 // cover.
 
-import ./capacity_rules { are_nonnegative, capacity_of, fan_count, holder_count }
+import ./capacity_rules { are_nonnegative, capacity_of, fan_count, holder_count, is_rising }
 import ./proofs/counting
 import ./proofs/one_place
 import ./proofs/settling
@@ -148,10 +148,7 @@ pub fn is_crowded<Item: Key + Copy + Owned>(
   firsts = first_choices(rankings)
   shared = Set.of(items)
   for at, applicant in applicants {
-    invariant every i in 0..at {
-      every j in 0..i { applicants[j] < applicants[i] }
-    }
-
+    invariant is_rising(applicants[..at])
     invariant every member in applicants[..at] {
       member < rankings.size and rules.is_confined(rankings, rankings[member], items)
     }
@@ -188,8 +185,7 @@ pub fn outnumber_room<Item: Key + Copy + Owned>(
   proved require are_nonnegative(SpecMap.of(counts))
   spec given = SpecMap.of(counts)
   claim result
-    == (capacity_rules.is_crowded(rankings, given, applicants, items)
-      and capacity_rules.is_rising(applicants))
+    == (capacity_rules.is_crowded(rankings, given, applicants, items) and is_rising(applicants))
 
   fans = fan_counts(rankings)
   var excess: Int = applicants.size
@@ -205,10 +201,7 @@ pub fn outnumber_room<Item: Key + Copy + Owned>(
 
   shared = Set.of(items)
   for at, applicant in applicants {
-    invariant every i in 0..at {
-      every j in 0..i { applicants[j] < applicants[i] }
-    }
-
+    invariant is_rising(applicants[..at])
     invariant every member in applicants[..at] {
       member < rankings.size
         and capacity_rules.is_confined(rankings, given, rankings[member], items)

@@ -206,18 +206,21 @@ pub spec fn is_first_crowd<Item: Key + Copy + Owned>(
   }
 }
 
+internal spec fn is_rising(applicants: [Size]) -> Bool {
+  every at, applicant in applicants {
+    every earlier in 0..at { applicants[earlier] < applicant }
+  }
+}
+
 // The applicants are in rising order, and the items have the first choices before the backups.
 pub spec fn is_in_order<Item: Key + Copy + Owned>(
   rankings: [List<Item>],
   applicants: [Size],
   items: [Item],
 ) -> Bool {
-  (every at, applicant in applicants {
-    every earlier in 0..at { applicants[earlier] < applicant }
-  })
-    and every at, item in items {
-      if is_anyones_first(rankings, item) {
-        every earlier in 0..at { is_anyones_first(rankings, items[earlier]) }
-      }
+  is_rising(applicants) and every at, item in items {
+    if is_anyones_first(rankings, item) {
+      every earlier in 0..at { is_anyones_first(rankings, items[earlier]) }
     }
+  }
 }
