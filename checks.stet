@@ -1,6 +1,5 @@
 // A second look at each answer, in linear time and with no code from the searches. It's proved
-// never to fail for Ints and Texts, and stays for the sake of other items, which the proofs don't
-// cover.
+// never to fail for Ints and Texts, so it's here for other items, which the proofs don't cover.
 
 import ./capacity_rules { are_nonnegative, capacity_of, fan_count, holder_count, is_rising }
 import ./proofs/counting
@@ -129,7 +128,8 @@ fn fills<Item: Key + Copy + Owned>(
   (people.get(item) else 0) >= capacity(counts, item)
 }
 
-pub fn is_crowded<Item: Key + Copy + Owned>(
+// Whether the applicants are a crowd, when every item has one place.
+pub fn is_crowded_one_place<Item: Key + Copy + Owned>(
   rankings: [List<Item>],
   applicants: [Size],
   items: [Item],
@@ -175,8 +175,8 @@ fn first_choices<Item: Key + Copy + Owned>(rankings: [List<Item>]) -> Set<Item> 
   firsts
 }
 
-// Whether the applicants are a crowd, now that items can have several places.
-pub fn outnumber_room<Item: Key + Copy + Owned>(
+// Whether the applicants are a crowd, when items have these counts of places.
+pub fn is_crowded_several_places<Item: Key + Copy + Owned>(
   rankings: [List<Item>],
   applicants: [Size],
   items: [Item],

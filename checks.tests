@@ -25,7 +25,7 @@ test "exactly the assignments with the most first choices pass as such" (world: 
 }
 
 fn is_crowded_among_six(applicants: [Size], items: [Int]) -> Bool {
-  is_crowded<Int>([[0, 1], [0, 2, 1], [0, 1], [0, 3, 1], [0], [2, 1]], applicants, items)
+  is_crowded_one_place<Int>([[0, 1], [0, 2, 1], [0, 1], [0, 3, 1], [0], [2, 1]], applicants, items)
 }
 
 test is_crowded_among_six {
@@ -61,12 +61,16 @@ test "with several places, exactly the right assignments pass each check" (
 }
 
 // Items 0 and 1 have two places each, and 3 has more than anyone could fill.
-fn outnumber_room_among_eight(applicants: [Size], items: [Int]) -> Bool {
+fn is_crowded_among_eight(applicants: [Size], items: [Int]) -> Bool {
   rankings: List<List<Int>> = [[0, 1], [0, 2, 1], [0, 1], [0, 1], [1], [0, 3], [0], [2, 1]]
-  outnumber_room(rankings, applicants, items, Map.of_pairs([(0, 2), (1, 2), (3, Int.max_value())]))
+  is_crowded_several_places(rankings, applicants, items, Map.of_pairs([
+    (0, 2),
+    (1, 2),
+    (3, Int.max_value()),
+  ]))
 }
 
-test outnumber_room_among_eight {
+test is_crowded_among_eight {
   [0, 1, 2, 3], [0, 1]    => true
   [0, 1, 2], [0, 1]       => false  // There's room for all three.
   [0, 1, 2, 2], [0, 1]    => false  // One is counted twice.

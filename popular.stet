@@ -15,10 +15,10 @@ import ./proofs/one_place
 import ./proofs/settling
 import ./rules
 import ./search/grouping
-import ./search/majority
 import ./search/numbering { Numbering }
+import ./search/popular_one_place
+import ./search/popular_several_places
 import ./search/rank_maximal
-import ./search/rooms
 import ./search/seniority
 
 // An assignment has each applicant's item at that applicant's position, or none if they go without.
@@ -287,7 +287,7 @@ fn search<Item: Key + Copy + Owned>(rankings: [List<Item>]) -> Outcome<Item> {
 
   numbered = Numbering<Item>.new(rankings)
   spec no_counts = SpecMap<Item, Int>()
-  match majority.search(numbered.rankings, numbered.items.size) {
+  match popular_one_place.search(numbered.rankings, numbered.items.size) {
     :found(numbers) => {
       found = numbered.to_items(numbers)
       assignment = seniority.trade(rankings, numbered.rankings, found)
@@ -366,7 +366,7 @@ fn search_places<Item: Key + Copy + Owned>(
   capacities = numbered.capacities(counts)
   spec by_number = numbering.counts_by_number(capacities)
   prove numbered.translates(open_rankings, places, by_number)
-  match rooms.search(numbered.rankings, capacities) {
+  match popular_several_places.search(numbered.rankings, capacities) {
     :found(numbers) => {
       found = numbered.to_items(numbers)
       assignment = seniority.trade(rankings, numbered.rankings, found)
@@ -379,7 +379,7 @@ fn search_places<Item: Key + Copy + Owned>(
     }
     :crowded(shortage) => {
       items = shortage.items.map(number => numbered.items[number])
-      tally = rooms.extra_places(numbered.rankings, capacities)
+      tally = popular_several_places.extra_places(numbered.rankings, capacities)
       extra_places = numbered.to_counts(tally)
       proof {
         numbering.named_crowd_is_kept(
@@ -422,7 +422,7 @@ fn Outcome.passes_checks<Item: Key + Copy + Owned>(self, rankings: [List<Item>])
     :popular(assignment) => checks.is_popular(rankings, assignment, no_counts)
     :fallback(fallback) => {
       checks.has_most_first_choices(rankings, fallback.assignment, no_counts)
-        and checks.is_crowded(rankings, fallback.crowd.applicants, fallback.crowd.items)
+        and checks.is_crowded_one_place(rankings, fallback.crowd.applicants, fallback.crowd.items)
     }
   }
 }
@@ -447,7 +447,7 @@ fn PlacesOutcome.passes_checks<Item: Key + Copy + Owned>(
     :popular(assignment) => checks.is_popular(open_rankings, assignment, counts)
     :fallback(fallback) => {
       checks.has_most_first_choices(rankings, fallback.assignment, counts)
-        and checks.outnumber_room(
+        and checks.is_crowded_several_places(
           open_rankings, fallback.crowd.applicants, fallback.crowd.items, counts,
         )
     }

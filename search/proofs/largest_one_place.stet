@@ -1,7 +1,7 @@
 // Why seating everyone who fits, and then filling the first choices, is popular and places the
 // most.
 
-part of majority
+part of popular_one_place
 
 import ../../proofs/counting
 

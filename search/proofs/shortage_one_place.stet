@@ -1,6 +1,6 @@
 // Why the first applicant who can't be seated, with those in their way, is the first crowd.
 
-part of majority
+part of popular_one_place
 
 // Those before this applicant who have a backup are seated, and there's no room for one more.
 spec fn is_refused(

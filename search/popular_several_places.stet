@@ -6,7 +6,7 @@
 // their backups. Someone who has no backup may go without instead. So all that's hard is to fit the
 // contenders, who have an oversubscribed first choice and a backup, into the items' room.
 
-part proofs/crowding, proofs/filling
+part proofs/shortage_several_places, proofs/largest_several_places
 
 import ../capacity_rules {
   are_positive, backup_of, holder_count, is_contender, is_crowded, room_of,
@@ -16,9 +16,9 @@ import ../proofs/crowding { contested_part, gives_options }
 import ../proofs/one_place
 import ../proofs/settling
 import ../rules { is_first_choice, placed_count }
-import ./majority
 import ./matching { Matching, Zones, fits, follows }
 import ./numbering { are_below, counts_by_number }
+import ./popular_one_place
 
 // What the first choices leave of each item. Only a contender has a backup here.
 type Demand { is_oversubscribed: List<Bool>, rooms: List<Int>, backups: List<Size?> }
@@ -102,7 +102,7 @@ pub fn search(rankings: [List<Size>], capacities: [Int]) -> Finding {
 
   // The two searches settle ties differently, and one place each has to give `assign`'s answer.
   if capacities.all(capacity => capacity == 1)
-      and majority.search(rankings, capacities.size) is :found(assignment) {
+      and popular_one_place.search(rankings, capacities.size) is :found(assignment) {
     proof one_place.one_place_keeps_largest(rankings, counts, assignment)
     return :found(assignment)
   }

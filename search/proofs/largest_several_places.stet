@@ -1,7 +1,7 @@
 // Why seating everyone who fits, and then filling the first choices, is popular and places the
 // most.
 
-part of rooms
+part of popular_several_places
 
 // Its lists are the right sizes, and a backup is only for someone whose first choice is
 // oversubscribed.

@@ -1,10 +1,12 @@
-// Looks for a popular assignment, after Abraham, Irving, Kavitha and Mehlhorn, "Popular Matchings".
+// Looks for a popular assignment when every item has one place, after Abraham, Irving, Kavitha and
+// Mehlhorn, "Popular Matchings". popular_several_places.stet can't stand in for it, since the two
+// settle ties differently.
 //
 // An applicant's backup is the best item in their ranking that's nobody's first choice. An
 // assignment is popular exactly when every first choice is taken, and everyone has their first
 // choice or their backup. Someone who has no backup may go without instead.
 
-part proofs/largest, proofs/shortage
+part proofs/largest_one_place, proofs/shortage_one_place
 
 import ../proofs/one_place
 import ../rules

@@ -1,6 +1,6 @@
 // Why the first contender who can't be seated, with those in their way, is the first crowd.
 
-part of rooms
+part of popular_several_places
 
 // The contenders before this one are seated, and this one isn't.
 spec fn Demand.is_refused(self, seats: Matching, rankings: [List<Size>], refused: Size) -> Bool {
