@@ -1,6 +1,5 @@
-// The terms of rules.stet that change when an item can have several places, and those that are new.
-// They're only for proofs, and never run. A `place` here is still a position in a ranking, so an
-// item's number of places is called its capacity.
+// The terms that the claims of `assign_places` need, besides those of rules.stet. They're only for
+// proofs, and never run. An item's capacity is its number of places.
 
 pub module
 

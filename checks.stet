@@ -183,18 +183,19 @@ pub fn is_crowded_several_places<Item: Key + Copy + Owned>(
   counts: Map<Item, Int>,
 ) -> Bool {
   proved require are_nonnegative(SpecMap.of(counts))
-  spec given = SpecMap.of(counts)
+  spec spec_counts = SpecMap.of(counts)
   claim result
-    == (capacity_rules.is_crowded(rankings, given, applicants, items) and is_rising(applicants))
+    == (capacity_rules.is_crowded(rankings, spec_counts, applicants, items)
+      and is_rising(applicants))
 
   fans = fan_counts(rankings)
   var excess: Int = applicants.size
   for at, item in items {
     invariant excess >= 0
-      and excess == applicants.size - capacity_rules.total_room(rankings, given, items[..at])
+      and excess == applicants.size - capacity_rules.total_room(rankings, spec_counts, items[..at])
 
-    (places, first_count) = (capacity(counts, item), fans.get(item) else 0)
-    room = if first_count > places { places } else { places - first_count }
+    (place_count, first_count) = (capacity(counts, item), fans.get(item) else 0)
+    room = if first_count > place_count { place_count } else { place_count - first_count }
     if room > excess { return false }
     excess -= room
   }
@@ -204,13 +205,13 @@ pub fn is_crowded_several_places<Item: Key + Copy + Owned>(
     invariant is_rising(applicants[..at])
     invariant every member in applicants[..at] {
       member < rankings.size
-        and capacity_rules.is_confined(rankings, given, rankings[member], items)
+        and capacity_rules.is_confined(rankings, spec_counts, rankings[member], items)
     }
 
     if at > 0 and applicant <= applicants[at - 1] { return false }
     ranking = rankings.get(applicant) else return false
     backup = ranking.find_where(item => not fills(fans, counts, item)) else return false
-    prove capacity_rules.backup_of(rankings, given, ranking) == ranking[backup]
+    prove capacity_rules.backup_of(rankings, spec_counts, ranking) == ranking[backup]
     if (fans.get(ranking[0]) else 0) <= capacity(counts, ranking[0]) { return false }
     if not shared.has(ranking[0]) or not shared.has(ranking[backup]) { return false }
   }

@@ -135,8 +135,8 @@ pub fn assign_places<Item: Key + Copy + Owned>(
   rankings: [List<Item>],
   counts: Map<Item, Int>,
 ) -> PlacesOutcome<Item> fails RepeatedItem | BadCount<Item> {
-  spec places = SpecMap.of(counts)
-  spec open = capacity_rules.without_closed(rankings, places)
+  spec spec_counts = SpecMap.of(counts)
+  spec open = capacity_rules.without_closed(rankings, spec_counts)
   spec are_strict = every ranking in rankings { rules.is_strict(ranking) }
 
   // Every call ends, with an answer or a refusal.
@@ -163,7 +163,7 @@ pub fn assign_places<Item: Key + Copy + Owned>(
 
   // Nobody receives an unranked item, and no item goes to more applicants than it has places.
   claim if succeeds {
-    capacity_rules.is_valid(rankings, places, result.assignment())
+    capacity_rules.is_valid(rankings, spec_counts, result.assignment())
   }
 
   // Of two applicants with the same ranking, the earlier never does worse.
@@ -184,38 +184,40 @@ pub fn assign_places<Item: Key + Copy + Owned>(
 
   // An assignment that's labeled popular never loses a vote.
   claim if succeeds and result is :popular(assignment) {
-    capacity_rules.is_popular(rankings, places, assignment)
+    capacity_rules.is_popular(rankings, spec_counts, assignment)
   }
 
   // It also places as many applicants as any popular assignment does.
   claim if succeeds and result is :popular(assignment) {
-    capacity_rules.is_largest_popular(rankings, places, assignment)
+    capacity_rules.is_largest_popular(rankings, spec_counts, assignment)
   }
 
   // A fallback is only given if no assignment is popular.
   claim if succeeds and result is :fallback(_) {
-    every assignment: List<Item?> { not capacity_rules.is_popular(rankings, places, assignment) }
+    every assignment: List<Item?> {
+      not capacity_rules.is_popular(rankings, spec_counts, assignment)
+    }
   }
 
   // It gives as many first choices as possible, then as many seconds, and so on.
   claim if succeeds and result is :fallback(fallback) {
-    capacity_rules.has_most_first_choices(rankings, places, fallback.assignment)
-      and capacity_rules.has_best_choices(rankings, places, fallback.assignment)
+    capacity_rules.has_most_first_choices(rankings, spec_counts, fallback.assignment)
+      and capacity_rules.has_best_choices(rankings, spec_counts, fallback.assignment)
   }
 
   // Its crowd is real, is the first to form, has no needless member, is in order and has its rooms.
   // Here and in the next claim, a best open item stands in for a closed first choice.
   claim if succeeds and result is :fallback(fallback) {
     capacity_rules.is_named_crowd(
-      open, places, fallback.crowd.applicants, fallback.crowd.items, fallback.rooms,
+      open, spec_counts, fallback.crowd.applicants, fallback.crowd.items, fallback.rooms,
     )
   }
 
   // Its extra places are at oversubscribed items, add up to the shortfall and would leave no crowd.
   // proved.stet goes on to add them, and shows that the answer is then popular.
   claim if succeeds and result is :fallback(fallback) {
-    capacity_rules.make_up_shortfall(open, places, fallback.extra_places)
-      and capacity_rules.clear_every_crowd(open, places, fallback.extra_places)
+    capacity_rules.make_up_shortfall(open, spec_counts, fallback.extra_places)
+      and capacity_rules.clear_every_crowd(open, spec_counts, fallback.extra_places)
   }
 
   refuse_repeats(rankings)
@@ -231,20 +233,20 @@ pub fn assign_places<Item: Key + Copy + Owned>(
   }
 
   proof {
-    if capacity_rules.are_all_open(rankings, places) {
-      closures.open_rankings_stay_whole(rankings, places)
+    if capacity_rules.are_all_open(rankings, spec_counts) {
+      closures.open_rankings_stay_whole(rankings, spec_counts)
     }
 
     prove open_rankings == open
-    closures.only_open_items_are_left(rankings, places)
-    closures.the_same_are_popular(rankings, places)
+    closures.only_open_items_are_left(rankings, spec_counts)
+    closures.the_same_are_popular(rankings, spec_counts)
   }
 
   outcome = search_places(rankings, open_rankings, counts)
   proof if outcome is :fallback(fallback) {
-    settling.best_choices_start_with_firsts(rankings, places, fallback.assignment)
+    settling.best_choices_start_with_firsts(rankings, spec_counts, fallback.assignment)
     crowding.crowd_leaves_nothing_popular(
-      open_rankings, places, fallback.crowd.applicants, fallback.crowd.items,
+      open_rankings, spec_counts, fallback.crowd.applicants, fallback.crowd.items,
     )
   }
 
@@ -340,39 +342,39 @@ fn search_places<Item: Key + Copy + Owned>(
   open_rankings: [List<Item>],
   counts: Map<Item, Int>,
 ) -> PlacesOutcome<Item> {
-  spec places = SpecMap.of(counts)
+  spec spec_counts = SpecMap.of(counts)
   proved require every ranking in rankings { rules.is_strict(ranking) }
-  proved require capacity_rules.are_nonnegative(places)
-  proved require capacity_rules.are_all_open(open_rankings, places)
+  proved require capacity_rules.are_nonnegative(spec_counts)
+  proved require capacity_rules.are_all_open(open_rankings, spec_counts)
   proved require grouping.stay_alike(rankings, open_rankings)
 
   // Calling `closes_any` here would stop a caller's release from using these claims for guards.
   proved require if every _, count in counts { count != 0 } { open_rankings == rankings }
   claim rules.respects_seniority(rankings, result.assignment())
   claim if result is :popular(assignment) {
-    capacity_rules.is_largest_popular(open_rankings, places, assignment)
+    capacity_rules.is_largest_popular(open_rankings, spec_counts, assignment)
   }
 
   claim if result is :fallback(fallback) {
-    capacity_rules.has_best_choices(rankings, places, fallback.assignment)
+    capacity_rules.has_best_choices(rankings, spec_counts, fallback.assignment)
       and capacity_rules.is_named_crowd(
-        open_rankings, places, fallback.crowd.applicants, fallback.crowd.items, fallback.rooms,
+        open_rankings, spec_counts, fallback.crowd.applicants, fallback.crowd.items, fallback.rooms,
       )
-      and capacity_rules.make_up_shortfall(open_rankings, places, fallback.extra_places)
-      and capacity_rules.clear_every_crowd(open_rankings, places, fallback.extra_places)
+      and capacity_rules.make_up_shortfall(open_rankings, spec_counts, fallback.extra_places)
+      and capacity_rules.clear_every_crowd(open_rankings, spec_counts, fallback.extra_places)
   }
 
   numbered = Numbering<Item>.new(open_rankings)
   capacities = numbered.capacities(counts)
   spec by_number = numbering.counts_by_number(capacities)
-  prove numbered.translates(open_rankings, places, by_number)
+  prove numbered.translates(open_rankings, spec_counts, by_number)
   match popular_several_places.search(numbered.rankings, capacities) {
     :found(numbers) => {
       found = numbered.to_items(numbers)
       assignment = seniority.trade(rankings, numbered.rankings, found)
       proof {
-        numbering.largest_is_kept(numbered, open_rankings, places, by_number, numbers, found)
-        seniority.largest_is_kept(rankings, open_rankings, places, found, assignment)
+        numbering.largest_is_kept(numbered, open_rankings, spec_counts, by_number, numbers, found)
+        seniority.largest_is_kept(rankings, open_rankings, spec_counts, found, assignment)
       }
 
       :popular(assignment)
@@ -383,11 +385,11 @@ fn search_places<Item: Key + Copy + Owned>(
       extra_places = numbered.to_counts(tally)
       proof {
         numbering.named_crowd_is_kept(
-          numbered, open_rankings, places, by_number, shortage.applicants, shortage.items, items,
-          shortage.rooms,
+          numbered, open_rankings, spec_counts, by_number, shortage.applicants, shortage.items,
+          items, shortage.rooms,
         )
         numbering.extra_places_are_kept(
-          numbered, open_rankings, places, by_number, tally, extra_places,
+          numbered, open_rankings, spec_counts, by_number, tally, extra_places,
         )
       }
 
@@ -398,8 +400,8 @@ fn search_places<Item: Key + Copy + Owned>(
       assignment = seniority.trade(rankings, whole.rankings, found)
       proof {
         whole_counts = numbering.counts_by_number(whole.capacities(counts))
-        numbering.best_choices_are_kept(whole, rankings, places, whole_counts, numbers, found)
-        seniority.best_choices_are_kept(rankings, places, found, assignment)
+        numbering.best_choices_are_kept(whole, rankings, spec_counts, whole_counts, numbers, found)
+        seniority.best_choices_are_kept(rankings, spec_counts, found, assignment)
       }
 
       crowd = Crowd { applicants: shortage.applicants, items }

@@ -1,4 +1,7 @@
 // The terms that the package's claims are stated in. They're only for proofs, and never run.
+//
+// A `place` here, as in RepeatedItem, is how far down a ranking an item is. The package's private
+// code calls that a rank, and keeps "places" for how many people an item can take.
 
 pub module
 

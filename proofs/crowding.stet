@@ -62,8 +62,8 @@ proof fn settled_gives_backup<Item: Key + Copy + Owned>(
   claim assignment[applicant] == backup_of(rankings, counts, ranking)
 
   some_are_not_both(rankings, assignment, ranking[0], applicant)
-  place = place_of(ranking, assignment[applicant])
-  prove every better in 0..place {
+  rank = place_of(ranking, assignment[applicant])
+  prove every better in 0..rank {
     fan_count(rankings, ranking[better]) >= capacity_of(counts, ranking[better])
   } by {
     settling.fan_holders_are_both(rankings, assignment, ranking[better])
@@ -73,7 +73,7 @@ proof fn settled_gives_backup<Item: Key + Copy + Owned>(
   if assignment[applicant] is some(item) {
     some_are_not_both(rankings, assignment, item, applicant)
     settling.served_fans_are_counted(rankings, counts, assignment, item)
-    prove fan_count(rankings, item) < capacity_of(counts, item) and ranking[place] == item
+    prove fan_count(rankings, item) < capacity_of(counts, item) and ranking[rank] == item
   }
 }
 
@@ -104,11 +104,11 @@ pub proof fn options_settle<Item: Key + Copy + Owned>(
   claim is_settled(rankings, counts, assignment)
 
   prove every applicant, ranking in rankings {
-    every place in 0..place_of(ranking, assignment[applicant]) {
-      is_filled_by_fans(rankings, counts, assignment, ranking[place])
+    every rank in 0..place_of(ranking, assignment[applicant]) {
+      is_filled_by_fans(rankings, counts, assignment, ranking[rank])
     }
   } by {
-    prove fan_count(rankings, ranking[place]) >= capacity_of(counts, ranking[place])
+    prove fan_count(rankings, ranking[rank]) >= capacity_of(counts, ranking[rank])
   }
 }
 

@@ -22,8 +22,8 @@ pub spec fn is_settled<Item: Key + Copy + Owned>(
   assignment: [Item?],
 ) -> Bool {
   assignment.size == rankings.size and every applicant, ranking in rankings {
-    every place in 0..place_of(ranking, assignment[applicant]) {
-      is_held_as_first(rankings, assignment, ranking[place])
+    every rank in 0..place_of(ranking, assignment[applicant]) {
+      is_held_as_first(rankings, assignment, ranking[rank])
     }
   }
 }
@@ -174,8 +174,8 @@ proof fn settled_gives_first_or_backup<Item: Key + Copy + Owned>(
   claim assignment[applicant] is some(item) and items.has(item)
 
   ranking = rankings[applicant]
-  place = place_of(ranking, assignment[applicant])
+  rank = place_of(ranking, assignment[applicant])
 
   // The applicant has nothing worse than their backup, since nobody holds that as a first choice.
-  prove every better in 0..place { rules.is_anyones_first(rankings, ranking[better]) }
+  prove every better in 0..rank { rules.is_anyones_first(rankings, ranking[better]) }
 }

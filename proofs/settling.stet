@@ -37,8 +37,8 @@ pub spec fn is_settled<Item: Key + Copy + Owned>(
   assignment: [Item?],
 ) -> Bool {
   assignment.size == rankings.size and every applicant, ranking in rankings {
-    every place in 0..place_of(ranking, assignment[applicant]) {
-      is_filled_by_fans(rankings, counts, assignment, ranking[place])
+    every rank in 0..place_of(ranking, assignment[applicant]) {
+      is_filled_by_fans(rankings, counts, assignment, ranking[rank])
     }
   }
 }
@@ -302,13 +302,13 @@ pub proof fn popular_is_settled<Item: Key + Copy + Owned>(
   claim is_settled(rankings, counts, assignment)
 
   prove every applicant, ranking in rankings {
-    every place in 0..place_of(ranking, assignment[applicant]) {
-      is_filled_by_fans(rankings, counts, assignment, ranking[place])
+    every rank in 0..place_of(ranking, assignment[applicant]) {
+      is_filled_by_fans(rankings, counts, assignment, ranking[rank])
     }
   } by {
-    // An item's place is where it first appears, which is no later than here.
-    prove place_of(ranking, ranking[place]) <= place
-    envied_is_filled_by_fans(rankings, counts, assignment, applicant, ranking[place])
+    // An item's rank is where it first appears, which is no later than here.
+    prove place_of(ranking, ranking[rank]) <= rank
+    envied_is_filled_by_fans(rankings, counts, assignment, applicant, ranking[rank])
   }
 }
 

@@ -1,4 +1,4 @@
-// Finds the groups of applicants who have the same ranking and may have to trade. `places` says how
+// Finds the groups of applicants who have the same ranking and may have to trade. `ranks` says how
 // far down their ranking each applicant's item is.
 
 import ../capacity_rules { is_rising }
@@ -25,15 +25,15 @@ pub spec fn is_group<Item: Key + Copy + Owned>(rankings: [List<Item>], group: [S
   }
 }
 
-// A group may only be left out if its places are already in order.
+// A group may only be left out if its ranks are already in order.
 pub spec fn are_groups<Item: Key + Copy + Owned>(
   rankings: [List<Item>],
   groups: [List<Size>],
-  places: [Int],
+  ranks: [Int],
 ) -> Bool {
   (every group in groups { is_group(rankings, group) }) and every later, ranking in rankings {
     every earlier in 0..later {
-      if rankings[earlier] == ranking and places[earlier] > places[later] {
+      if rankings[earlier] == ranking and ranks[earlier] > ranks[later] {
         any group in groups { group.has(later) }
       }
     }
@@ -43,14 +43,14 @@ pub spec fn are_groups<Item: Key + Copy + Owned>(
 pub fn find_groups<Item: Key + Copy + Owned>(
   rankings: [List<Item>],
   numbered: [List<Size>],
-  places: [Int],
+  ranks: [Int],
 ) -> List<List<Size>> {
-  proved require stay_alike(rankings, numbered) and places.size == rankings.size
+  proved require stay_alike(rankings, numbered) and ranks.size == rankings.size
   claim never panics
-  claim are_groups(rankings, result, places)
+  claim are_groups(rankings, result, ranks)
 
   // Putting every ranking in the Map can take several times as long as the search did.
-  candidates = find_candidates(numbered, places)
+  candidates = find_candidates(numbered, ranks)
   groups = candidates.group_by(applicant => rankings[applicant][..])
   prove every _, group in groups { is_rising(group) }
   prove every ranking, group in groups {
@@ -62,15 +62,15 @@ pub fn find_groups<Item: Key + Copy + Owned>(
   groups.values()
 }
 
-// Hashes each ranking to a slot, and returns everyone in the slots whose places are out of order.
-fn find_candidates(rankings: [List<Size>], places: [Int]) -> List<Size> {
-  proved require places.size == rankings.size
+// Hashes each ranking to a slot, and returns everyone in the slots whose ranks are out of order.
+fn find_candidates(rankings: [List<Size>], ranks: [Int]) -> List<Size> {
+  proved require ranks.size == rankings.size
   claim is_rising(result) and every applicant in result { applicant < rankings.size }
   claim every later, ranking in rankings {
     every earlier in 0..later {
       if rankings[earlier] == ranking {
         result.has(earlier) == result.has(later)
-          and (places[earlier] <= places[later] or result.has(later))
+          and (ranks[earlier] <= ranks[later] or result.has(later))
       }
     }
   }
@@ -80,15 +80,15 @@ fn find_candidates(rankings: [List<Size>], places: [Int]) -> List<Size> {
   var worst = List.filled(slot_count, 0), is_out_of_order = List.filled(slot_count, false)
   for applicant, slot in slots {
     invariant every later in 0..applicant {
-      places[later] <= worst[slots[later]] and every earlier in 0..later {
-        if slots[earlier] == slots[later] and places[earlier] > places[later] {
+      ranks[later] <= worst[slots[later]] and every earlier in 0..later {
+        if slots[earlier] == slots[later] and ranks[earlier] > ranks[later] {
           is_out_of_order[slots[later]]
         }
       }
     }
 
-    if places[applicant] < worst[slot] { is_out_of_order[slot] = true }
-    worst[slot] = max(worst[slot], places[applicant])
+    if ranks[applicant] < worst[slot] { is_out_of_order[slot] = true }
+    worst[slot] = max(worst[slot], ranks[applicant])
   }
 
   var candidates = List<Size>()

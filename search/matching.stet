@@ -6,7 +6,7 @@
 // matches one more pair.
 //
 // When many people agree, there are far more links than members, and the fallback adds to them in
-// as many rounds as a ranking has places. So a round mustn't follow all of the links. It only
+// as many rounds as a ranking has items. So a round mustn't follow all of the links. It only
 // searches from the items that its new links can affect, and only cuts around those who change
 // zone.
 

@@ -53,7 +53,7 @@ pub spec fn spells<Item: Key + Copy + Owned>(
   named: [Item],
 ) -> Bool {
   numbers.size == named.size
-    and every place, number in numbers { number < items.size and items[number] == named[place] }
+    and every rank, number in numbers { number < items.size and items[number] == named[rank] }
 }
 
 // Numbers the items in the order that they first appear.

@@ -93,8 +93,8 @@ fn assignment_of(seats: Seating, applicant_count: Size) -> List<Size?> {
 spec fn are_backups(rankings: [List<Size>], backups: [Size?]) -> Bool {
   backups.size == rankings.size and every applicant, ranking in rankings {
     if backups[applicant] is some(backup) {
-      any place in 0..ranking.size {
-        rules.is_backup(rankings, ranking, place) and ranking[place] == backup
+      any rank in 0..ranking.size {
+        rules.is_backup(rankings, ranking, rank) and ranking[rank] == backup
       }
     } else {
       every item in ranking { rules.is_anyones_first(rankings, item) }

@@ -33,31 +33,31 @@ pub fn search(rankings: [List<Size>], capacities: [Int]) -> List<Size?> {
   }
 
   longest = rankings.map(ranking => ranking.size).max() else 0
-  for place in 0..longest {
-    invariant limits.describe_best(rankings, pairs.given(), place)
+  for rank in 0..longest {
+    invariant limits.describe_best(rankings, pairs.given(), rank)
     invariant limits.links == pairs.links() and limits.is_open_item == is_open_item
     invariant limits.fit(rankings)
       and pairs.capacities() == capacities
       and limits.capacities == capacities
-    invariant limits.are_listed_in(open_applicants, rankings, place)
+    invariant limits.are_listed_in(open_applicants, rankings, rank)
     invariant zones.are_kept_by(pairs.given(), capacities)
     invariant zones.hold_except(pairs.links(), [])
     invariant every applicant in open_applicants {
       zones.applicants[applicant] is :spare_applicants
     }
 
-    bidders = find_bidders(edit open_applicants, is_open_item, rankings, place)
+    bidders = find_bidders(edit open_applicants, is_open_item, rankings, rank)
     prove every applicant: Size {
-      bidders.has(applicant) == limits.let_bid(rankings, applicant, place)
+      bidders.has(applicant) == limits.let_bid(rankings, applicant, rank)
     }
 
     if bidders.is_empty() {
-      proof empty_round_keeps_best(rankings, limits, pairs.given(), place)
+      proof empty_round_keeps_best(rankings, limits, pairs.given(), rank)
       continue
     }
 
     spec earlier = pairs.given()
-    wanted = link_bids(edit pairs, rankings, bidders, place)
+    wanted = link_bids(edit pairs, rankings, bidders, rank)
     was = take zones
     zones = pairs.maximize(was, wanted)
     spec offered = pairs.links()
@@ -76,7 +76,7 @@ pub fn search(rankings: [List<Size>], capacities: [Int]) -> List<Size?> {
 
     proof round_keeps_best(
       rankings,
-      Round { place, before: limits, offered, zones, after: next },
+      Round { rank, before: limits, offered, zones, after: next },
       earlier,
       pairs.given(),
     )
@@ -87,27 +87,27 @@ pub fn search(rankings: [List<Size>], capacities: [Int]) -> List<Size?> {
   pairs.assignment()
 }
 
-// The open applicants whose item at this place is open. Those who have no items left are dropped.
+// The open applicants whose item at this rank is open. Those who have no items left are dropped.
 fn find_bidders(
   edit open_applicants: List<Size>,
   is_open_item: [Bool],
   rankings: [List<Size>],
-  place: Size,
+  rank: Size,
 ) -> List<Size> {
   proved require are_below(rankings, is_open_item.size)
   proved require every applicant in open_applicants { applicant < rankings.size }
   claim every applicant: Size {
     open_applicants.has(applicant)
-      == ((old open_applicants).has(applicant) and place < rankings[applicant].size)
+      == ((old open_applicants).has(applicant) and rank < rankings[applicant].size)
   }
 
   claim every applicant: Size {
     result.has(applicant)
-      == (open_applicants.has(applicant) and is_open_item[rankings[applicant][place]])
+      == (open_applicants.has(applicant) and is_open_item[rankings[applicant][rank]])
   }
 
-  open_applicants.retain(applicant => place < rankings[applicant].size)
-  open_applicants.filter(applicant => is_open_item[rankings[applicant][place]])
+  open_applicants.retain(applicant => rank < rankings[applicant].size)
+  open_applicants.filter(applicant => is_open_item[rankings[applicant][rank]])
 }
 
 // Returns the items that were bid for.
@@ -115,26 +115,24 @@ fn link_bids(
   edit pairs: Matching,
   rankings: [List<Size>],
   bidders: [Size],
-  place: Size,
+  rank: Size,
 ) -> List<Size> {
   proved require are_below(rankings, pairs.item_count()) and pairs.given().size == rankings.size
-  proved require every bidder in bidders {
-    bidder < rankings.size and place < rankings[bidder].size
-  }
+  proved require every bidder in bidders { bidder < rankings.size and rank < rankings[bidder].size }
 
   claim pairs.given() == (old pairs).given() and pairs.capacities() == (old pairs).capacities()
-  claim adds_bids(rankings, (old pairs).links(), pairs.links(), bidders, place)
-  claim every bidder in bidders { result.has(rankings[bidder][place]) }
+  claim adds_bids(rankings, (old pairs).links(), pairs.links(), bidders, rank)
+  claim every bidder in bidders { result.has(rankings[bidder][rank]) }
   claim every item in result { item < pairs.item_count() }
 
   for applicant in bidders {
     invariant pairs.given() == (old pairs).given()
       and pairs.capacities() == (old pairs).capacities()
 
-    pairs.link(applicant, rankings[applicant][place])
+    pairs.link(applicant, rankings[applicant][rank])
   }
 
-  bidders.map(applicant => rankings[applicant][place])
+  bidders.map(applicant => rankings[applicant][rank])
 }
 
 // Closes the members who aren't spare in their zone, since every maximum matching needs them.

@@ -30,7 +30,7 @@ test "no assignment has better counts of choices" (world: SmallWorld) {
   expect model.choice_counts(rankings, assignment) == model.best_choice_counts(rankings)
 }
 
-// Solves the same problem by weights. With under 64 applicants and up to six places, one choice
+// Solves the same problem by weights. With under 64 applicants and up to six ranks, one choice
 // outweighs all the worse ones together.
 fn heaviest_assignment(rankings: [List<Size>], capacities: [Int]) -> List<Size?> {
   var columns = List<Size>()
@@ -38,7 +38,7 @@ fn heaviest_assignment(rankings: [List<Size>], capacities: [Int]) -> List<Size?>
 
   top = 64.pow(5)
   costs = rankings.flat_map(ranking => columns.map(item => {
-    u32(if ranking.find(item) is some(place) { top - 64.pow(5 - place) } else { top })
+    u32(if ranking.find(item) is some(rank) { top - 64.pow(5 - rank) } else { top })
   }))
 
   var assignment: List<Size?> = List.filled(rankings.size, none)

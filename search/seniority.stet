@@ -51,12 +51,12 @@ pub fn trade<Item: Key + Copy + Owned>(
   claim is_trade(rankings, assignment, result)
   claim rules.respects_seniority(rankings, result)
 
-  places = List.filled_by(rankings.size, at => held_place(rankings[at], assignment[at]))
-  donors = find_donors(rankings, grouping.find_groups(rankings, numbered, places), places)
+  ranks = List.filled_by(rankings.size, at => held_rank(rankings[at], assignment[at]))
+  donors = find_donors(rankings, grouping.find_groups(rankings, numbered, ranks), ranks)
   donors.map(donor => assignment[donor])
 }
 
-fn held_place<Item: Key + Copy + Owned>(ranking: [Item], given: Item?) -> Int {
+fn held_rank<Item: Key + Copy + Owned>(ranking: [Item], given: Item?) -> Int {
   claim result == place_of(ranking, given)
 
   item = given else return ranking.size
@@ -66,45 +66,45 @@ fn held_place<Item: Key + Copy + Owned>(ranking: [Item], given: Item?) -> Int {
 fn find_donors<Item: Key + Copy + Owned>(
   rankings: [List<Item>],
   groups: [List<Size>],
-  places: [Int],
+  ranks: [Int],
 ) -> List<Size> {
-  proved require places.size == rankings.size and grouping.are_groups(rankings, groups, places)
+  proved require ranks.size == rankings.size and grouping.are_groups(rankings, groups, ranks)
   claim are_donors(rankings, result)
   claim every later, ranking in rankings {
     every earlier in 0..later {
-      if rankings[earlier] == ranking { places[result[earlier]] <= places[result[later]] }
+      if rankings[earlier] == ranking { ranks[result[earlier]] <= ranks[result[later]] }
     }
   }
 
   var donors = List.filled_by(rankings.size, applicant => Size(applicant))
   for at, group in groups {
     invariant are_donors(rankings, donors)
-    invariant every done in groups[..at] { are_in_turn(donors, done, places) }
+    invariant every done in groups[..at] { are_in_turn(donors, done, ranks) }
     invariant every applicant, donor in donors {
       donor == applicant or any done in groups[..at] { done.has(applicant) }
     }
 
-    sort_among(edit donors, group, places)
+    sort_among(edit donors, group, ranks)
   }
 
   donors
 }
 
-spec fn are_in_turn(donors: [Size], group: [Size], places: [Int]) -> Bool {
-  require every member in group { member < donors.size and donors[member] < places.size }
+spec fn are_in_turn(donors: [Size], group: [Size], ranks: [Int]) -> Bool {
+  require every member in group { member < donors.size and donors[member] < ranks.size }
 
   every earlier in group {
     every later in group {
-      if earlier < later { places[donors[earlier]] <= places[donors[later]] }
+      if earlier < later { ranks[donors[earlier]] <= ranks[donors[later]] }
     }
   }
 }
 
-// Hands the group's donors out again, so that the earliest member has the one with the best place.
-fn sort_among(edit donors: [Size], group: [Size], places: [Int]) {
+// Hands the group's donors out again, so that the earliest member has the one with the best rank.
+fn sort_among(edit donors: [Size], group: [Size], ranks: [Int]) {
   proved require is_rising(group) and every member in group { member < donors.size }
   proved require donors.all_distinct(donor => donor)
-  proved require every donor in donors { donor < places.size }
+  proved require every donor in donors { donor < ranks.size }
   claim donors.all_distinct(donor => donor)
   claim every applicant, donor in donors {
     if group.has(applicant) {
@@ -114,10 +114,10 @@ fn sort_among(edit donors: [Size], group: [Size], places: [Int]) {
     }
   }
 
-  claim are_in_turn(donors, group, places)
+  claim are_in_turn(donors, group, ranks)
 
   var best_first = group.map(member => donors[member])
-  best_first.sort_by_int(donor => places[donor])
+  best_first.sort_by_int(donor => ranks[donor])
   prove best_first.all_distinct(donor => donor)
   prove every donor in best_first {
     any member in group { donor == donors[member] }

@@ -48,7 +48,7 @@ test "in a fallback, a closed first choice doesn't move up the next" {
   expect spelled(fallback.assignment) == ["-", "a", "b", "c", "-"]
 }
 
-test "extra places are listed as their items first appear, at any place in a ranking" {
+test "extra places are listed as their items first appear, anywhere in a ranking" {
   rankings = ["z e c", "a b", "a b", "a b", "z c d", "c d", "c d"]
   expect extras(fallback_for(rankings, [("a", 1), ("z", 0)])) == ["1 at c", "1 at a"]
 }

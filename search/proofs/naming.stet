@@ -61,7 +61,7 @@ proof fn holders_are_kept<Item: Key + Copy + Owned>(
   }
 }
 
-proof fn places_are_kept<Item: Key + Copy + Owned>(
+proof fn ranks_are_kept<Item: Key + Copy + Owned>(
   numbered: Numbering<Item>,
   rankings: [List<Item>],
   numbers: [Size?],
@@ -106,12 +106,12 @@ proof fn choices_are_kept<Item: Key + Copy + Owned>(
   require numbered.stands_for(rankings),
     numbered.names(numbers, named),
     numbers.size == rankings.size
-  claim every place: Size {
-    rules.choice_count(rankings, named, place)
-      == rules.choice_count(numbered.rankings, numbers, place)
+  claim every rank: Size {
+    rules.choice_count(rankings, named, rank)
+      == rules.choice_count(numbered.rankings, numbers, rank)
   }
 
-  places_are_kept(numbered, rankings, numbers, named)
+  ranks_are_kept(numbered, rankings, numbers, named)
 }
 
 pub proof fn best_choices_are_kept<Item: Key + Copy + Owned>(
@@ -129,15 +129,15 @@ pub proof fn best_choices_are_kept<Item: Key + Copy + Owned>(
   validity_is_kept(numbered, rankings, counts, by_number, numbers, named)
   choices_are_kept(numbered, rankings, numbers, named)
   prove every rival: List<Item?> {
-    every place: Size {
-      if is_valid(rankings, counts, rival) and rules.ties_before(rankings, rival, named, place) {
-        rules.choice_count(rankings, rival, place) <= rules.choice_count(rankings, named, place)
+    every rank: Size {
+      if is_valid(rankings, counts, rival) and rules.ties_before(rankings, rival, named, rank) {
+        rules.choice_count(rankings, rival, rank) <= rules.choice_count(rankings, named, rank)
       }
     }
   } by {
     validity_is_kept(numbered, rankings, counts, by_number, numbered.to_numbers(rival), rival)
     choices_are_kept(numbered, rankings, numbered.to_numbers(rival), rival)
-    prove rules.ties_before(numbered.rankings, numbered.to_numbers(rival), numbers, place)
+    prove rules.ties_before(numbered.rankings, numbered.to_numbers(rival), numbers, rank)
   }
 }
 
@@ -154,7 +154,7 @@ proof fn settling_is_kept<Item: Key + Copy + Owned>(
     numbers.size == rankings.size
   claim is_settled(rankings, counts, named) == is_settled(numbered.rankings, by_number, numbers)
 
-  places_are_kept(numbered, rankings, numbers, named)
+  ranks_are_kept(numbered, rankings, numbers, named)
   prove every number: Size {
     if number < numbered.items.size {
       fan_holder_count(rankings, named, numbered.items[number])
@@ -231,9 +231,9 @@ proof fn backup_is_kept<Item: Key + Copy + Owned>(
   applicant: Size,
 ) {
   require numbered.stands_for(rankings), applicant < rankings.size
-  claim every place in 0..rankings[applicant].size {
-    rules.is_backup(rankings, rankings[applicant], place)
-      == rules.is_backup(numbered.rankings, numbered.rankings[applicant], place)
+  claim every rank in 0..rankings[applicant].size {
+    rules.is_backup(rankings, rankings[applicant], rank)
+      == rules.is_backup(numbered.rankings, numbered.rankings[applicant], rank)
   }
 }
 

@@ -59,10 +59,10 @@ proof fn options_are_kept<Item: Key + Copy + Owned>(
   claim numbered.keeps_options(rankings, counts, by_number, applicant)
 
   fans_are_kept(numbered, rankings, counts, by_number)
-  prove every place, item in rankings[applicant] {
+  prove every rank, item in rankings[applicant] {
     (fan_count(rankings, item) < capacity_of(counts, item))
-      == (fan_count(numbered.rankings, numbered.rankings[applicant][place])
-        < capacity_of(by_number, numbered.rankings[applicant][place]))
+      == (fan_count(numbered.rankings, numbered.rankings[applicant][rank])
+        < capacity_of(by_number, numbered.rankings[applicant][rank]))
   }
 }
 

@@ -1,4 +1,4 @@
-// Why each round gives out as many choices at its place as the better places leave room for.
+// Why each round gives out as many choices at its rank as the better ranks leave room for.
 
 part of rank_maximal
 
@@ -43,7 +43,7 @@ spec fn are_ranked_before(rankings: [List<Size>], links: [List<Size>], end: Int)
   }
 }
 
-// The part of an assignment that's at places before `end`.
+// The part of an assignment that's at ranks before `end`.
 spec fn top_of(rankings: [List<Size>], assignment: [Size?], end: Int) -> [Size?] {
   opaque
 
@@ -63,7 +63,7 @@ spec fn top_of(rankings: [List<Size>], assignment: [Size?], end: Int) -> [Size?]
   })
 }
 
-// At the places before `end`, the rival does no better than `best`, and ties with it exactly if it
+// At the ranks before `end`, the rival does no better than `best`, and ties with it exactly if it
 // keeps the limits.
 spec fn Limits.judge(
   self,
@@ -76,14 +76,14 @@ spec fn Limits.judge(
   best.size == rankings.size
     and rival.size == rankings.size
     and ties_before(rankings, rival, best, end) == @are_kept_by(top_of(rankings, rival, end))
-    and every place in 0..end {
-      if ties_before(rankings, rival, best, place) {
-        choice_count(rankings, rival, place) <= choice_count(rankings, best, place)
+    and every rank in 0..end {
+      if ties_before(rankings, rival, best, rank) {
+        choice_count(rankings, rival, rank) <= choice_count(rankings, best, rank)
       }
     }
 }
 
-// What's true after the rounds for the places before `end`.
+// What's true after the rounds for the ranks before `end`.
 spec fn Limits.describe_best(self, rankings: [List<Size>], best: [Size?], end: Int) -> Bool {
   opaque
   is_valid(rankings, @capacities, best)
@@ -95,25 +95,25 @@ spec fn Limits.describe_best(self, rankings: [List<Size>], best: [Size?], end: I
 }
 
 // The code's list of open applicants may leave out those whose rankings have run out.
-spec fn Limits.are_listed_in(self, listed: [Size], rankings: [List<Size>], place: Int) -> Bool {
+spec fn Limits.are_listed_in(self, listed: [Size], rankings: [List<Size>], rank: Int) -> Bool {
   @is_open_applicant.size == rankings.size
     and (every applicant in listed { applicant < rankings.size and @is_open_applicant[applicant] })
     and every applicant: Size {
       if applicant < rankings.size
           and @is_open_applicant[applicant]
-          and place < rankings[applicant].size {
+          and rank < rankings[applicant].size {
         listed.has(applicant)
       }
     }
 }
 
-spec fn Limits.let_bid(self, rankings: [List<Size>], applicant: Int, place: Int) -> Bool {
+spec fn Limits.let_bid(self, rankings: [List<Size>], applicant: Int, rank: Int) -> Bool {
   require @fit(rankings)
 
   0 <= applicant < rankings.size
-    and 0 <= place < rankings[applicant].size
+    and 0 <= rank < rankings[applicant].size
     and @is_open_applicant[applicant]
-    and @is_open_item[rankings[applicant][place]]
+    and @is_open_item[rankings[applicant][rank]]
 }
 
 spec fn adds_bids(
@@ -121,14 +121,14 @@ spec fn adds_bids(
   was: [List<Size>],
   now: [List<Size>],
   bidders: [Size],
-  place: Int,
+  rank: Int,
 ) -> Bool {
   was.size == rankings.size and now.size == rankings.size and every applicant: Size {
     every item: Size {
       if applicant < rankings.size {
         now[applicant].has(item)
           == (was[applicant].has(item)
-            or (bidders.has(applicant) and rankings[applicant].get(place) == item))
+            or (bidders.has(applicant) and rankings[applicant].get(rank) == item))
       }
     }
   }
@@ -149,7 +149,7 @@ spec fn Limits.applicants_left_open(self, zones: Zones) -> List<Bool> {
 
 // `offered` has the earlier links and this round's bids.
 spec data Round {
-  place: Int,
+  rank: Int,
   before: Limits,
   offered: List<List<Size>>,
   zones: Zones,
@@ -159,14 +159,14 @@ spec data Round {
 spec fn Round.capacities(self) -> [Int] { @before.capacities }
 
 spec fn Round.takes_bids(self, rankings: [List<Size>]) -> Bool {
-  @place >= 0
+  @rank >= 0
     and @before.fit(rankings)
     and @offered.size == rankings.size
     and every applicant, ranking in rankings {
       every item: Size {
         @offered[applicant].has(item)
           == (@before.links[applicant].has(item)
-            or (@before.let_bid(rankings, applicant, @place) and ranking[@place] == item))
+            or (@before.let_bid(rankings, applicant, @rank) and ranking[@rank] == item))
       }
     }
 }
@@ -184,36 +184,36 @@ spec fn Round.closes_zones(self) -> Bool {
     }
 }
 
-// A rival that has kept the limits so far can only use the next place for a bid.
-proof fn next_choices_are_bids(rankings: [List<Size>], limits: Limits, rival: [Size?], place: Int) {
+// A rival that has kept the limits so far can only use the next rank for a bid.
+proof fn next_choices_are_bids(rankings: [List<Size>], limits: Limits, rival: [Size?], rank: Int) {
   require limits.fit(rankings),
     is_valid(rankings, limits.capacities, rival),
-    limits.are_kept_by(top_of(rankings, rival, place))
+    limits.are_kept_by(top_of(rankings, rival, rank))
   claim every person, given in rival {
-    if given is some(item) and place_of(rankings[person], given) == place {
-      limits.let_bid(rankings, person, place) and rankings[person][place] == item
+    if given is some(item) and place_of(rankings[person], given) == rank {
+      limits.let_bid(rankings, person, rank) and rankings[person][rank] == item
     }
   }
 }
 
-proof fn empty_round_keeps_best(rankings: [List<Size>], limits: Limits, best: [Size?], place: Int) {
-  require limits.fit(rankings), place >= 0, limits.describe_best(rankings, best, place)
-  require every applicant in 0..rankings.size { not limits.let_bid(rankings, applicant, place) }
-  claim limits.describe_best(rankings, best, place + 1)
+proof fn empty_round_keeps_best(rankings: [List<Size>], limits: Limits, best: [Size?], rank: Int) {
+  require limits.fit(rankings), rank >= 0, limits.describe_best(rankings, best, rank)
+  require every applicant in 0..rankings.size { not limits.let_bid(rankings, applicant, rank) }
+  claim limits.describe_best(rankings, best, rank + 1)
 
-  prove choice_count(rankings, best, place) == 0
+  prove choice_count(rankings, best, rank) == 0
   prove every rival: List<Size?> {
     if is_valid(rankings, limits.capacities, rival) {
-      limits.judge(rankings, best, rival, place + 1)
+      limits.judge(rankings, best, rival, rank + 1)
     }
   } by {
-    prove limits.judge(rankings, best, rival, place)
-    (top, longer) = (top_of(rankings, rival, place), top_of(rankings, rival, place + 1))
-    if limits.are_kept_by(top) { next_choices_are_bids(rankings, limits, rival, place) }
+    prove limits.judge(rankings, best, rival, rank)
+    (top, longer) = (top_of(rankings, rival, rank), top_of(rankings, rival, rank + 1))
+    if limits.are_kept_by(top) { next_choices_are_bids(rankings, limits, rival, rank) }
     if limits.are_kept_by(top) or limits.are_kept_by(longer) {
       prove every person, given in rival {
         longer[person] == top[person]
-          and (given is none or place_of(rankings[person], given) != place)
+          and (given is none or place_of(rankings[person], given) != rank)
       }
     }
   }
@@ -224,29 +224,29 @@ proof fn round_keeps_best(rankings: [List<Size>], round: Round, earlier: [Size?]
   require every ranking in rankings { rules.is_strict(ranking) }
   require round.takes_bids(rankings),
     round.closes_zones(),
-    round.before.describe_best(rankings, earlier, round.place)
+    round.before.describe_best(rankings, earlier, round.rank)
   require follows(best, round.offered),
     fits(best, round.capacities()),
     round.zones.are_kept_by(best, round.capacities())
   require matching.keeps_matched(earlier, best)
-  claim round.after.describe_best(rankings, best, round.place + 1)
+  claim round.after.describe_best(rankings, best, round.rank + 1)
 
   prove every ranking in rankings {
-    round.place >= ranking.size or place_of(ranking, ranking[round.place]) == round.place
+    round.rank >= ranking.size or place_of(ranking, ranking[round.rank]) == round.rank
   }
 
-  prove are_ranked_before(rankings, round.offered, round.place + 1)
+  prove are_ranked_before(rankings, round.offered, round.rank + 1)
   prove round.after.are_kept_by(best)
-  prove top_of(rankings, best, round.place + 1) == best
+  prove top_of(rankings, best, round.rank + 1) == best
 
-  // The shifts left the counts at the better places as they were.
+  // The shifts left the counts at the better ranks as they were.
   later_limits_keep_earlier(rankings, round, best)
   prove every rival: List<Size?> {
     if is_valid(rankings, round.capacities(), rival) {
-      round.after.judge(rankings, best, rival, round.place + 1)
+      round.after.judge(rankings, best, rival, round.rank + 1)
     }
   } by {
-    tie_keeps_verdict(rankings, round.before, earlier, best, rival, round.place)
+    tie_keeps_verdict(rankings, round.before, earlier, best, rival, round.rank)
     round_judges(rankings, round, best, rival)
   }
 }
@@ -267,9 +267,9 @@ proof fn tie_keeps_verdict(
 spec fn Round.is_sound(self, rankings: [List<Size>]) -> Bool {
   @takes_bids(rankings)
     and @closes_zones()
-    and are_ranked_before(rankings, @before.links, @place)
+    and are_ranked_before(rankings, @before.links, @rank)
     and every ranking in rankings {
-      @place >= ranking.size or place_of(ranking, ranking[@place]) == @place
+      @rank >= ranking.size or place_of(ranking, ranking[@rank]) == @rank
     }
 }
 
@@ -277,34 +277,34 @@ proof fn round_judges(rankings: [List<Size>], round: Round, best: [Size?], rival
   require round.is_sound(rankings),
     is_valid(rankings, round.capacities(), best),
     is_valid(rankings, round.capacities(), rival)
-  require round.before.judge(rankings, best, rival, round.place)
+  require round.before.judge(rankings, best, rival, round.rank)
   require round.zones.are_kept_by(best, round.capacities()),
     follows(best, round.offered),
-    top_of(rankings, best, round.place + 1) == best
-  claim round.after.judge(rankings, best, rival, round.place + 1)
+    top_of(rankings, best, round.rank + 1) == best
+  claim round.after.judge(rankings, best, rival, round.rank + 1)
 
-  place = round.place
-  top = top_of(rankings, rival, place + 1)
+  rank = round.rank
+  top = top_of(rankings, rival, rank + 1)
   if round.after.are_kept_by(top) { later_limits_keep_earlier(rankings, round, rival) }
-  if ties_before(rankings, rival, best, place) {
+  if ties_before(rankings, rival, best, rank) {
     zones_decide_later_limits(rankings, round, rival)
     matching.zones_bound_placed(round.zones, round.offered, round.capacities(), best, top)
     if round.zones.are_kept_by(top, round.capacities()) {
       matching.zones_bound_placed(round.zones, round.offered, round.capacities(), top, best)
     }
 
-    tops_differ_at_last_place(rankings, rival, best, place)
+    tops_differ_at_last_rank(rankings, rival, best, rank)
   }
 }
 
 // Only open members were given new links, so those who weren't open are matched by the old ones.
 proof fn later_limits_keep_earlier(rankings: [List<Size>], round: Round, assignment: [Size?]) {
   require round.is_sound(rankings), is_valid(rankings, round.capacities(), assignment)
-  require round.after.are_kept_by(top_of(rankings, assignment, round.place + 1))
-  claim round.before.are_kept_by(top_of(rankings, assignment, round.place))
+  require round.after.are_kept_by(top_of(rankings, assignment, round.rank + 1))
+  claim round.before.are_kept_by(top_of(rankings, assignment, round.rank))
 
   (top, longer) =
-    (top_of(rankings, assignment, round.place), top_of(rankings, assignment, round.place + 1))
+    (top_of(rankings, assignment, round.rank), top_of(rankings, assignment, round.rank + 1))
   prove follows(longer, round.offered)
 
   // An item that wasn't open took no bids, so it has the holders that it had.
@@ -319,15 +319,15 @@ proof fn later_limits_keep_earlier(rankings: [List<Size>], round: Round, assignm
 
 proof fn zones_decide_later_limits(rankings: [List<Size>], round: Round, rival: [Size?]) {
   require round.is_sound(rankings), is_valid(rankings, round.capacities(), rival)
-  require round.before.are_kept_by(top_of(rankings, rival, round.place))
+  require round.before.are_kept_by(top_of(rankings, rival, round.rank))
 
-  top = top_of(rankings, rival, round.place + 1)
+  top = top_of(rankings, rival, round.rank + 1)
   claim follows(top, round.offered) and fits(top, round.capacities())
   claim round.after.are_kept_by(top) == round.zones.are_kept_by(top, round.capacities())
 
-  // Taking in one more place only adds holders, and they're all the rival's.
-  shorter = top_of(rankings, rival, round.place)
-  next_choices_are_bids(rankings, round.before, rival, round.place)
+  // Taking in one more rank only adds holders, and they're all the rival's.
+  shorter = top_of(rankings, rival, round.rank)
+  next_choices_are_bids(rankings, round.before, rival, round.rank)
   prove follows(top, round.offered)
   prove every item: Size {
     holder_count(shorter, item) <= holder_count(top, item) <= holder_count(rival, item)
@@ -338,26 +338,21 @@ proof fn zones_decide_later_limits(rankings: [List<Size>], round: Round, rival: 
   }
 }
 
-proof fn top_grows_by_place(rankings: [List<Size>], assignment: [Size?], place: Int) {
+proof fn top_grows_by_rank(rankings: [List<Size>], assignment: [Size?], rank: Int) {
   require assignment.size == rankings.size
-  claim placed_count(top_of(rankings, assignment, place + 1))
-    == placed_count(top_of(rankings, assignment, place)) + choice_count(rankings, assignment, place)
+  claim placed_count(top_of(rankings, assignment, rank + 1))
+    == placed_count(top_of(rankings, assignment, rank)) + choice_count(rankings, assignment, rank)
 }
 
-proof fn tops_differ_at_last_place(
-  rankings: [List<Size>],
-  this: [Size?],
-  that: [Size?],
-  place: Int,
-) {
-  require this.size == rankings.size, that.size == rankings.size, place >= 0
-  require ties_before(rankings, this, that, place)
-  claim placed_count(top_of(rankings, this, place + 1)) - choice_count(rankings, this, place)
-    == placed_count(top_of(rankings, that, place + 1)) - choice_count(rankings, that, place)
+proof fn tops_differ_at_last_rank(rankings: [List<Size>], this: [Size?], that: [Size?], rank: Int) {
+  require this.size == rankings.size, that.size == rankings.size, rank >= 0
+  require ties_before(rankings, this, that, rank)
+  claim placed_count(top_of(rankings, this, rank + 1)) - choice_count(rankings, this, rank)
+    == placed_count(top_of(rankings, that, rank + 1)) - choice_count(rankings, that, rank)
 
-  top_grows_by_place(rankings, this, place)
-  top_grows_by_place(rankings, that, place)
-  if place > 0 { tops_differ_at_last_place(rankings, this, that, place - 1) }
+  top_grows_by_rank(rankings, this, rank)
+  top_grows_by_rank(rankings, that, rank)
+  if rank > 0 { tops_differ_at_last_rank(rankings, this, that, rank - 1) }
 }
 
 proof fn last_round_is_best(
@@ -373,15 +368,15 @@ proof fn last_round_is_best(
   claim capacity_rules.has_best_choices(rankings, counts, best)
 
   prove every rival: List<Size?> {
-    every place: Size {
+    every rank: Size {
       if capacity_rules.is_valid(rankings, counts, rival)
-          and ties_before(rankings, rival, best, place) {
-        choice_count(rankings, rival, place) <= choice_count(rankings, best, place)
+          and ties_before(rankings, rival, best, rank) {
+        choice_count(rankings, rival, rank) <= choice_count(rankings, best, rank)
       }
     }
   } by {
     counting.all_have_holders(rival)
     prove is_valid(rankings, limits.capacities, rival)
-    prove place < end or choice_count(rankings, rival, place) == 0
+    prove rank < end or choice_count(rankings, rival, rank) == 0
   }
 }

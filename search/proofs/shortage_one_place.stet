@@ -90,10 +90,10 @@ proof fn crowd_is_a_blockade(
     items.has(rankings[member][0]) and backups[member] is some(second) and items.has(second)
   }
 
-  places = items.map(item => Int(item)) + [-1]
-  pigeonhole(group, member => seat_of(seats, member), places)
+  seats_or_none = items.map(item => Int(item)) + [-1]
+  pigeonhole(group, member => seat_of(seats, member), seats_or_none)
   prove every at, item in items {
-    places[at] == item and seating.is_held_by(seats.holders, group, item)
+    seats_or_none[at] == item and seating.is_held_by(seats.holders, group, item)
   }
 }
 

@@ -59,11 +59,11 @@ proof fn counts_are_kept<Item: Key + Copy + Owned>(
     })
   }
 
-  claim every place: Int {
-    choice_count(rankings, now, place) == choice_count(rankings, was, place)
+  claim every rank: Int {
+    choice_count(rankings, now, rank) == choice_count(rankings, was, rank)
   } by {
     as_many_pass(rankings, was, now, donors, (ranking, given) => {
-      given is not none and place_of(ranking, given) == place
+      given is not none and place_of(ranking, given) == rank
     })
   }
 }

@@ -58,7 +58,7 @@ pub fn all_assignments(rankings: [List<Size>], capacities: [Int] = []) -> List<L
 }
 
 // Having nothing is worse than any ranked item.
-fn place(ranking: [Size], given: Size?) -> Int {
+fn rank(ranking: [Size], given: Size?) -> Int {
   item = given else return ranking.size
   ranking.find(item) else panic("the item isn't ranked")
 }
@@ -68,7 +68,7 @@ pub fn passed_over(rankings: [List<Size>], assignment: [Size?]) -> (Int, Int)? {
   for later, ranking in rankings {
     for earlier in 0..later {
       if rankings[earlier] == ranking
-          and place(ranking, assignment[earlier]) > place(ranking, assignment[later]) {
+          and rank(ranking, assignment[earlier]) > rank(ranking, assignment[later]) {
         return (earlier, later)
       }
     }
@@ -80,7 +80,7 @@ pub fn passed_over(rankings: [List<Size>], assignment: [Size?]) -> (Int, Int)? {
 pub fn outvotes(rankings: [List<Size>], rival: [Size?], assignment: [Size?]) -> Bool {
   var margin = 0
   for applicant, ranking in rankings {
-    margin += (place(ranking, assignment[applicant]) - place(ranking, rival[applicant])).sign()
+    margin += (rank(ranking, assignment[applicant]) - rank(ranking, rival[applicant])).sign()
   }
 
   margin > 0
@@ -97,7 +97,7 @@ pub fn placed_count(assignment: [Size?]) -> Int { assignment.count(given => give
 pub fn choice_counts(rankings: [List<Size>], assignment: [Size?]) -> List<Int> {
   var counts = List.filled(rankings.map(ranking => ranking.size).max() else 0, 0)
   for applicant, given in assignment {
-    if given is not none { counts[place(rankings[applicant], given)] += 1 }
+    if given is not none { counts[rank(rankings[applicant], given)] += 1 }
   }
 
   counts

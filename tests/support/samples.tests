@@ -46,7 +46,7 @@ pub fn with_some_closed(seed: u64, open_capacities: [Int]) -> List<Int> {
   open_capacities.map(capacity => if rng.below(3) == 0 { 0 } else { capacity })
 }
 
-// About half of the applicants also rank this item, at any place.
+// About half of the applicants also rank this item, at any rank.
 pub fn also_ranking(seed: u64, take rankings: List<List<Size>>, item: Size) -> List<List<Size>> {
   var rng = random.new(seed +% u64(item))
   for edit ranking in rankings {
