@@ -11,7 +11,7 @@ part proofs/largest_one_place, proofs/shortage_one_place
 import ../proofs/one_place
 import ../rules
 import ./numbering { are_below }
-import ./seating { Holder, Seating, is_seated }
+import ./seating { Holder, Seating, full_cluster_is_stuck, is_blockade, is_held_by, is_seated }
 
 // These applicants outnumber these items, which are all their first choices and backups.
 pub data Shortage { applicants: List<Size>, items: List<Size> }
@@ -37,54 +37,56 @@ pub fn search(rankings: [List<Size>], item_count: Size) -> Finding {
   }
 
   backups = find_backups(rankings, item_count)
-  var seats = Seating.new(item_count)
+  var seating = Seating.new(item_count)
   for applicant, ranking in rankings {
-    invariant seats.holders.size == item_count and seats_by_choice(rankings, backups, seats.holders)
+    invariant seating.holders.size == item_count
+      and seats_by_choice(rankings, backups, seating.holders)
     invariant every other in 0..rankings.size {
-      is_seated(seats.holders, other) == (other < applicant and backups[other] is not none)
+      is_seated(seating.holders, other) == (other < applicant and backups[other] is not none)
     }
 
     backup = backups[applicant] else continue
-    if not seats.add(applicant, ranking[0], backup) {
-      return :crowded(shortage_for(applicant, seats, rankings, backups))
+    if not seating.add(applicant, ranking[0], backup) {
+      return :crowded(shortage_for(applicant, seating, rankings, backups))
     }
   }
 
   // Those who may go without come last, so that they only take room that's spare.
   for applicant, ranking in rankings {
-    invariant seats.holders.size == item_count and seats_by_choice(rankings, backups, seats.holders)
+    invariant seating.holders.size == item_count
+      and seats_by_choice(rankings, backups, seating.holders)
     invariant every other in 0..rankings.size {
-      backups[other] is none or is_seated(seats.holders, other)
+      backups[other] is none or is_seated(seating.holders, other)
     }
 
     invariant every later in applicant..rankings.size {
-      if backups[later] is none { not is_seated(seats.holders, later) }
+      if backups[later] is none { not is_seated(seating.holders, later) }
     }
 
-    invariant every earlier in 0..applicant { had_a_turn(seats, earlier, rankings[earlier]) }
+    invariant every earlier in 0..applicant { had_a_turn(seating, earlier, rankings[earlier]) }
 
     if backups[applicant] is none and ranking is [first, ..] {
-      _ = seats.add(applicant, first, first)
+      _ = seating.add(applicant, first, first)
     }
   }
 
-  var assignment = assignment_of(seats, rankings.size)
+  var assignment = assignment_of(seating, rankings.size)
   spec seated = assignment
   fill_first_choices(edit assignment, rankings, item_count)
-  proof filled_seating_is_largest(rankings, backups, seats, seated, assignment)
+  proof filled_seating_is_largest(rankings, backups, seating, seated, assignment)
   :found(assignment)
 }
 
-fn assignment_of(seats: Seating, applicant_count: Size) -> List<Size?> {
-  proved require every seat in seats.holders {
+fn assignment_of(seating: Seating, applicant_count: Size) -> List<Size?> {
+  proved require every seat in seating.holders {
     if seat is some(holder) { holder.applicant < applicant_count }
   }
 
-  claim result.size == applicant_count and mirrors(result, seats, seats.holders.size)
+  claim result.size == applicant_count and mirrors(result, seating, seating.holders.size)
 
   var assignment: List<Size?> = List.filled(applicant_count, none)
-  for item in 0..seats.holders.size {
-    if seats.holder(item) is some(applicant) { assignment[applicant] = item }
+  for item in 0..seating.holders.size {
+    if seating.holder(item) is some(applicant) { assignment[applicant] = item }
   }
 
   assignment
@@ -143,22 +145,22 @@ fn find_backups(rankings: [List<Size>], item_count: Size) -> List<Size?> {
 // The applicant who couldn't be seated, and those who stand in their way.
 fn shortage_for(
   refused: Size,
-  seats: Seating,
+  seating: Seating,
   rankings: [List<Size>],
   backups: [Size?],
 ) -> Shortage {
-  proved require is_refused(rankings, backups, seats, refused)
+  proved require is_refused(rankings, backups, seating, refused)
   claim never panics
-  claim result.is_first_in(rankings) and every item in result.items { item < seats.holders.size }
+  claim result.is_first_in(rankings) and every item in result.items { item < seating.holders.size }
 
-  blockers = seats.blockers(rankings[refused][0], backups[refused] else never)
+  blockers = seating.blockers(rankings[refused][0], backups[refused] else never)
   var applicants = copy blockers
   applicants.sort()
   applicants.push(refused)
 
   items = options_of(applicants, rankings, backups)
   proof {
-    blockade_is_a_crowd(rankings, backups, seats, refused, blockers, applicants, items)
+    blockade_is_a_crowd(rankings, backups, seating, refused, blockers, applicants, items)
     prove every group: List<Size> {
       every shared: List<Size> {
         if rules.is_crowded(rankings, group, shared)
@@ -167,10 +169,10 @@ fn shortage_for(
         }
       }
     } by {
-      crowd_is_a_blockade(rankings, backups, seats, refused, group, shared)
+      crowd_is_a_blockade(rankings, backups, seating, refused, group, shared)
     }
 
-    crowd_is_a_blockade(rankings, backups, seats, refused, applicants, items)
+    crowd_is_a_blockade(rankings, backups, seating, refused, applicants, items)
   }
 
   Shortage { applicants, items }

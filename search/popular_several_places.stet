@@ -111,17 +111,17 @@ pub fn search(rankings: [List<Size>], capacities: [Int]) -> Finding {
 
   // It tries everyone at once, and then halves its step to find the first who doesn't fit. Seating
   // them one by one could search the whole matching for each.
-  var seats = Matching.new(rankings.size, demand.rooms), next: Size = 0, step = rankings.size
+  var pairs = Matching.new(rankings.size, demand.rooms), next: Size = 0, step = rankings.size
   while next < rankings.size {
     invariant next <= rankings.size and (step >= 1 or rankings.is_empty())
-    invariant demand.is_linked(seats, rankings, next, 0) and demand.has_seated(seats.given(), next)
+    invariant demand.is_linked(pairs, rankings, next, 0) and demand.has_seated(pairs.given(), next)
     decreases (rankings.size - next, step)
 
     end = min(next + step, rankings.size)
-    var trial = copy seats
+    var trial = copy pairs
     _zones = demand.seat_contenders(edit trial, rankings, next, end)
     if demand.are_seated(trial, next, end) {
-      (seats, next) = (trial, end)
+      (pairs, next) = (trial, end)
     } else if step == 1 {
       shortage = demand.shortage_for(next, trial, rankings)
       proof blockers_are_the_first_crowd(rankings, counts, demand, trial, _zones, next, shortage)
@@ -133,19 +133,19 @@ pub fn search(rankings: [List<Size>], capacities: [Int]) -> Finding {
 
   // Those who may go without come last, so that they only take room that's spare.
   for applicant, ranking in rankings {
-    invariant demand.is_linked(seats, rankings, rankings.size, applicant)
-    invariant demand.has_seated(seats.given(), rankings.size)
+    invariant demand.is_linked(pairs, rankings, rankings.size, applicant)
+    invariant demand.has_seated(pairs.given(), rankings.size)
 
     if ranking is [first, ..]
         and demand.is_oversubscribed[first]
         and demand.backups[applicant] is none {
-      seats.link(applicant, first)
+      pairs.link(applicant, first)
     }
   }
 
-  _zones = seats.maximize_everywhere()
-  assignment = demand.fill_first_choices(seats, rankings)
-  proof filled_seating_is_largest(rankings, counts, demand, seats, _zones, assignment)
+  _zones = pairs.maximize_everywhere()
+  assignment = demand.fill_first_choices(pairs, rankings)
+  proof filled_seating_is_largest(rankings, counts, demand, pairs, _zones, assignment)
   :found(assignment)
 }
 
@@ -162,9 +162,9 @@ pub fn extra_places(rankings: [List<Size>], capacities: [Int]) -> List<Int> {
   claim any seated: List<Size?> { crowding.tallies_set_aside(rankings, counts, seated, result) }
 
   demand = Demand.new(rankings, capacities)
-  var seats = Matching.new(rankings.size, demand.rooms)
-  _zones = demand.seat_contenders(edit seats, rankings, 0, rankings.size)
-  spec seated = seats.given()
+  var pairs = Matching.new(rankings.size, demand.rooms)
+  _zones = demand.seat_contenders(edit pairs, rankings, 0, rankings.size)
+  spec seated = pairs.given()
 
   var extra = List.filled(capacities.size, 0)
   for applicant, ranking in rankings {
@@ -181,10 +181,10 @@ pub fn extra_places(rankings: [List<Size>], capacities: [Int]) -> List<Int> {
       }
     }
 
-    if demand.is_left_out(seats, applicant) { extra[ranking[0]] += 1 }
+    if demand.is_left_out(pairs, applicant) { extra[ranking[0]] += 1 }
   }
 
-  proof maximum_is_fullest(rankings, counts, demand, seats, _zones)
+  proof maximum_is_fullest(rankings, counts, demand, pairs, _zones)
   prove crowding.tallies_set_aside(rankings, counts, seated, extra)
   extra
 }
@@ -192,60 +192,60 @@ pub fn extra_places(rankings: [List<Size>], capacities: [Int]) -> List<Int> {
 // Seats as many more of the contenders from `start` to `end` as will fit, and unseats nobody.
 fn Demand.seat_contenders(
   self,
-  edit seats: Matching,
+  edit pairs: Matching,
   rankings: [List<Size>],
   start: Size,
   end: Size,
 ) -> Zones {
   proved require @fits(rankings)
     and start <= end <= rankings.size
-    and @is_linked(seats, rankings, start, 0)
+    and @is_linked(pairs, rankings, start, 0)
   claim never panics
   claim terminates
-  claim @is_linked(seats, rankings, end, 0) and seats.is_shown_maximum_by(result)
-  claim matching.keeps_matched((old seats).given(), seats.given())
+  claim @is_linked(pairs, rankings, end, 0) and pairs.is_shown_maximum_by(result)
+  claim matching.keeps_matched((old pairs).given(), pairs.given())
 
   for applicant in start..end {
-    invariant @is_linked(seats, rankings, applicant, 0) and seats.given() == (old seats).given()
+    invariant @is_linked(pairs, rankings, applicant, 0) and pairs.given() == (old pairs).given()
 
     backup = @backups[applicant] else continue
-    seats.link(applicant, rankings[applicant][0])
-    seats.link(applicant, backup)
+    pairs.link(applicant, rankings[applicant][0])
+    pairs.link(applicant, backup)
   }
 
-  seats.maximize_everywhere()
+  pairs.maximize_everywhere()
 }
 
-fn Demand.is_left_out(self, seats: Matching, applicant: Size) -> Bool {
-  proved require applicant < @backups.size and applicant < seats.given().size
+fn Demand.is_left_out(self, pairs: Matching, applicant: Size) -> Bool {
+  proved require applicant < @backups.size and applicant < pairs.given().size
 
-  @backups[applicant] is not none and seats.item_of(applicant) is none
+  @backups[applicant] is not none and pairs.item_of(applicant) is none
 }
 
-fn Demand.are_seated(self, seats: Matching, start: Size, end: Size) -> Bool {
-  proved require end <= @backups.size and end <= seats.given().size
+fn Demand.are_seated(self, pairs: Matching, start: Size, end: Size) -> Bool {
+  proved require end <= @backups.size and end <= pairs.given().size
   claim result == every applicant in start..end {
-    @backups[applicant] is none or seats.given()[applicant] is not none
+    @backups[applicant] is none or pairs.given()[applicant] is not none
   }
 
   for applicant in start..end {
-    if @is_left_out(seats, applicant) { return false }
+    if @is_left_out(pairs, applicant) { return false }
   }
 
   true
 }
 
 // The only contender who couldn't be seated, and those who stand in their way.
-fn Demand.shortage_for(self, refused: Size, seats: Matching, rankings: [List<Size>]) -> Shortage {
-  proved require @fits(rankings) and @is_refused(seats, rankings, refused)
+fn Demand.shortage_for(self, refused: Size, pairs: Matching, rankings: [List<Size>]) -> Shortage {
+  proved require @fits(rankings) and @is_refused(pairs, rankings, refused)
   claim never panics
   claim terminates
-  claim seats.are_with_blockers(refused, result.applicants)
+  claim pairs.are_with_blockers(refused, result.applicants)
   claim @lists_options(rankings, result.applicants, result.items)
   claim result.rooms.size == result.items.size
     and every at, item in result.items { result.rooms[at] == @rooms[item] }
 
-  applicants = seats.with_blockers(refused)
+  applicants = pairs.with_blockers(refused)
   items = @options_of(applicants, rankings)
   Shortage { applicants, items, rooms: items.map(item => @rooms[item]) }
 }
@@ -269,13 +269,13 @@ fn Demand.options_of(self, contenders: [Size], rankings: [List<Size>]) -> List<S
 
 // Gives each first choice that has a place left to the earliest applicants who want it. That only
 // frees backups, so one pass is enough.
-fn Demand.fill_first_choices(self, seats: Matching, rankings: [List<Size>]) -> List<Size?> {
-  proved require @fits(rankings) and @is_linked(seats, rankings, rankings.size, rankings.size)
-  claim @has_filled(rankings, seats.given(), result, rankings.size)
+fn Demand.fill_first_choices(self, pairs: Matching, rankings: [List<Size>]) -> List<Size?> {
+  proved require @fits(rankings) and @is_linked(pairs, rankings, rankings.size, rankings.size)
+  claim @has_filled(rankings, pairs.given(), result, rankings.size)
 
-  var assignment = seats.assignment(), vacancies = seats.vacancies()
+  var assignment = pairs.assignment(), vacancies = pairs.vacancies()
   for applicant, ranking in rankings {
-    invariant @has_filled(rankings, seats.given(), assignment, applicant)
+    invariant @has_filled(rankings, pairs.given(), assignment, applicant)
     invariant vacancies.size == @rooms.size and every item: Size {
       if item < @rooms.size and @is_oversubscribed[item] {
         vacancies[item] + holder_count(assignment, item) == @rooms[item]

@@ -48,9 +48,9 @@ pub spec fn Seating.has_room(self, item: Int) -> Bool {
 }
 
 // An item without room is held, by someone whose other item has no room either.
-pub proof fn full_cluster_is_stuck(seats: Seating) {
-  claim every item, seat in seats.holders {
-    seats.has_room(item) or (seat is some(holder) and not seats.has_room(holder.other_item))
+pub proof fn full_cluster_is_stuck(seating: Seating) {
+  claim every item, seat in seating.holders {
+    seating.has_room(item) or (seat is some(holder) and not seating.has_room(holder.other_item))
   }
 }
 

@@ -6,19 +6,19 @@ part of popular_one_place
 import ../../proofs/counting
 
 // The applicant is only left out if they want nothing, or there's no room at their first choice.
-spec fn had_a_turn(seats: Seating, applicant: Int, ranking: [Size]) -> Bool {
-  is_seated(seats.holders, applicant) or ranking.size == 0 or not seats.has_room(ranking[0])
+spec fn had_a_turn(seating: Seating, applicant: Int, ranking: [Size]) -> Bool {
+  is_seated(seating.holders, applicant) or ranking.size == 0 or not seating.has_room(ranking[0])
 }
 
 // The assignment gives the items below `end` to their holders, and gives out nothing else.
-spec fn mirrors(assignment: [Size?], seats: Seating, end: Int) -> Bool {
-  require end <= seats.holders.size
+spec fn mirrors(assignment: [Size?], seating: Seating, end: Int) -> Bool {
+  require end <= seating.holders.size
 
   (every applicant, given in assignment {
-    if given is some(item) { item < end and holder_of(seats, item) == applicant }
+    if given is some(item) { item < end and holder_of(seating, item) == applicant }
   })
     and every item in 0..end {
-      if seats.holders[item] is some(holder) {
+      if seating.holders[item] is some(holder) {
         holder.applicant < assignment.size and assignment[holder.applicant] == item
       }
     }
@@ -39,25 +39,26 @@ spec fn gives_options(rankings: [List<Size>], backups: [Size?], assignment: [Siz
     }
 }
 
-spec fn is_finished(rankings: [List<Size>], backups: [Size?], seats: Seating) -> Bool {
-  are_below(rankings, seats.holders.size)
-    and seats_by_choice(rankings, backups, seats.holders)
+spec fn is_finished(rankings: [List<Size>], backups: [Size?], seating: Seating) -> Bool {
+  are_below(rankings, seating.holders.size)
+    and seats_by_choice(rankings, backups, seating.holders)
     and every applicant, ranking in rankings {
-      had_a_turn(seats, applicant, ranking)
-        and (backups[applicant] is none or is_seated(seats.holders, applicant))
+      had_a_turn(seating, applicant, ranking)
+        and (backups[applicant] is none or is_seated(seating.holders, applicant))
     }
 }
 
 proof fn filled_seating_is_largest(
   rankings: [List<Size>],
   backups: [Size?],
-  seats: Seating,
+  seating: Seating,
   seated: [Size?],
   assignment: [Size?],
 ) {
   require counting.fits_a_list(rankings.size)
-  require are_backups(rankings, backups), is_finished(rankings, backups, seats)
-  require mirrors(seated, seats, seats.holders.size), only_promotes(rankings, seated, assignment)
+  require are_backups(rankings, backups), is_finished(rankings, backups, seating)
+  require mirrors(seated, seating, seating.holders.size),
+    only_promotes(rankings, seated, assignment)
   require rules.is_valid(rankings, assignment)
   require every ranking in rankings { ranking.size == 0 or assignment.has(ranking[0]) }
   claim rules.is_largest_popular(rankings, assignment)
@@ -70,7 +71,7 @@ proof fn filled_seating_is_largest(
   } by {
     one_place.popular_is_settled(rankings, rival)
     settled_gives_options(rankings, backups, rival)
-    no_more_fit(rankings, backups, seats, assignment, rival)
+    no_more_fit(rankings, backups, seating, assignment, rival)
   }
 }
 
@@ -85,27 +86,31 @@ proof fn settled_gives_options(rankings: [List<Size>], backups: [Size?], assignm
 proof fn no_more_fit(
   rankings: [List<Size>],
   backups: [Size?],
-  seats: Seating,
+  seating: Seating,
   assignment: [Size?],
   rival: [Size?],
 ) {
-  require is_finished(rankings, backups, seats), assignment.size == rankings.size
+  require is_finished(rankings, backups, seating), assignment.size == rankings.size
   require every applicant, given in assignment {
-    if is_seated(seats.holders, applicant) { given is not none }
+    if is_seated(seating.holders, applicant) { given is not none }
   }
 
   require rules.is_valid(rankings, rival), gives_options(rankings, backups, rival)
   claim rules.placed_count(rival) <= rules.placed_count(assignment)
 
   // Nobody stands in twice, as the holder of an item without room has no option that has room.
-  seating.full_cluster_is_stuck(seats)
+  full_cluster_is_stuck(seating)
   counting.pairing_bounds_placed(
     rival,
     assignment,
-    person => stand_in(seats, person, rival.get(person) else none),
+    person => stand_in(seating, person, rival.get(person) else none),
   )
 }
 
-spec fn stand_in(seats: Seating, applicant: Int, given: Size?) -> Int {
-  if given is some(item) and not seats.has_room(item) { holder_of(seats, item) } else { applicant }
+spec fn stand_in(seating: Seating, applicant: Int, given: Size?) -> Int {
+  if given is some(item) and not seating.has_room(item) {
+    holder_of(seating, item)
+  } else {
+    applicant
+  }
 }

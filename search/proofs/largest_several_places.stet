@@ -41,18 +41,18 @@ spec fn Demand.is_for(self, rankings: [List<Size>], counts: SpecMap<Size, Int>) 
 // no backup are linked to their first choice, if it's oversubscribed.
 spec fn Demand.is_linked(
   self,
-  seats: Matching,
+  pairs: Matching,
   rankings: [List<Size>],
   end: Int,
   others_end: Int,
 ) -> Bool {
   require @fits(rankings)
 
-  seats.capacities() == @rooms
-    and seats.links().size == rankings.size
+  pairs.capacities() == @rooms
+    and pairs.links().size == rankings.size
     and every applicant, ranking in rankings {
       every item: Size {
-        seats.links()[applicant].has(item)
+        pairs.links()[applicant].has(item)
           == if @backups[applicant] is some(backup) {
             applicant < end and (item == ranking[0] or item == backup)
           } else {
@@ -97,18 +97,18 @@ proof fn filled_seating_is_largest(
   rankings: [List<Size>],
   counts: SpecMap<Size, Int>,
   demand: Demand,
-  seats: Matching,
+  pairs: Matching,
   zones: Zones,
   assignment: [Size?],
 ) {
   require demand.is_for(rankings, counts),
-    demand.is_linked(seats, rankings, rankings.size, rankings.size)
-  require seats.is_shown_maximum_by(zones), demand.has_seated(seats.given(), rankings.size)
-  require demand.has_filled(rankings, seats.given(), assignment, rankings.size)
+    demand.is_linked(pairs, rankings, rankings.size, rankings.size)
+  require pairs.is_shown_maximum_by(zones), demand.has_seated(pairs.given(), rankings.size)
+  require demand.has_filled(rankings, pairs.given(), assignment, rankings.size)
   claim capacity_rules.is_largest_popular(rankings, counts, assignment)
 
-  filled_seating_is_valid(rankings, counts, demand, seats.given(), assignment)
-  filled_seating_serves_fans(rankings, counts, demand, seats.given(), assignment)
+  filled_seating_is_valid(rankings, counts, demand, pairs.given(), assignment)
+  filled_seating_serves_fans(rankings, counts, demand, pairs.given(), assignment)
 
   // Whatever anyone would rather have comes before their backup, so it has fans enough to fill it.
   crowding.options_settle(rankings, counts, assignment)
@@ -120,10 +120,10 @@ proof fn filled_seating_is_largest(
   } by {
     settling.popular_is_settled(rankings, counts, rival)
     crowding.settled_gives_options(rankings, counts, rival)
-    no_more_fit(rankings, counts, demand, seats, zones, rival)
+    no_more_fit(rankings, counts, demand, pairs, zones, rival)
     only_contested_parts_differ(rankings, counts, rival, assignment)
     counting.fewer_people(
-      seats.given(),
+      pairs.given(),
       contested_part(rankings, counts, assignment),
       rankings.size,
     )
@@ -183,20 +183,20 @@ proof fn no_more_fit(
   rankings: [List<Size>],
   counts: SpecMap<Size, Int>,
   demand: Demand,
-  seats: Matching,
+  pairs: Matching,
   zones: Zones,
   rival: [Size?],
 ) {
   require demand.is_for(rankings, counts),
-    demand.is_linked(seats, rankings, rankings.size, rankings.size)
-  require seats.is_shown_maximum_by(zones)
+    demand.is_linked(pairs, rankings, rankings.size, rankings.size)
+  require pairs.is_shown_maximum_by(zones)
   require capacity_rules.is_valid(rankings, counts, rival), gives_options(rankings, counts, rival)
 
   part = contested_part(rankings, counts, rival)
-  claim placed_count(part) <= placed_count(seats.given())
+  claim placed_count(part) <= placed_count(pairs.given())
 
   crowding.valid_keeps_to_the_room(rankings, counts, rival)
-  matching.zones_bound_placed(zones, seats.links(), demand.rooms, seats.given(), part)
+  matching.zones_bound_placed(zones, pairs.links(), demand.rooms, pairs.given(), part)
 }
 
 proof fn only_contested_parts_differ(

@@ -6,18 +6,18 @@ part of popular_one_place
 spec fn is_refused(
   rankings: [List<Size>],
   backups: [Size?],
-  seats: Seating,
+  seating: Seating,
   refused: Size,
 ) -> Bool {
-  are_below(rankings, seats.holders.size)
+  are_below(rankings, seating.holders.size)
     and are_backups(rankings, backups)
-    and seats_by_choice(rankings, backups, seats.holders)
+    and seats_by_choice(rankings, backups, seating.holders)
     and refused < rankings.size
     and backups[refused] is some(backup)
-    and not seats.has_room(rankings[refused][0])
-    and not seats.has_room(backup)
+    and not seating.has_room(rankings[refused][0])
+    and not seating.has_room(backup)
     and every other in 0..rankings.size {
-      is_seated(seats.holders, other) == (other < refused and backups[other] is not none)
+      is_seated(seating.holders, other) == (other < refused and backups[other] is not none)
     }
 }
 
@@ -46,28 +46,28 @@ spec fn lists_options(
 proof fn blockade_is_a_crowd(
   rankings: [List<Size>],
   backups: [Size?],
-  seats: Seating,
+  seating: Seating,
   refused: Size,
   blockers: [Size],
   applicants: [Size],
   items: [Size],
 ) {
-  require is_refused(rankings, backups, seats, refused),
+  require is_refused(rankings, backups, seating, refused),
     lists_options(rankings, backups, applicants, items)
   require backups[refused] is some(backup)
-    and seating.is_blockade(seats.holders, blockers, rankings[refused][0], backup)
+    and is_blockade(seating.holders, blockers, rankings[refused][0], backup)
   require applicants.all_distinct(member => member), applicants.size == blockers.size + 1
   require every member in applicants { member == refused or blockers.has(member) }
-  require every member in blockers { is_seated(seats.holders, member) }
+  require every member in blockers { is_seated(seating.holders, member) }
   claim rules.is_crowded(rankings, applicants, items)
 
   prove every member in applicants {
-    seating.is_held_by(seats.holders, blockers, rankings[member][0])
+    is_held_by(seating.holders, blockers, rankings[member][0])
       and backups[member] is some(second)
-      and seating.is_held_by(seats.holders, blockers, second)
+      and is_held_by(seating.holders, blockers, second)
   }
 
-  pigeonhole(items, item => holder_of(seats, item), blockers.map(member => Int(member)))
+  pigeonhole(items, item => holder_of(seating, item), blockers.map(member => Int(member)))
 }
 
 // A crowd up to the refused applicant has to include them, as the rest are seated. Those then use
@@ -75,31 +75,31 @@ proof fn blockade_is_a_crowd(
 proof fn crowd_is_a_blockade(
   rankings: [List<Size>],
   backups: [Size?],
-  seats: Seating,
+  seating: Seating,
   refused: Size,
   group: [Size],
   items: [Size],
 ) {
-  require is_refused(rankings, backups, seats, refused)
+  require is_refused(rankings, backups, seating, refused)
   require rules.is_crowded(rankings, group, items), every member in group { member <= refused }
   claim group.has(refused) and group.size == items.size + 1
   claim backups[refused] is some(backup)
-    and seating.is_blockade(seats.holders, group, rankings[refused][0], backup)
+    and is_blockade(seating.holders, group, rankings[refused][0], backup)
 
   prove every member in group {
     items.has(rankings[member][0]) and backups[member] is some(second) and items.has(second)
   }
 
   seats_or_none = items.map(item => Int(item)) + [-1]
-  pigeonhole(group, member => seat_of(seats, member), seats_or_none)
+  pigeonhole(group, member => seat_of(seating, member), seats_or_none)
   prove every at, item in items {
-    seats_or_none[at] == item and seating.is_held_by(seats.holders, group, item)
+    seats_or_none[at] == item and is_held_by(seating.holders, group, item)
   }
 }
 
 // This is -1 for a free item.
-spec fn holder_of(seats: Seating, item: Int) -> Int {
-  if 0 <= item < seats.holders.size and seats.holders[item] is some(holder) {
+spec fn holder_of(seating: Seating, item: Int) -> Int {
+  if 0 <= item < seating.holders.size and seating.holders[item] is some(holder) {
     holder.applicant
   } else {
     -1
@@ -107,14 +107,14 @@ spec fn holder_of(seats: Seating, item: Int) -> Int {
 }
 
 // This is -1 for someone who isn't seated.
-spec fn seat_of(seats: Seating, applicant: Int) -> Int {
+spec fn seat_of(seating: Seating, applicant: Int) -> Int {
   opaque
 
-  claim if is_seated(seats.holders, applicant) {
-    result >= 0 and holder_of(seats, result) == applicant
+  claim if is_seated(seating.holders, applicant) {
+    result >= 0 and holder_of(seating, result) == applicant
   } else {
     result == -1
   }
 
-  seats.holders.find_where(seat => seat is some(holder) and holder.applicant == applicant) else -1
+  seating.holders.find_where(seat => seat is some(holder) and holder.applicant == applicant) else -1
 }
