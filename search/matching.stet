@@ -94,7 +94,7 @@ fn Items.chain_depths(self, applicants: Applicants, is_aside: [Bool]) -> List<In
 // matched anyone.
 fn Items.shift_along_chains(edit self, edit applicants: Applicants, depths: [Int]) -> Bool {
   proved require agree(self, applicants) and @are_depths(applicants, depths)
-  proved require @is_closed_aside(applicants, depths)
+  proved require @is_self_contained_aside(applicants, depths)
   claim terminates
   claim agree(self, applicants) and @extends(old self) and applicants.extends(old applicants)
   claim applicants.keeps_aside(old applicants, depths)
@@ -340,7 +340,7 @@ pub spec fn Matching.is_shown_maximum_by(self, zones: Zones) -> Bool {
 }
 
 fn Matching.maximize_except(edit self, is_aside: [Bool]) -> Zones {
-  proved require @items.is_closed(@applicants, is_aside)
+  proved require @items.is_self_contained(@applicants, is_aside)
   claim never panics
   claim terminates
   claim @is_maximum(old self, result)
@@ -349,7 +349,7 @@ fn Matching.maximize_except(edit self, is_aside: [Bool]) -> Zones {
     invariant agree(@items, @applicants)
       and @applicants.extends(old @applicants)
       and @items.extends(old @items)
-    invariant @items.is_closed(@applicants, is_aside)
+    invariant @items.is_self_contained(@applicants, is_aside)
     decreases @applicants.unmatched_count()
 
     depths = @items.chain_depths(@applicants, is_aside)
@@ -363,7 +363,7 @@ fn Matching.unaffected_items(self, zones: Zones, wanted: [Size]) -> List<Bool> {
   proved require zones.are_kept_by(@given(), @capacities()) and zones.hold_except(@links(), wanted)
   proved require every item in wanted { item < @item_count() }
   claim terminates
-  claim @items.is_closed(@applicants, result)
+  claim @items.is_self_contained(@applicants, result)
 
   var is_unaffected = zones.items.map(zone => zone is :spare_items)
   @unmark_reached(edit is_unaffected, wanted)

@@ -1,5 +1,8 @@
 // Finds the fallback, after Irving, Kavitha, Mehlhorn, Michail and Paluch, "Rank-Maximal
 // Matchings".
+//
+// There's a round for each rank, in which the active applicants bid for their items at that rank.
+// An applicant or an item is retired once every maximum matching needs them.
 
 part proofs/rounds
 
@@ -21,32 +24,32 @@ pub fn search(rankings: [List<Size>], capacities: [Int]) -> List<Size?> {
 
   var pairs = Matching.new(rankings.size, capacities)
   var zones = Zones.new(rankings.size, capacities.size)
-  var open_applicants = List.filled_by(rankings.size, applicant => Size(applicant))
+  var active_applicants = List.filled_by(rankings.size, applicant => Size(applicant))
 
-  // A bid for an item with no places could change nothing, and would still cost a whole round.
-  var is_open_item = capacities.map(capacity => capacity > 0)
+  // A bid for a closed item could change nothing, and would still cost a whole round.
+  var is_active_item = capacities.map(capacity => capacity > 0)
   spec var limits = Limits {
     capacities,
     links: pairs.links(),
-    is_open_applicant: rankings.map(_ => true),
-    is_open_item,
+    is_active_applicant: rankings.map(_ => true),
+    is_active_item,
   }
 
   longest = rankings.map(ranking => ranking.size).max() else 0
   for rank in 0..longest {
     invariant limits.describe_best(rankings, pairs.given(), rank)
-    invariant limits.links == pairs.links() and limits.is_open_item == is_open_item
+    invariant limits.links == pairs.links() and limits.is_active_item == is_active_item
     invariant limits.fit(rankings)
       and pairs.capacities() == capacities
       and limits.capacities == capacities
-    invariant limits.are_listed_in(open_applicants, rankings, rank)
+    invariant limits.are_listed_in(active_applicants, rankings, rank)
     invariant zones.are_kept_by(pairs.given(), capacities)
     invariant zones.hold_except(pairs.links(), [])
-    invariant every applicant in open_applicants {
+    invariant every applicant in active_applicants {
       zones.applicants[applicant] is :spare_applicants
     }
 
-    bidders = find_bidders(edit open_applicants, is_open_item, rankings, rank)
+    bidders = find_bidders(edit active_applicants, is_active_item, rankings, rank)
     prove every applicant: Size {
       bidders.has(applicant) == limits.let_bid(rankings, applicant, rank)
     }
@@ -65,13 +68,13 @@ pub fn search(rankings: [List<Size>], capacities: [Int]) -> List<Size?> {
     // A later round could only lower the counts so far by using a link between two zones, or by
     // giving a worse link to a member whom every maximum matching needs. So both are ruled out.
     pairs.unlink_between(was, zones)
-    close_needed(edit open_applicants, edit is_open_item, zones)
+    retire_needed(edit active_applicants, edit is_active_item, zones)
 
     spec next = Limits {
       capacities,
       links: pairs.links(),
-      is_open_applicant: limits.applicants_left_open(zones),
-      is_open_item,
+      is_active_applicant: limits.applicants_left_active(zones),
+      is_active_item,
     }
 
     proof round_keeps_best(
@@ -87,27 +90,27 @@ pub fn search(rankings: [List<Size>], capacities: [Int]) -> List<Size?> {
   pairs.assignment()
 }
 
-// The open applicants whose item at this rank is open. Those who have no items left are dropped.
+// The active applicants whose item at this rank is active. Those with no items left are dropped.
 fn find_bidders(
-  edit open_applicants: List<Size>,
-  is_open_item: [Bool],
+  edit active_applicants: List<Size>,
+  is_active_item: [Bool],
   rankings: [List<Size>],
   rank: Size,
 ) -> List<Size> {
-  proved require are_below(rankings, is_open_item.size)
-  proved require every applicant in open_applicants { applicant < rankings.size }
+  proved require are_below(rankings, is_active_item.size)
+  proved require every applicant in active_applicants { applicant < rankings.size }
   claim every applicant: Size {
-    open_applicants.has(applicant)
-      == ((old open_applicants).has(applicant) and rank < rankings[applicant].size)
+    active_applicants.has(applicant)
+      == ((old active_applicants).has(applicant) and rank < rankings[applicant].size)
   }
 
   claim every applicant: Size {
     result.has(applicant)
-      == (open_applicants.has(applicant) and is_open_item[rankings[applicant][rank]])
+      == (active_applicants.has(applicant) and is_active_item[rankings[applicant][rank]])
   }
 
-  open_applicants.retain(applicant => rank < rankings[applicant].size)
-  open_applicants.filter(applicant => is_open_item[rankings[applicant][rank]])
+  active_applicants.retain(applicant => rank < rankings[applicant].size)
+  active_applicants.filter(applicant => is_active_item[rankings[applicant][rank]])
 }
 
 // Returns the items that were bid for.
@@ -135,21 +138,22 @@ fn link_bids(
   bidders.map(applicant => rankings[applicant][rank])
 }
 
-// Closes the members who aren't spare in their zone, since every maximum matching needs them.
-fn close_needed(edit open_applicants: List<Size>, edit is_open_item: [Bool], zones: Zones) {
-  proved require is_open_item.size == zones.items.size
-  proved require every applicant in open_applicants { applicant < zones.applicants.size }
+// Retires the members who aren't spare in their zone, since every maximum matching needs them.
+fn retire_needed(edit active_applicants: List<Size>, edit is_active_item: [Bool], zones: Zones) {
+  proved require is_active_item.size == zones.items.size
+  proved require every applicant in active_applicants { applicant < zones.applicants.size }
   claim every applicant: Size {
-    open_applicants.has(applicant)
-      == ((old open_applicants).has(applicant) and zones.applicants[applicant] is :spare_applicants)
+    active_applicants.has(applicant)
+      == ((old active_applicants).has(applicant)
+        and zones.applicants[applicant] is :spare_applicants)
   }
 
-  claim every item, is_open in is_open_item {
-    is_open == ((old is_open_item)[item] and zones.items[item] is :spare_items)
+  claim every item, is_active in is_active_item {
+    is_active == ((old is_active_item)[item] and zones.items[item] is :spare_items)
   }
 
-  open_applicants.retain(applicant => zones.applicants[applicant] is :spare_applicants)
+  active_applicants.retain(applicant => zones.applicants[applicant] is :spare_applicants)
   for item, zone in zones.items {
-    if zone is not :spare_items { is_open_item[item] = false }
+    if zone is not :spare_items { is_active_item[item] = false }
   }
 }

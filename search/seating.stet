@@ -206,9 +206,9 @@ pub fn Seating.blockers(self, left: Size, right: Size) -> List<Size> {
 
 fn Seating.add_blockers(self, edit found: Set<Size>, start: Size) {
   proved require start < @holders.size and not @has_room(start)
-  proved require @is_closed_except(found, -1)
+  proved require @is_self_contained_except(found, -1)
   claim terminates
-  claim @is_closed_except(found, -1) and @is_found(found, start)
+  claim @is_self_contained_except(found, -1) and @is_found(found, start)
   claim every member: Size {
     if (old found).has(member) { found.has(member) }
   }
@@ -223,7 +223,7 @@ fn Seating.add_blockers(self, edit found: Set<Size>, start: Size) {
 
   var at = start
   loop {
-    invariant @is_closed_except(found, at) and (at == start or @is_found(found, start))
+    invariant @is_self_contained_except(found, at) and (at == start or @is_found(found, start))
 
     invariant every group: List<Size> {
       if is_blockade(@holders, group, start, start) {

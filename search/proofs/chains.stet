@@ -76,7 +76,7 @@ spec fn marks_aside(depths: [Int], is_aside: [Bool]) -> Bool {
 }
 
 // The items in the group are only linked to each other's holders.
-spec fn Items.is_closed(self, applicants: Applicants, is_in: [Bool]) -> Bool {
+spec fn Items.is_self_contained(self, applicants: Applicants, is_in: [Bool]) -> Bool {
   is_in.size == @links.size and every item, linked in @links {
     if is_in[item] {
       every applicant in linked {
@@ -89,7 +89,7 @@ spec fn Items.is_closed(self, applicants: Applicants, is_in: [Bool]) -> Bool {
   }
 }
 
-spec fn Items.is_closed_aside(self, applicants: Applicants, depths: [Int]) -> Bool {
+spec fn Items.is_self_contained_aside(self, applicants: Applicants, depths: [Int]) -> Bool {
   depths.size == @links.size and every item, depth in depths {
     if depth == aside {
       every applicant in @links[item] { applicants.is_partner_reached(depths, applicant) }
@@ -316,7 +316,7 @@ proof fn spent_starts_are_stuck(items: Items, applicants: Applicants, depths: [I
     items.are_depths(applicants, depths),
     items.are_link_counts(tried)
   require items.led_nowhere(applicants, depths, tried, [])
-  require items.is_closed_aside(applicants, depths)
+  require items.is_self_contained_aside(applicants, depths)
   require every member, depth in depths { depth != 0 or items.is_spent(tried, member) }
   claim items.is_stuck(applicants, depths)
 

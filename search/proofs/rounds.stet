@@ -2,20 +2,20 @@
 
 part of rank_maximal
 
-// What the rounds so far allow. A member who isn't open has to be matched by these links, an
+// What the rounds so far allow. A member who isn't active has to be matched by these links, an
 // item up to its capacity.
 spec data Limits {
   capacities: List<Int>,
   links: List<List<Size>>,
-  is_open_applicant: List<Bool>,
-  is_open_item: List<Bool>,
+  is_active_applicant: List<Bool>,
+  is_active_item: List<Bool>,
 }
 
 spec fn Limits.fit(self, rankings: [List<Size>]) -> Bool {
   @links.size == rankings.size
-    and @is_open_applicant.size == rankings.size
-    and are_below(rankings, @is_open_item.size)
-    and @capacities.size == @is_open_item.size
+    and @is_active_applicant.size == rankings.size
+    and are_below(rankings, @is_active_item.size)
+    and @capacities.size == @is_active_item.size
 }
 
 spec fn is_valid(rankings: [List<Size>], capacities: [Int], assignment: [Size?]) -> Bool {
@@ -24,13 +24,13 @@ spec fn is_valid(rankings: [List<Size>], capacities: [Int], assignment: [Size?])
 
 spec fn Limits.are_kept_by(self, assignment: [Size?]) -> Bool {
   follows(assignment, @links)
-    and @is_open_applicant.size == assignment.size
+    and @is_active_applicant.size == assignment.size
     and (every applicant, given in assignment {
-      given is not none or @is_open_applicant[applicant]
+      given is not none or @is_active_applicant[applicant]
     })
-    and @capacities.size == @is_open_item.size
+    and @capacities.size == @is_active_item.size
     and every item: Size {
-      if item < @capacities.size and not @is_open_item[item] {
+      if item < @capacities.size and not @is_active_item[item] {
         holder_count(assignment, item) >= @capacities[item]
       }
     }
@@ -94,13 +94,15 @@ spec fn Limits.describe_best(self, rankings: [List<Size>], best: [Size?], end: I
     }
 }
 
-// The code's list of open applicants may leave out those whose rankings have run out.
+// The code's list of active applicants may leave out those whose rankings have run out.
 spec fn Limits.are_listed_in(self, listed: [Size], rankings: [List<Size>], rank: Int) -> Bool {
-  @is_open_applicant.size == rankings.size
-    and (every applicant in listed { applicant < rankings.size and @is_open_applicant[applicant] })
+  @is_active_applicant.size == rankings.size
+    and (every applicant in listed {
+      applicant < rankings.size and @is_active_applicant[applicant]
+    })
     and every applicant: Size {
       if applicant < rankings.size
-          and @is_open_applicant[applicant]
+          and @is_active_applicant[applicant]
           and rank < rankings[applicant].size {
         listed.has(applicant)
       }
@@ -112,8 +114,8 @@ spec fn Limits.let_bid(self, rankings: [List<Size>], applicant: Int, rank: Int) 
 
   0 <= applicant < rankings.size
     and 0 <= rank < rankings[applicant].size
-    and @is_open_applicant[applicant]
-    and @is_open_item[rankings[applicant][rank]]
+    and @is_active_applicant[applicant]
+    and @is_active_item[rankings[applicant][rank]]
 }
 
 spec fn adds_bids(
@@ -134,17 +136,17 @@ spec fn adds_bids(
   }
 }
 
-spec fn Limits.applicants_left_open(self, zones: Zones) -> List<Bool> {
+spec fn Limits.applicants_left_active(self, zones: Zones) -> List<Bool> {
   opaque
 
-  require zones.applicants.size == @is_open_applicant.size
+  require zones.applicants.size == @is_active_applicant.size
   claim result.size == zones.applicants.size
-  claim every at, is_open in result {
-    is_open == (@is_open_applicant[at] and zones.applicants[at] is :spare_applicants)
+  claim every at, is_active in result {
+    is_active == (@is_active_applicant[at] and zones.applicants[at] is :spare_applicants)
   }
 
   range_list(0, zones.applicants.size)
-    .map(at => @is_open_applicant[at] and zones.applicants[at] is :spare_applicants)
+    .map(at => @is_active_applicant[at] and zones.applicants[at] is :spare_applicants)
 }
 
 // `offered` has the earlier links and this round's bids.
@@ -171,16 +173,16 @@ spec fn Round.takes_bids(self, rankings: [List<Size>]) -> Bool {
     }
 }
 
-spec fn Round.closes_zones(self) -> Bool {
+spec fn Round.follows_zones(self) -> Bool {
   @zones.enclose(@offered)
     and @after.capacities == @before.capacities
     and matching.are_cut(@offered, @after.links, @zones.applicants, @zones.items)
-    and @before.is_open_applicant.size == @zones.applicants.size
-    and @after.is_open_applicant == @before.applicants_left_open(@zones)
-    and @before.is_open_item.size == @zones.items.size
-    and @after.is_open_item.size == @zones.items.size
+    and @before.is_active_applicant.size == @zones.applicants.size
+    and @after.is_active_applicant == @before.applicants_left_active(@zones)
+    and @before.is_active_item.size == @zones.items.size
+    and @after.is_active_item.size == @zones.items.size
     and every item, zone in @zones.items {
-      @after.is_open_item[item] == (@before.is_open_item[item] and zone is :spare_items)
+      @after.is_active_item[item] == (@before.is_active_item[item] and zone is :spare_items)
     }
 }
 
@@ -223,7 +225,7 @@ proof fn round_keeps_best(rankings: [List<Size>], round: Round, earlier: [Size?]
   require counting.fits_a_list(rankings.size)
   require every ranking in rankings { rules.is_strict(ranking) }
   require round.takes_bids(rankings),
-    round.closes_zones(),
+    round.follows_zones(),
     round.before.describe_best(rankings, earlier, round.rank)
   require follows(best, round.offered),
     fits(best, round.capacities()),
@@ -266,7 +268,7 @@ proof fn tie_keeps_verdict(
 
 spec fn Round.is_sound(self, rankings: [List<Size>]) -> Bool {
   @takes_bids(rankings)
-    and @closes_zones()
+    and @follows_zones()
     and are_ranked_before(rankings, @before.links, @rank)
     and every ranking in rankings {
       @rank >= ranking.size or place_of(ranking, ranking[@rank]) == @rank
@@ -297,7 +299,7 @@ proof fn round_judges(rankings: [List<Size>], round: Round, best: [Size?], rival
   }
 }
 
-// Only open members were given new links, so those who weren't open are matched by the old ones.
+// Only active members were given new links, so the others are matched by the old ones.
 proof fn later_limits_keep_earlier(rankings: [List<Size>], round: Round, assignment: [Size?]) {
   require round.is_sound(rankings), is_valid(rankings, round.capacities(), assignment)
   require round.after.are_kept_by(top_of(rankings, assignment, round.rank + 1))
@@ -307,9 +309,9 @@ proof fn later_limits_keep_earlier(rankings: [List<Size>], round: Round, assignm
     (top_of(rankings, assignment, round.rank), top_of(rankings, assignment, round.rank + 1))
   prove follows(longer, round.offered)
 
-  // An item that wasn't open took no bids, so it has the holders that it had.
+  // An item that wasn't active took no bids, so it has the holders that it had.
   prove every item: Size {
-    if item < round.capacities().size and not round.before.is_open_item[item] {
+    if item < round.capacities().size and not round.before.is_active_item[item] {
       holder_count(top, item) == holder_count(longer, item)
     }
   } by {

@@ -239,7 +239,7 @@ spec fn Seating.is_found(self, found: Set<Size>, item: Int) -> Bool {
 
 // Everyone who's been found is seated. Whoever holds their other item has been found too, unless
 // that's the item to look at next.
-spec fn Seating.is_closed_except(self, found: Set<Size>, next: Int) -> Bool {
+spec fn Seating.is_self_contained_except(self, found: Set<Size>, next: Int) -> Bool {
   (every member: Size {
     if found.has(member) { is_seated(@holders, member) }
   })
