@@ -1,0 +1,139 @@
+// Works out each call's answer. It numbers the items and searches for a popular assignment. If that
+// finds a crowd instead, it searches for the fallback.
+
+part of popular
+
+fn solve_one_place<Item: Key + Copy + Owned>(rankings: [List<Item>]) -> Outcome<Item> {
+  proved require every ranking in rankings { rules.is_strict(ranking) }
+  claim rules.respects_seniority(rankings, result.assignment())
+  claim if result is :popular(assignment) { rules.is_largest_popular(rankings, assignment) }
+  claim if result is :fallback(fallback) {
+    rules.has_best_choices(rankings, fallback.assignment)
+      and rules.is_crowded(rankings, fallback.crowd.applicants, fallback.crowd.items)
+      and rules.is_first_crowd(rankings, fallback.crowd.applicants)
+      and rules.is_in_order(rankings, fallback.crowd.applicants, fallback.crowd.items)
+      and fallback.crowd.applicants.size == fallback.crowd.items.size + 1
+  }
+
+  numbered = Numbering<Item>.new(rankings)
+  spec no_counts = SpecMap<Item, Int>()
+  match popular_one_place.search(numbered.rankings, numbered.items.size) {
+    :found(numbers) => {
+      found = numbered.to_items(numbers)
+      assignment = seniority.trade(rankings, numbered.rankings, found)
+      proof {
+        by_number = SpecMap<Size, Int>()
+        one_place.one_place_keeps_largest(numbered.rankings, by_number, numbers)
+        numbering.largest_is_kept(numbered, rankings, no_counts, by_number, numbers, found)
+        seniority.largest_is_kept(rankings, rankings, no_counts, found, assignment)
+        one_place.one_place_keeps_largest(rankings, no_counts, assignment)
+      }
+
+      :popular(assignment)
+    }
+    :crowded(shortage) => {
+      capacities = List.filled(numbered.items.size, 1)
+      numbers = rank_maximal.search(numbered.rankings, capacities)
+      found = numbered.to_items(numbers)
+      assignment = seniority.trade(rankings, numbered.rankings, found)
+      items = shortage.items.map(number => numbered.items[number])
+      proof {
+        by_number = numbering.counts_by_number(capacities)
+        numbering.best_choices_are_kept(numbered, rankings, no_counts, by_number, numbers, found)
+        seniority.best_choices_are_kept(rankings, no_counts, found, assignment)
+        one_place.one_place_keeps_rules(rankings, no_counts, assignment)
+        numbering.first_crowd_is_kept(
+          numbered, rankings, shortage.applicants, shortage.items, items,
+        )
+      }
+
+      :fallback(Fallback { assignment, crowd: Crowd { applicants: shortage.applicants, items } })
+    }
+  }
+}
+
+fn closes_any<Item: Key + Copy + Owned>(counts: Map<Item, Int>) -> Bool {
+  counts.any((_, count) => count == 0)
+}
+
+fn without_closed<Item: Key + Copy + Owned>(
+  rankings: [List<Item>],
+  counts: Map<Item, Int>,
+) -> List<List<Item>> {
+  claim result == capacity_rules.without_closed(rankings, SpecMap.of(counts))
+
+  rankings.map(ranking => ranking.filter(item => counts.get(item) != 0))
+}
+
+fn solve_several_places<Item: Key + Copy + Owned>(
+  rankings: [List<Item>],
+  open_rankings: [List<Item>],
+  counts: Map<Item, Int>,
+) -> PlacesOutcome<Item> {
+  spec spec_counts = SpecMap.of(counts)
+  proved require every ranking in rankings { rules.is_strict(ranking) }
+  proved require capacity_rules.are_nonnegative(spec_counts)
+  proved require capacity_rules.are_all_open(open_rankings, spec_counts)
+  proved require grouping.stay_alike(rankings, open_rankings)
+
+  // Calling `closes_any` here would stop a caller's release from using these claims for guards.
+  proved require if every _, count in counts { count != 0 } { open_rankings == rankings }
+  claim rules.respects_seniority(rankings, result.assignment())
+  claim if result is :popular(assignment) {
+    capacity_rules.is_largest_popular(open_rankings, spec_counts, assignment)
+  }
+
+  claim if result is :fallback(fallback) {
+    capacity_rules.has_best_choices(rankings, spec_counts, fallback.assignment)
+      and capacity_rules.is_named_crowd(
+        open_rankings, spec_counts, fallback.crowd.applicants, fallback.crowd.items, fallback.rooms,
+      )
+      and capacity_rules.make_up_shortfall(open_rankings, spec_counts, fallback.extra_places)
+      and capacity_rules.clear_every_crowd(open_rankings, spec_counts, fallback.extra_places)
+  }
+
+  numbered = Numbering<Item>.new(open_rankings)
+  capacities = numbered.capacities(counts)
+  spec by_number = numbering.counts_by_number(capacities)
+  prove numbered.translates(open_rankings, spec_counts, by_number)
+  match popular_several_places.search(numbered.rankings, capacities) {
+    :found(numbers) => {
+      found = numbered.to_items(numbers)
+      assignment = seniority.trade(rankings, numbered.rankings, found)
+      proof {
+        numbering.largest_is_kept(numbered, open_rankings, spec_counts, by_number, numbers, found)
+        seniority.largest_is_kept(rankings, open_rankings, spec_counts, found, assignment)
+      }
+
+      :popular(assignment)
+    }
+    :crowded(shortage) => {
+      items = shortage.items.map(number => numbered.items[number])
+      tally = popular_several_places.extra_places(numbered.rankings, capacities)
+      extra_places = numbered.to_counts(tally)
+      proof {
+        numbering.named_crowd_is_kept(
+          numbered, open_rankings, spec_counts, by_number, shortage.applicants, shortage.items,
+          items, shortage.rooms,
+        )
+        numbering.extra_places_are_kept(
+          numbered, open_rankings, spec_counts, by_number, tally, extra_places,
+        )
+      }
+
+      // A second choice is still a second when the first is closed, so this needs whole rankings.
+      whole = if closes_any(counts) { Numbering<Item>.new(rankings) } else { numbered }
+      numbers = rank_maximal.search(whole.rankings, whole.capacities(counts))
+      found = whole.to_items(numbers)
+      assignment = seniority.trade(rankings, whole.rankings, found)
+      proof {
+        whole_counts = numbering.counts_by_number(whole.capacities(counts))
+        numbering.best_choices_are_kept(whole, rankings, spec_counts, whole_counts, numbers, found)
+        seniority.best_choices_are_kept(rankings, spec_counts, found, assignment)
+      }
+
+      crowd = Crowd { applicants: shortage.applicants, items }
+      :fallback(PlacesFallback { assignment, crowd, rooms: shortage.rooms, extra_places })
+    }
+  }
+}
