@@ -17,11 +17,11 @@ import ./proofs/one_place
 import ./proofs/settling
 import ./rules
 import ./search/grouping
+import ./search/handing_out { hand_out }
 import ./search/numbering { Numbering }
 import ./search/popular_one_place
 import ./search/popular_several_places
 import ./search/rank_maximal
-import ./search/seniority
 
 // An assignment has each applicant's item at that applicant's position, or none if they go without.
 pub type Outcome<Item: Owned> = popular(List<Item?>) | fallback(Fallback<Item>)

@@ -19,13 +19,13 @@ fn solve_one_place<Item: Key + Copy + Owned>(rankings: [List<Item>]) -> Outcome<
   spec no_counts = SpecMap<Item, Int>()
   match popular_one_place.search(numbered.rankings, numbered.items.size) {
     :found(numbers) => {
-      found = numbered.to_items(numbers)
-      assignment = seniority.trade(rankings, numbered.rankings, found)
+      assignment = hand_out(rankings, numbered, numbers)
       proof {
         by_number = SpecMap<Size, Int>()
         one_place.one_place_keeps_largest(numbered.rankings, by_number, numbers)
-        numbering.largest_is_kept(numbered, rankings, no_counts, by_number, numbers, found)
-        seniority.largest_is_kept(rankings, rankings, no_counts, found, assignment)
+        handing_out.largest_is_kept(
+          rankings, rankings, no_counts, numbered, by_number, numbers, assignment,
+        )
         one_place.one_place_keeps_largest(rankings, no_counts, assignment)
       }
 
@@ -34,13 +34,13 @@ fn solve_one_place<Item: Key + Copy + Owned>(rankings: [List<Item>]) -> Outcome<
     :crowded(shortage) => {
       capacities = List.filled(numbered.items.size, 1)
       numbers = rank_maximal.search(numbered.rankings, capacities)
-      found = numbered.to_items(numbers)
-      assignment = seniority.trade(rankings, numbered.rankings, found)
+      assignment = hand_out(rankings, numbered, numbers)
       items = shortage.items.map(number => numbered.items[number])
       proof {
         by_number = numbering.counts_by_number(capacities)
-        numbering.best_choices_are_kept(numbered, rankings, no_counts, by_number, numbers, found)
-        seniority.best_choices_are_kept(rankings, no_counts, found, assignment)
+        handing_out.best_choices_are_kept(
+          rankings, no_counts, numbered, by_number, numbers, assignment,
+        )
         one_place.one_place_keeps_rules(rankings, no_counts, assignment)
         numbering.first_crowd_is_kept(
           numbered, rankings, shortage.applicants, shortage.items, items,
@@ -98,11 +98,11 @@ fn solve_several_places<Item: Key + Copy + Owned>(
   prove numbered.translates(open_rankings, spec_counts, by_number)
   match popular_several_places.search(numbered.rankings, capacities) {
     :found(numbers) => {
-      found = numbered.to_items(numbers)
-      assignment = seniority.trade(rankings, numbered.rankings, found)
+      assignment = hand_out(rankings, numbered, numbers)
       proof {
-        numbering.largest_is_kept(numbered, open_rankings, spec_counts, by_number, numbers, found)
-        seniority.largest_is_kept(rankings, open_rankings, spec_counts, found, assignment)
+        handing_out.largest_is_kept(
+          rankings, open_rankings, spec_counts, numbered, by_number, numbers, assignment,
+        )
       }
 
       :popular(assignment)
@@ -124,12 +124,12 @@ fn solve_several_places<Item: Key + Copy + Owned>(
       // A second choice is still a second when the first is closed, so this needs whole rankings.
       whole = if closes_any(counts) { Numbering<Item>.new(rankings) } else { numbered }
       numbers = rank_maximal.search(whole.rankings, whole.capacities(counts))
-      found = whole.to_items(numbers)
-      assignment = seniority.trade(rankings, whole.rankings, found)
+      assignment = hand_out(rankings, whole, numbers)
       proof {
         whole_counts = numbering.counts_by_number(whole.capacities(counts))
-        numbering.best_choices_are_kept(whole, rankings, spec_counts, whole_counts, numbers, found)
-        seniority.best_choices_are_kept(rankings, spec_counts, found, assignment)
+        handing_out.best_choices_are_kept(
+          rankings, spec_counts, whole, whole_counts, numbers, assignment,
+        )
       }
 
       crowd = Crowd { applicants: shortage.applicants, items }

@@ -110,6 +110,23 @@ pub spec fn Numbering.names(self, numbers: [Size?], named: [Item?]) -> Bool {
   }
 }
 
+// The assignment in items.
+pub spec fn Numbering.to_named(self, numbers: [Size?]) -> [Item?] {
+  opaque
+
+  claim if every given in numbers {
+    if given is some(number) { number < @items.size }
+  } {
+    @names(numbers, result)
+  }
+
+  numbers.map(given => @item_at(given))
+}
+
+spec fn Numbering.item_at(self, given: Size?) -> Item? {
+  if given is some(number) and number < @items.size { @items[number] } else { none }
+}
+
 pub fn Numbering.to_items(self, assignment: [Size?]) -> List<Item?> {
   proved require every given in assignment {
     if given is some(number) { number < @items.size }

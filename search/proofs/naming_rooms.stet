@@ -281,23 +281,6 @@ proof fn set_aside_fans_are_kept<Item: Key + Copy + Owned>(
   }
 }
 
-// The assignment in items.
-spec fn Numbering.to_named(self, numbers: [Size?]) -> [Item?] {
-  opaque
-
-  claim if every given in numbers {
-    if given is some(number) { number < @items.size }
-  } {
-    @names(numbers, result)
-  }
-
-  numbers.map(given => @item_at(given))
-}
-
-spec fn Numbering.item_at(self, given: Size?) -> Item? {
-  if given is some(number) and number < @items.size { @items[number] } else { none }
-}
-
 pub proof fn extra_places_are_kept<Item: Key + Copy + Owned>(
   numbered: Numbering<Item>,
   rankings: [List<Item>],
