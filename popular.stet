@@ -9,6 +9,7 @@ must only panic explicitly
 
 part calls/refusing, calls/solving, calls/checking
 
+import ./calls/closing { Request }
 import ./capacity_rules
 import ./checks
 import ./proofs/closures
@@ -16,7 +17,6 @@ import ./proofs/crowding
 import ./proofs/one_place
 import ./proofs/settling
 import ./rules
-import ./search/grouping
 import ./search/handing_out { hand_out }
 import ./search/numbering { Numbering }
 import ./search/popular_one_place
@@ -229,34 +229,17 @@ pub fn assign_places<Item: Key + Copy + Owned>(
     if count < 0 { fail BadCount { item, count } }
   }
 
-  // A closed item sways no vote, so it's left out of the search for a popular assignment.
-  open_rankings: [List<Item>] = if closes_any(counts) {
-    without_closed(rankings, counts)
-  } else {
-    rankings
-  }
-
-  proof {
-    if capacity_rules.are_all_open(rankings, spec_counts) {
-      closures.open_rankings_stay_whole(rankings, spec_counts)
-    }
-
-    prove open_rankings == open
-    closures.only_open_items_are_left(rankings, spec_counts)
-    closures.the_same_are_popular(rankings, spec_counts)
-  }
-
-  outcome = solve_several_places(rankings, open_rankings, counts)
+  request = Request<Item>.new(rankings, counts)
+  outcome = solve_several_places(request)
+  proof closures.the_same_are_popular(rankings, spec_counts)
   proof if outcome is :fallback(fallback) {
     settling.best_choices_start_with_firsts(rankings, spec_counts, fallback.assignment)
     crowding.crowd_leaves_nothing_popular(
-      open_rankings, spec_counts, fallback.crowd.applicants, fallback.crowd.items,
+      open, spec_counts, fallback.crowd.applicants, fallback.crowd.items,
     )
   }
 
-  if not outcome.passes_checks(rankings, open_rankings, counts) {
-    panic("the search gave an answer that breaks the rules")
-  }
+  if not outcome.passes_checks(request) { panic("the search gave an answer that breaks the rules") }
 
   outcome
 }

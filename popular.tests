@@ -21,7 +21,7 @@ test "an assignment that would lose a vote doesn't pass as popular" {
 
 const five_alike: List<List<Int>> = List.filled(5, [0, 1])
 
-fn two_each() -> Map<Int, Int> { Map.of_pairs([(0, 2), (1, 2)]) }
+const two_each = Map<Int, Int>.of_pairs([(0, 2), (1, 2)])
 
 fn places_fallback_passes(take assignment: List<Int?>, take applicants: List<Size>) -> Bool {
   crowd = Crowd<Int> { applicants, items: [0, 1] }
@@ -32,7 +32,7 @@ fn places_fallback_passes(take assignment: List<Int?>, take applicants: List<Siz
     extra_places: Map.of_pairs([(0, 1)]),
   }
 
-  PlacesOutcome<Int>.fallback(fallback).passes_checks(five_alike, five_alike, two_each())
+  PlacesOutcome<Int>.fallback(fallback).passes_checks(Request(five_alike, two_each))
 }
 
 test places_fallback_passes {
@@ -44,7 +44,7 @@ test places_fallback_passes {
 
 test "an assignment to several places that would lose a vote doesn't pass as popular" {
   four_alike = five_alike[..4]
-  expect PlacesOutcome<Int>.popular([0, 0, 1, 1]).passes_checks(four_alike, four_alike, two_each())
+  expect PlacesOutcome<Int>.popular([0, 0, 1, 1]).passes_checks(Request(four_alike, two_each))
   outvoted = PlacesOutcome<Int>.popular([0, 0, 1, 1, none])
-  expect not outvoted.passes_checks(five_alike, five_alike, two_each())
+  expect not outvoted.passes_checks(Request(five_alike, two_each))
 }

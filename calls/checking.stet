@@ -14,21 +14,18 @@ fn Outcome.passes_checks<Item: Key + Copy + Owned>(self, rankings: [List<Item>])
   }
 }
 
-fn PlacesOutcome.passes_checks<Item: Key + Copy + Owned>(
-  self,
-  rankings: [List<Item>],
-  open_rankings: [List<Item>],
-  counts: Map<Item, Int>,
-) -> Bool {
-  proved require capacity_rules.are_nonnegative(SpecMap.of(counts))
-  proved require capacity_rules.are_all_open(open_rankings, SpecMap.of(counts))
+fn PlacesOutcome.passes_checks<Item: Key + Copy + Owned>(self, request: Request<Item>) -> Bool {
+  proved require capacity_rules.are_nonnegative(SpecMap.of(request.counts))
 
   match self {
-    :popular(assignment) => checks.is_popular(open_rankings, assignment, counts)
+    :popular(assignment) => checks.is_popular(request.open_rankings(), assignment, request.counts)
     :fallback(fallback) => {
-      checks.has_most_first_choices(rankings, fallback.assignment, counts)
+      checks.has_most_first_choices(request.rankings, fallback.assignment, request.counts)
         and checks.is_crowded_several_places(
-          open_rankings, fallback.crowd.applicants, fallback.crowd.items, counts,
+          request.open_rankings(),
+          fallback.crowd.applicants,
+          fallback.crowd.items,
+          request.counts,
         )
     }
   }

@@ -52,56 +52,36 @@ fn solve_one_place<Item: Key + Copy + Owned>(rankings: [List<Item>]) -> Outcome<
   }
 }
 
-fn closes_any<Item: Key + Copy + Owned>(counts: Map<Item, Int>) -> Bool {
-  counts.any((_, count) => count == 0)
-}
-
-fn without_closed<Item: Key + Copy + Owned>(
-  rankings: [List<Item>],
-  counts: Map<Item, Int>,
-) -> List<List<Item>> {
-  claim result == capacity_rules.without_closed(rankings, SpecMap.of(counts))
-
-  rankings.map(ranking => ranking.filter(item => counts.get(item) != 0))
-}
-
-fn solve_several_places<Item: Key + Copy + Owned>(
-  rankings: [List<Item>],
-  open_rankings: [List<Item>],
-  counts: Map<Item, Int>,
-) -> PlacesOutcome<Item> {
-  spec spec_counts = SpecMap.of(counts)
+fn solve_several_places<Item: Key + Copy + Owned>(request: Request<Item>) -> PlacesOutcome<Item> {
+  spec rankings = request.rankings
+  spec open = request.open_rankings()
+  spec spec_counts = SpecMap.of(request.counts)
   proved require every ranking in rankings { rules.is_strict(ranking) }
   proved require capacity_rules.are_nonnegative(spec_counts)
-  proved require capacity_rules.are_all_open(open_rankings, spec_counts)
-  proved require grouping.stay_alike(rankings, open_rankings)
-
-  // Calling `closes_any` here would stop a caller's release from using these claims for guards.
-  proved require if every _, count in counts { count != 0 } { open_rankings == rankings }
   claim rules.respects_seniority(rankings, result.assignment())
   claim if result is :popular(assignment) {
-    capacity_rules.is_largest_popular(open_rankings, spec_counts, assignment)
+    capacity_rules.is_largest_popular(open, spec_counts, assignment)
   }
 
   claim if result is :fallback(fallback) {
     capacity_rules.has_best_choices(rankings, spec_counts, fallback.assignment)
       and capacity_rules.is_named_crowd(
-        open_rankings, spec_counts, fallback.crowd.applicants, fallback.crowd.items, fallback.rooms,
+        open, spec_counts, fallback.crowd.applicants, fallback.crowd.items, fallback.rooms,
       )
-      and capacity_rules.make_up_shortfall(open_rankings, spec_counts, fallback.extra_places)
-      and capacity_rules.clear_every_crowd(open_rankings, spec_counts, fallback.extra_places)
+      and capacity_rules.make_up_shortfall(open, spec_counts, fallback.extra_places)
+      and capacity_rules.clear_every_crowd(open, spec_counts, fallback.extra_places)
   }
 
-  numbered = Numbering<Item>.new(open_rankings)
-  capacities = numbered.capacities(counts)
+  numbered = Numbering<Item>.new(request.open_rankings())
+  capacities = numbered.capacities(request.counts)
   spec by_number = numbering.counts_by_number(capacities)
-  prove numbered.translates(open_rankings, spec_counts, by_number)
+  prove numbered.translates(open, spec_counts, by_number)
   match popular_several_places.search(numbered.rankings, capacities) {
     :found(numbers) => {
-      assignment = hand_out(rankings, numbered, numbers)
+      assignment = hand_out(request.rankings, numbered, numbers)
       proof {
         handing_out.largest_is_kept(
-          rankings, open_rankings, spec_counts, numbered, by_number, numbers, assignment,
+          rankings, open, spec_counts, numbered, by_number, numbers, assignment,
         )
       }
 
@@ -113,20 +93,17 @@ fn solve_several_places<Item: Key + Copy + Owned>(
       extra_places = numbered.to_counts(tally)
       proof {
         numbering.named_crowd_is_kept(
-          numbered, open_rankings, spec_counts, by_number, shortage.applicants, shortage.items,
-          items, shortage.rooms,
+          numbered, open, spec_counts, by_number, shortage.applicants, shortage.items, items,
+          shortage.rooms,
         )
-        numbering.extra_places_are_kept(
-          numbered, open_rankings, spec_counts, by_number, tally, extra_places,
-        )
+        numbering.extra_places_are_kept(numbered, open, spec_counts, by_number, tally, extra_places)
       }
 
-      // A second choice is still a second when the first is closed, so this needs whole rankings.
-      whole = if closes_any(counts) { Numbering<Item>.new(rankings) } else { numbered }
-      numbers = rank_maximal.search(whole.rankings, whole.capacities(counts))
-      assignment = hand_out(rankings, whole, numbers)
+      whole = request.number_whole(numbered)
+      numbers = rank_maximal.search(whole.rankings, whole.capacities(request.counts))
+      assignment = hand_out(request.rankings, whole, numbers)
       proof {
-        whole_counts = numbering.counts_by_number(whole.capacities(counts))
+        whole_counts = numbering.counts_by_number(whole.capacities(request.counts))
         handing_out.best_choices_are_kept(
           rankings, spec_counts, whole, whole_counts, numbers, assignment,
         )

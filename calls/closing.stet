@@ -1,0 +1,54 @@
+// What `assign_places` does about closed items.
+//
+// A closed item sways no vote, so a popular assignment, a crowd and the extra places all go by the
+// open rankings, which leave it out. A fallback's assignment goes by the whole rankings, since a
+// second choice is still a second when the first is closed. So does who has the same ranking.
+
+import ../capacity_rules
+import ../proofs/closures
+import ../search/grouping
+import ../search/numbering { Numbering }
+
+// What a caller asked, along with its open rankings.
+pub type Request<Item: Key + Copy + Owned> {
+  pub readonly rankings: [List<Item>],
+  pub readonly counts: read Map<Item, Int>,
+  trimmed: List<List<Item>>?,  // This is none if nothing is closed, which saves a copy.
+}
+  claim @open_rankings() == capacity_rules.without_closed(@rankings, SpecMap.of(@counts))
+  claim capacity_rules.are_all_open(@open_rankings(), SpecMap.of(@counts))
+  claim grouping.stay_alike(@rankings, @open_rankings())
+
+pub fn Request.new(rankings: [List<Item>], counts: Map<Item, Int>) -> Request<Item> {
+  claim never panics
+  claim result.rankings == rankings and identical(result.counts, counts)
+
+  proof closures.only_open_items_are_left(rankings, SpecMap.of(counts))
+  if counts.any((_, count) => count == 0) {
+    return Request { rankings, counts, trimmed: without_closed(rankings, counts) }
+  }
+
+  proof closures.open_rankings_stay_whole(rankings, SpecMap.of(counts))
+  Request { rankings, counts, trimmed: none }
+}
+
+pub fn Request.open_rankings(self) -> [List<Item>] {
+  if @trimmed is some(open) { open } else { @rankings }
+}
+
+// Numbers the whole rankings. If nothing is closed, the open rankings' numbering will do.
+pub fn Request.number_whole(self, take open: Numbering<Item>) -> Numbering<Item> {
+  proved require open.stands_for(@open_rankings())
+  claim result.stands_for(@rankings)
+
+  if @trimmed is none { open } else { Numbering<Item>.new(@rankings) }
+}
+
+fn without_closed<Item: Key + Copy + Owned>(
+  rankings: [List<Item>],
+  counts: Map<Item, Int>,
+) -> List<List<Item>> {
+  claim result == capacity_rules.without_closed(rankings, SpecMap.of(counts))
+
+  rankings.map(ranking => ranking.filter(item => counts.get(item) != 0))
+}
