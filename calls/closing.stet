@@ -15,9 +15,9 @@ pub type Request<Item: Key + Copy + Owned> {
   pub readonly counts: read Map<Item, Int>,
   trimmed: List<List<Item>>?,  // This is none if nothing is closed, which saves a copy.
 }
-  claim @open_rankings() == capacity_rules.without_closed(@rankings, SpecMap.of(@counts))
-  claim capacity_rules.are_all_open(@open_rankings(), SpecMap.of(@counts))
-  claim grouping.stay_alike(@rankings, @open_rankings())
+  claim @open() == capacity_rules.without_closed(@rankings, SpecMap.of(@counts))
+  claim capacity_rules.are_all_open(@open(), SpecMap.of(@counts))
+  claim grouping.stay_alike(@rankings, @open())
 
 pub fn Request.new(rankings: [List<Item>], counts: Map<Item, Int>) -> Request<Item> {
   claim never panics
@@ -36,9 +36,15 @@ pub fn Request.open_rankings(self) -> [List<Item>] {
   if @trimmed is some(open) { open } else { @rankings }
 }
 
+// The same, for claims. If they called ordinary code, a caller's release couldn't use them to prove
+// the package's guards.
+pub spec fn Request.open(self) -> [List<Item>] {
+  if @trimmed is some(open) { open } else { @rankings }
+}
+
 // Numbers the whole rankings. If nothing is closed, the open rankings' numbering will do.
 pub fn Request.number_whole(self, take open: Numbering<Item>) -> Numbering<Item> {
-  proved require open.stands_for(@open_rankings())
+  proved require open.stands_for(@open())
   claim result.stands_for(@rankings)
 
   if @trimmed is none { open } else { Numbering<Item>.new(@rankings) }

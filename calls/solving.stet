@@ -54,7 +54,7 @@ fn solve_one_place<Item: Key + Copy + Owned>(rankings: [List<Item>]) -> Outcome<
 
 fn solve_several_places<Item: Key + Copy + Owned>(request: Request<Item>) -> PlacesOutcome<Item> {
   spec rankings = request.rankings
-  spec open = request.open_rankings()
+  spec open = request.open()
   spec spec_counts = SpecMap.of(request.counts)
   proved require every ranking in rankings { rules.is_strict(ranking) }
   proved require capacity_rules.are_nonnegative(spec_counts)
