@@ -123,8 +123,7 @@ pub fn assign<Item: Key + Copy + Owned>(rankings: [List<Item>]) -> Outcome<Item>
     one_place.best_choices_start_with_firsts(rankings, fallback.assignment)
   }
 
-  // Each call has its own `panic`, since a caller's `must not panic` can't rule one out in a
-  // helper.
+  // Each call has its own `panic`, as a caller's `must not panic` can't rule out one in a helper.
   if not outcome.passes_checks(rankings) {
     panic("the search gave an answer that breaks the rules")
   }

@@ -4,7 +4,7 @@ part of popular
 
 fn Outcome.passes_checks<Item: Key + Copy + Owned>(self, rankings: [List<Item>]) -> Bool {
   no_counts = Map<Item, Int>()
-  proof one_place.one_place_keeps_rules(rankings, SpecMap.of(no_counts), @assignment())
+  proof one_place.keeps_rules(rankings, SpecMap.of(no_counts), @assignment())
   match self {
     :popular(assignment) => checks.is_popular(rankings, assignment, no_counts)
     :fallback(fallback) => {

@@ -22,11 +22,11 @@ fn solve_one_place<Item: Key + Copy + Owned>(rankings: [List<Item>]) -> Outcome<
       assignment = hand_out(rankings, numbered, numbers)
       proof {
         by_number = SpecMap<Size, Int>()
-        one_place.one_place_keeps_largest(numbered.rankings, by_number, numbers)
+        one_place.keeps_largest(numbered.rankings, by_number, numbers)
         handing_out.largest_is_kept(
           rankings, rankings, no_counts, numbered, by_number, numbers, assignment,
         )
-        one_place.one_place_keeps_largest(rankings, no_counts, assignment)
+        one_place.keeps_largest(rankings, no_counts, assignment)
       }
 
       :popular(assignment)
@@ -41,7 +41,7 @@ fn solve_one_place<Item: Key + Copy + Owned>(rankings: [List<Item>]) -> Outcome<
         handing_out.best_choices_are_kept(
           rankings, no_counts, numbered, by_number, numbers, assignment,
         )
-        one_place.one_place_keeps_rules(rankings, no_counts, assignment)
+        one_place.keeps_rules(rankings, no_counts, assignment)
         numbering.first_crowd_is_kept(
           numbered, rankings, shortage.applicants, shortage.items, items,
         )

@@ -32,7 +32,7 @@ pub spec fn are_all_one<Item: Key + Copy + Owned>(counts: SpecMap<Item, Int>) ->
   every item: Item { capacity_of(counts, item) == 1 }
 }
 
-proof fn one_place_keeps_validity<Item: Key + Copy + Owned>(
+proof fn keeps_validity<Item: Key + Copy + Owned>(
   rankings: [List<Item>],
   counts: SpecMap<Item, Int>,
   assignment: [Item?],
@@ -50,7 +50,7 @@ proof fn one_place_keeps_validity<Item: Key + Copy + Owned>(
 }
 
 // With one place for every item, the rules about capacities are the plain ones.
-pub proof fn one_place_keeps_rules<Item: Key + Copy + Owned>(
+pub proof fn keeps_rules<Item: Key + Copy + Owned>(
   rankings: [List<Item>],
   counts: SpecMap<Item, Int>,
   assignment: [Item?],
@@ -63,15 +63,15 @@ pub proof fn one_place_keeps_rules<Item: Key + Copy + Owned>(
   claim capacity_rules.has_best_choices(rankings, counts, assignment)
     == rules.has_best_choices(rankings, assignment)
 
-  one_place_keeps_validity(rankings, counts, assignment)
+  keeps_validity(rankings, counts, assignment)
   prove every rival: List<Item?> {
     capacity_rules.is_valid(rankings, counts, rival) == is_valid(rankings, rival)
   } by {
-    one_place_keeps_validity(rankings, counts, rival)
+    keeps_validity(rankings, counts, rival)
   }
 }
 
-pub proof fn one_place_keeps_largest<Item: Key + Copy + Owned>(
+pub proof fn keeps_largest<Item: Key + Copy + Owned>(
   rankings: [List<Item>],
   counts: SpecMap<Item, Int>,
   assignment: [Item?],
@@ -80,15 +80,15 @@ pub proof fn one_place_keeps_largest<Item: Key + Copy + Owned>(
   claim capacity_rules.is_largest_popular(rankings, counts, assignment)
     == rules.is_largest_popular(rankings, assignment)
 
-  one_place_keeps_rules(rankings, counts, assignment)
+  keeps_rules(rankings, counts, assignment)
   prove every rival: List<Item?> {
     capacity_rules.is_popular(rankings, counts, rival) == is_popular(rankings, rival)
   } by {
-    one_place_keeps_rules(rankings, counts, rival)
+    keeps_rules(rankings, counts, rival)
   }
 }
 
-proof fn one_place_keeps_settled<Item: Key + Copy + Owned>(
+proof fn keeps_settled<Item: Key + Copy + Owned>(
   rankings: [List<Item>],
   counts: SpecMap<Item, Int>,
   assignment: [Item?],
@@ -110,8 +110,8 @@ pub proof fn settled_is_popular<Item: Key + Copy + Owned>(
   claim is_popular(rankings, assignment)
 
   counts = SpecMap<Item, Int>()
-  one_place_keeps_rules(rankings, counts, assignment)
-  one_place_keeps_settled(rankings, counts, assignment)
+  keeps_rules(rankings, counts, assignment)
+  keeps_settled(rankings, counts, assignment)
   settling.settled_is_popular(rankings, counts, assignment)
 }
 
@@ -123,8 +123,8 @@ pub proof fn popular_is_settled<Item: Key + Copy + Owned>(
   claim is_settled(rankings, assignment)
 
   counts = SpecMap<Item, Int>()
-  one_place_keeps_rules(rankings, counts, assignment)
-  one_place_keeps_settled(rankings, counts, assignment)
+  keeps_rules(rankings, counts, assignment)
+  keeps_settled(rankings, counts, assignment)
   settling.popular_is_settled(rankings, counts, assignment)
 }
 

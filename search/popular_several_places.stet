@@ -103,7 +103,7 @@ pub fn search(rankings: [List<Size>], capacities: [Int]) -> Finding {
   // The two searches settle ties differently, and one place each has to give `assign`'s answer.
   if capacities.all(capacity => capacity == 1)
       and popular_one_place.search(rankings, capacities.size) is :found(assignment) {
-    proof one_place.one_place_keeps_largest(rankings, counts, assignment)
+    proof one_place.keeps_largest(rankings, counts, assignment)
     return :found(assignment)
   }
 

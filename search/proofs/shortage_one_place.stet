@@ -90,10 +90,10 @@ proof fn crowd_is_a_blockade(
     items.has(rankings[member][0]) and backups[member] is some(second) and items.has(second)
   }
 
-  seats_or_none = items.map(item => Int(item)) + [-1]
-  pigeonhole(group, member => seat_of(seating, member), seats_or_none)
+  seats = items.map(item => Int(item)) + [-1]
+  pigeonhole(group, member => seat_of(seating, member), seats)
   prove every at, item in items {
-    seats_or_none[at] == item and is_held_by(seating.holders, group, item)
+    seats[at] == item and is_held_by(seating.holders, group, item)
   }
 }
 
