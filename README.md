@@ -106,4 +106,4 @@ A million applicants who each rank ten random items take a few seconds. 100,000 
 - tests/ tests the two calls, by subject and against slow models. A module's own tests are beside it.
 - test/ is for scripts, which are built programs that time large inputs. slow/ is for scripts that can take over a minute, which release programs that use the package.
 
-From the top folder, `stet run demo` shows both kinds of answer, and `stet test` runs the tests. A change has to pass `stet prove --thorough` and then `stet test --thorough --scripts`. It can pass those and still stop a caller from releasing, so also run `for script in slow/*.sh; do $script || break; done`.
+From the top folder, `stet run demo` shows both kinds of answer, and `stet test` runs the tests. A change has to pass `stet prove --thorough` and then `stet test --thorough --scripts`. It can pass those and still stop a caller from releasing, so also run `for script in slow/*.sh; do $script || break; done`. The proof steps that `stet prove --prune` would remove are kept because a caller has to find those proofs again.

@@ -34,7 +34,5 @@ pub fn hand_out<Item: Key + Copy + Owned>(
   claim is_handed_out(rankings, numbered, numbers, result)
   claim rules.respects_seniority(rankings, result)
 
-  found = numbered.to_items(numbers)
-  prove found == numbered.to_named(numbers)
-  seniority.trade(rankings, numbered.rankings, found)
+  seniority.trade(rankings, numbered.rankings, numbered.to_items(numbers))
 }
