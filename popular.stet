@@ -233,6 +233,9 @@ pub fn assign_places<Item: Key + Copy + Owned>(
   proof closures.the_same_are_popular(rankings, spec_counts)
   proof if outcome is :fallback(fallback) {
     settling.best_choices_start_with_firsts(rankings, spec_counts, fallback.assignment)
+    closures.only_open_items_are_named(
+      open, spec_counts, fallback.crowd.applicants, fallback.crowd.items, fallback.extra_places,
+    )
     crowding.crowd_leaves_nothing_popular(
       open, spec_counts, fallback.crowd.applicants, fallback.crowd.items,
     )

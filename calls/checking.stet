@@ -15,8 +15,6 @@ fn Outcome.passes_checks<Item: Key + Copy + Owned>(self, rankings: [List<Item>])
 }
 
 fn PlacesOutcome.passes_checks<Item: Key + Copy + Owned>(self, request: Request<Item>) -> Bool {
-  proved require capacity_rules.are_nonnegative(SpecMap.of(request.counts))
-
   match self {
     :popular(assignment) => checks.is_popular(request.open_rankings(), assignment, request.counts)
     :fallback(fallback) => {

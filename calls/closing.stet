@@ -6,20 +6,25 @@
 
 import ../capacity_rules
 import ../proofs/closures
+import ../rules
 import ../search/grouping
 import ../search/numbering { Numbering }
 
-// What a caller asked, along with its open rankings.
+// A request that wasn't refused, along with its open rankings.
 pub type Request<Item: Key + Copy + Owned> {
   pub readonly rankings: [List<Item>],
   pub readonly counts: read Map<Item, Int>,
   trimmed: List<List<Item>>?,  // This is none if nothing is closed, which saves a copy.
 }
+  claim every ranking in @rankings { rules.is_strict(ranking) }
+  claim capacity_rules.are_nonnegative(SpecMap.of(@counts))
   claim @open() == capacity_rules.without_closed(@rankings, SpecMap.of(@counts))
   claim capacity_rules.are_all_open(@open(), SpecMap.of(@counts))
   claim grouping.stay_alike(@rankings, @open())
 
 pub fn Request.new(rankings: [List<Item>], counts: Map<Item, Int>) -> Request<Item> {
+  proved require every ranking in rankings { rules.is_strict(ranking) }
+  proved require capacity_rules.are_nonnegative(SpecMap.of(counts))
   claim never panics
   claim result.rankings == rankings and identical(result.counts, counts)
 

@@ -56,8 +56,6 @@ fn solve_several_places<Item: Key + Copy + Owned>(request: Request<Item>) -> Pla
   spec rankings = request.rankings
   spec open = request.open()
   spec spec_counts = SpecMap.of(request.counts)
-  proved require every ranking in rankings { rules.is_strict(ranking) }
-  proved require capacity_rules.are_nonnegative(spec_counts)
   claim rules.respects_seniority(rankings, result.assignment())
   claim if result is :popular(assignment) {
     capacity_rules.is_largest_popular(open, spec_counts, assignment)

@@ -111,3 +111,18 @@ pub proof fn the_same_are_popular<Item: Key + Copy + Owned>(
     popularity_is_kept(rankings, counts, assignment)
   }
 }
+
+// Each item that a fallback names is in one of the rankings that its crowd goes by.
+pub proof fn only_open_items_are_named<Item: Key + Copy + Owned>(
+  open: [List<Item>],
+  counts: SpecMap<Item, Int>,
+  applicants: [Size],
+  items: [Item],
+  extra: Map<Item, Int>,
+) {
+  require are_all_open(open, counts)
+  require capacity_rules.are_options_in_order(open, counts, applicants, items)
+  require capacity_rules.make_up_shortfall(open, counts, extra)
+  claim every item in items { not is_closed(counts, item) }
+  claim every item, _ in extra { not is_closed(counts, item) }
+}
